@@ -1,0 +1,16 @@
+# Notes
+
+## Open questions about the spec
+- **Where is the barcode?** The spec doesn't say. It's taken from the first read's header, where Illumina's software puts it. Barcodes among the bases, or in a third file, aren't supported.
+- **How far off may a barcode be?** One base, unless the user says otherwise.
+- **Does "killed" include a power cut?** It's taken to mean that the process ends. After the machine restarts, unfinished files may be damaged anywhere, and not just at their ends, so that split starts again from the first pair.
+- **May the inputs be compressed?** No, since a run resumes by going to a byte offset in each.
+
+## Rules that must always hold
+1. Every pair of my input comes out exactly once, however often the run is killed.
+2. A sample's two finished files hold the same pairs, in the same order.
+3. A pair goes only to the one sample that its barcode is closest to. If two are equally close, it goes to the unassigned files.
+4. A run that follows a kill carries on from the last point that all outputs reached, and finds it from the outputs themselves.
+5. Only a few files are open, however many samples I have.
+6. A split is never called finished unless all of it is on the disk.
+7. My other files are never overwritten, and two different splits are never mixed.
