@@ -1,0 +1,28 @@
+test "fields are separated by commas, tabs or spaces" {
+  expect parse("\u{feff}# plate 1\r\nliver,ACGT\r\n\nlung-2\tacgg\n skin.b , AC+GT") == [
+    Sample { name: "liver", barcode: "ACGT" },
+    Sample { name: "lung-2", barcode: "ACGG" },
+    Sample { name: "skin.b", barcode: "AC+GT" },
+  ]
+}
+
+fn problem_with(line: Str) -> Problem? {
+  _ = parse("liver ACGT\n{line}\n") catch bad {
+    expect bad.line_number == 2
+    return bad.problem
+  }
+
+  none
+}
+
+test problem_with {
+  "lung CCCC"       => none
+  "lung"            => :not_two_fields
+  "lung CCCC GGGG"  => :not_two_fields
+  "a/b CCCC"        => :bad_name
+  ".lung CCCC"      => :bad_name
+  "Unassigned CCCC" => :reserved_name
+  "LIVER CCCC"      => :repeated_name
+  "lung CCNC"       => :bad_barcode
+  "lung acgt"       => :repeated_barcode
+}
