@@ -1,0 +1,44 @@
+import system { FakeDisk }
+
+with Fs, Disk, FileInfo, FileControl = FakeDisk.new()
+
+fn record(name: Str, length: Size = 1) -> Text {
+  "@{name}\n{"A".repeat(length)}\n+\n{"I".repeat(length)}\n"
+}
+
+// Returns the position after each pair.
+fn positions(first: Str, second: Str, start: Position = Position {}) -> List<Position> {
+  Fs.files["r1"] = copy first.bytes
+  Fs.files["r2"] = copy second.bytes
+  var ends = List<Position>()
+  each_pair([io.open("r1"), io.open("r2")], start, pair => ends.push(pair.end))
+  ends
+}
+
+test "reading can begin after any pair" {
+  first = record("a/1") + record("b/1")
+  second = record("a/2", 2) + record("b/2", 2)
+  ends = [Position { pairs: 1, offsets: [11, 13] }, Position { pairs: 2, offsets: [22, 26] }]
+  expect positions(first, second) == ends
+  expect positions(first, second, ends[0]) == [ends[1]]
+  expect positions(first, second, ends[1]) == []
+}
+
+test "a read may be longer than the buffer" {
+  first = record("a", 200_000) + record("b")
+  second = record("a") + record("b", 70_000)
+  expect positions(first, second).last()
+    == Position { pairs: 2, offsets: [first.size, second.size] }
+}
+
+test "files that don't match are refused" {
+  (one, two) = (record("a"), record("a") + record("b"))
+  expect positions(one, two) fails BadInput { file: "r1", pair: 2, problem: :missing_read }
+  expect positions(two, one) fails BadInput { file: "r2", pair: 2, problem: :missing_read }
+  expect positions(two, one + one) fails BadInput { file: "r2", pair: 2, problem: :different_name }
+  expect positions(one + "@b\n", two) fails BadInput {
+    file: "r1",
+    pair: 2,
+    problem: :malformed(:cut_short),
+  }
+}
