@@ -1,0 +1,38 @@
+// The note that's added to the header of each read that's written, as in ` split=1042,7,361880`.
+import ./fastq { Read }
+
+// - `pair`: which pair of the input this read belongs to, counting from 1.
+// - `rank`: how many reads its output file has, up to and including this one.
+// - `input_offset`: where it ends in its input file.
+pub data Mark { pair: Size, rank: Size, input_offset: Size }
+
+const label = "split="
+
+// Adds the four lines of a read to `out`, with the mark as the last word of its header.
+pub fn add_read(edit out: List<u8>, original: Read, mark: Mark) {
+  out.extend(original.header)
+  out.push(' ')
+  out.extend(label)
+  out.extend_number(mark.pair, 10)
+  out.push(',')
+  out.extend_number(mark.rank, 10)
+  out.push(',')
+  out.extend_number(mark.input_offset, 10)
+  out.push('\n')
+  for line in [original.bases, original.divider, original.qualities] {
+    out.extend(line)
+    out.push('\n')
+  }
+}
+
+// Returns the mark in a line of output, or none if the line isn't a header. Bases and qualities can
+// begin with @ too, but `fastq.parse` has made sure that they have no space.
+pub fn parse(line: [u8]) -> Mark? {
+  if not line.starts_with("@") { return none }
+  last_word = try line.cut_last(' ').1
+  (pair, some(rest)) = (try last_word.strip_prefix(label)).cut(',') else return none
+  (rank, some(offset)) = rest.cut(',') else return none
+  Mark { pair: try number(pair), rank: try number(rank), input_offset: try number(offset) }
+}
+
+fn number(digits: [u8]) -> Size? { Size.of(try digits.parse_digits(10)) }

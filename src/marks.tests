@@ -1,0 +1,26 @@
+fn written(header: Str, mark: Mark) -> List<u8> {
+  var out = List<u8>()
+  original = Read {
+    header: header.bytes,
+    bases: "AC".bytes,
+    divider: "+".bytes,
+    qualities: "@I".bytes,
+  }
+
+  add_read(edit out, original, mark)
+  out
+}
+
+test "a read is written as it came, but for its mark" {
+  expect written("@a 1:N:0:GG", Mark { pair: 12, rank: 3, input_offset: 400 })
+    == "@a 1:N:0:GG split=12,3,400\nAC\n+\n@I\n".bytes
+}
+
+test "a mark reads back, even after one from an earlier split" (mark: Mark) {
+  out = written(each("@a", "@a 1:N:0:GG", "@a split=1,1,1"), mark)
+  expect parse(out.cut('\n').0) == mark
+}
+
+test "no other line has a mark" {
+  expect parse(each("", "@split=1,1,1", "+a split=1,1,1", "@a split=1,1", "@a split=1,1,x")) is none
+}
