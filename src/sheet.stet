@@ -20,6 +20,10 @@ pub table Problem  | message: LogLine {
 
 pub data BadLine { line_number: Int, problem: Problem }
 
+BadLine is Shown {
+  fn text(self) -> LogLine { "sample sheet: line {@line_number}: {@problem.message}" }
+}
+
 pub fn parse(text: Str) -> List<Sample> {
   var samples = List<Sample>(), names = Set<Text>(), barcodes = Set<Text>()
 
