@@ -1,10 +1,8 @@
 // These tests run the real main on a simulated machine.
 import server/scenarios { CommandResult, read_file, run_command, write_file }
-import ./model { Kind, mixed }
+import ./model { Kind, Kinds, mixed }
 
 const command = "samples r1 r2 out"
-
-type Kinds = List<Kind> where it.size <= 24
 
 fn with_input(kinds: [Kind], scene: fn()) {
   (first, second) = (model.input(kinds, 1), model.input(kinds, 2))

@@ -14,6 +14,8 @@ pub table Kind | barcode: Str | bin: Str {
   far          | "CCTT"       | "unassigned"
 }
 
+pub type Kinds = List<Kind> where it.size <= 24
+
 pub const mixed: List<Kind> = [:c, :a, :b, :tie, :near_a, :a, :far, :b, :a]
 
 fn header(index: Int, kind: Kind, mate: Int) -> Text { "@p{index} {mate}:N:0:{kind.barcode}" }
