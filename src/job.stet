@@ -1,5 +1,6 @@
 // What a split is asked to do. These things alone decide what its finished files hold.
 import io
+import xxh
 import ./sheet { Sample }
 
 pub data Job { inputs: [io.File; 2], samples: List<Sample>, max_mismatches: Size }
@@ -7,6 +8,8 @@ pub data Job { inputs: [io.File; 2], samples: List<Sample>, max_mismatches: Size
 pub table Refusal | message: LogLine {
   no_samples      | "the sample sheet lists no samples"
   same_input      | "R1 and R2 are the same file"
+  other_job       | "the folder holds a split of other inputs, samples or mismatches"
+  input_changed   | "an input changed while it was being read"
 }
 
 Refusal is Shown {
@@ -30,3 +33,22 @@ fn open_input(path: Path) -> io.File {
 
 // Returns the name of each bin. The samples' come in their order, and the unassigned one is last.
 pub fn Job.bins(self) -> List<Text> { @samples.map(sample => sample.name) + [sheet.unassigned] }
+
+const hashed_bytes = 1 << 16
+
+// Returns a text that tells this job from others. Change its version if the same job would come to
+// write other files.
+pub fn Job.description(self) -> Text {
+  var text = "pairsplit job, version 1\n"
+  for mate, input in @inputs { text.add("R{mate + 1} {fingerprint(input)}\n") }
+  text.add("mismatches {@max_mismatches}\n")
+  for sample in @samples { text.add("sample {sample.name} {sample.barcode}\n") }
+  text
+}
+
+// R1 and R2 often have the same size and time, so it takes the hash to notice that they're swapped.
+fn fingerprint(input: io.File) -> Text {
+  stat = input.stat()
+  start = input.read_exact(0, min(stat.size, hashed_bytes)) else fail input.error(:changed)
+  "size={stat.size} modified={stat.modified} start={xxh.xxh64(start).hex(16)}"
+}

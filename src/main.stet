@@ -3,7 +3,7 @@ import io
 import ./job { Job }
 import ./split
 
-// Sorts paired FASTQ reads into two files for each sample.
+// Sorts paired FASTQ reads into two files for each sample. If it's stopped, run it again.
 data Options {
   sheet: cli.File,
   first: cli.File,

@@ -1,5 +1,8 @@
 // These tests run the real main on a simulated machine.
-import server/scenarios { CommandResult, read_file, run_command, write_file }
+import sim
+import server/scenarios {
+  CommandResult, read_file, remove_file, run_command, start_command, write_file,
+}
 import ./model { Kind, Kinds, mixed }
 
 const command = "samples r1 r2 out"
@@ -62,5 +65,105 @@ test "a file that was in the folder already isn't overwritten" with scenarios {
     write_file(path, "mine")
     expect_refusal(command, "\"{path}\": it already exists")
     expect read_file(path) == "mine"
+  })
+}
+
+// Leaves the folder as a kill might: finished, but for the summary and the end of one file.
+fn leave_unfinished(name: Str, lost_bytes: Size) {
+  expect run_command(command).exit_code == 0
+  remove_file("out/summary.tsv")
+  text = read_file("out/{name}") else panic("the run wrote every file")
+  write_file("out/{name}", text[..text.size - lost_bytes])
+}
+
+test "a run goes on from just before the first torn read" with scenarios {
+  with_input(mixed, () => {
+    leave_unfinished(each("b_R1.fastq", "b_R2.fastq"), each(1, 9, 30))
+    expect run_command(command) == CommandResult {
+      stdout: model.summary(mixed),
+      stderr: "pairsplit: resuming after pair 7\n",
+    }
+
+    expect_finished(mixed)
+  })
+}
+
+// Runs the command, and kills it just before this file operation. Returns false if it ended first.
+fn kill_at(operation: Int, arguments: Str) -> Bool {
+  (_, killed) =
+    sim.pause_at_file_operation(operation, 1m, () => run_command(arguments), _ => scenarios.kill())
+  killed is not none
+}
+
+const max_operations = 250
+
+type Operation = Int where 1 <= it <= max_operations
+data KilledRun { operation: Operation, buffer: u8 }
+type Runs = List<KilledRun> where it.size <= 5
+
+test "a kill before any one file operation changes nothing in the result" with scenarios {
+  with_input(mixed, () => {
+    operation = each(1..=max_operations)
+    was_killed = kill_at(operation, "{command} --buffer 100")
+    if operation == 1 { expect was_killed }
+    if operation == max_operations { expect not was_killed }  // So no operation was left out.
+    expect run_command(command).stdout == model.summary(mixed)
+    expect_finished(mixed)
+  })
+}
+
+test "every pair comes out once, however often the run is killed" (kinds: Kinds, runs: Runs)
+    with scenarios {
+  with_input(kinds, () => {
+    for run in runs {
+      _ = kill_at(run.operation, "{command} --buffer {run.buffer}")
+    }
+
+    expect run_command(command).stdout == model.summary(kinds)
+    expect_finished(kinds)
+  })
+}
+
+test "a finished split is left alone" with scenarios {
+  with_input(mixed, () => {
+    expect run_command(command).exit_code == 0
+    remove_file("out/a_R1.fastq")  // The user has taken it away.
+    expect run_command(command) == CommandResult {
+      stdout: model.summary(mixed),
+      stderr: "pairsplit: this split is finished already\n",
+    }
+
+    expect read_file("out/a_R1.fastq") is none
+    expect read_file("out/a_R2.fastq") == model.outputs(mixed)[1].1
+  })
+}
+
+test "a split isn't continued with other inputs, samples or mismatches" with scenarios {
+  with_input(mixed, () => {
+    leave_unfinished("b_R1.fastq", 1)
+    before = read_file("out/b_R1.fastq")
+    write_file("fewer", "a AAAA\n")
+    write_file("longer", model.input(mixed + [:a], 1))
+    expect_refusal(
+      each("samples r2 r1 out", "samples longer r2 out", "fewer r1 r2 out", "{command} -m 2"),
+      "the folder holds a split of other inputs, samples or mismatches",
+    )
+    expect read_file("out/b_R1.fastq") == before
+  })
+}
+
+test "a split isn't called finished if its inputs grew meanwhile" with scenarios {
+  with_input(mixed, () => {
+    (result, _) = sim.pause_at_file_operation(
+      80,  // This is after the job is saved, and before the last pair is written.
+      1m,
+      () => run_command(command),
+      _ => {
+        for mate in 1..=2 { write_file("r{mate}", model.input(mixed + [:a], mate)) }
+      },
+    )
+
+    expect result.stderr == "pairsplit: an input changed while it was being read\n"
+    expect read_file("out/summary.tsv") is none
   })
 }

@@ -2,28 +2,56 @@
 import io
 import ./barcodes { Matcher }
 import ./batch { Batch }
-import ./job { Job }
+import ./job { Job, Refusal }
 import ./outputs { Outputs }
 import ./pairs { Position }
+import ./resume
+
+// This is written first, and says which job the other files belong to. It holds no progress.
+const job_name = "job.txt"
 
 // This is written last, so the split is finished if and only if it's there.
 const summary_name = "summary.tsv"
 
-// Returns the summary.
+// Does whatever is left of the job, and returns its summary.
 pub fn run(job: Job, folder: io.Folder, batch_bytes: Size) -> Text {
   bins = job.bins()
-  for name in outputs.file_names(bins) + [summary_name] {
-    if folder.exists(name) { fail folder.error(name, :exists) }
+  description = job.description()
+  reserve(folder, description, bins)
+  if folder.exists(summary_name) {
+    Log.line("pairsplit: this split is finished already")
+    return folder.read_text(summary_name)
   }
 
-  var files = Outputs.trim(folder, bins, List.filled(bins.size, [0, 0]))
-  var batch = Batch(List.filled(bins.size, 0))
-  distribute(job, Position {}, batch_bytes, edit batch, edit files)
+  point = resume.find(folder, bins)
+  if point.position.pairs > 0 {
+    Log.line("pairsplit: resuming after pair {point.position.pairs}")
+  }
+
+  var files = Outputs.trim(folder, bins, point.bins.map(bin => [bin[0].size, bin[1].size]))
+  var batch = Batch(point.bins.map(bin => bin[0].mark.rank))
+  distribute(job, point.position, batch_bytes, edit batch, edit files)
+  if job.description() != description { fail Refusal.input_changed }
   files.sync()
 
   summary = summarize(bins, batch)
   folder.save(summary_name, summary)
   summary
+}
+
+// Makes sure that any file with one of this job's names is the job's own, and so may be trimmed.
+fn reserve(folder: io.Folder, description: Str, bins: [Text]) {
+  if folder.exists(job_name) {
+    if folder.read(job_name) != description.bytes { fail Refusal.other_job }
+    folder.sync()  // The run that saved it may have been killed before its name was on the disk.
+    return
+  }
+
+  for name in outputs.file_names(bins) + [summary_name] {
+    if folder.exists(name) { fail folder.error(name, :exists) }
+  }
+
+  folder.save(job_name, description)
 }
 
 fn distribute(
