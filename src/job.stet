@@ -9,6 +9,7 @@ pub table Refusal | message: LogLine {
   no_samples      | "the sample sheet lists no samples"
   same_input      | "R1 and R2 are the same file"
   other_job       | "the folder holds a split of other inputs, samples or mismatches"
+  in_use          | "another run is using the folder"
   input_changed   | "an input changed while it was being read"
 }
 

@@ -1,7 +1,7 @@
 // These tests run the real main on a simulated machine.
 import sim
 import server/scenarios {
-  CommandResult, read_file, remove_file, run_command, start_command, write_file,
+  CommandResult, check_concurrent, read_file, remove_file, run_command, start_command, write_file,
 }
 import ./model { Kind, Kinds, mixed }
 
@@ -165,5 +165,11 @@ test "a split isn't called finished if its inputs grew meanwhile" with scenarios
 
     expect result.stderr == "pairsplit: an input changed while it was being read\n"
     expect read_file("out/summary.tsv") is none
+  })
+}
+
+test "two runs in one folder act as if one ran after the other" with scenarios {
+  with_input(mixed, () => {
+    check_concurrent(command, each(command, "{command} -m 0"), busy: ["another run is using"])
   })
 }

@@ -13,8 +13,12 @@ const job_name = "job.txt"
 // This is written last, so the split is finished if and only if it's there.
 const summary_name = "summary.tsv"
 
+// A run that has just been killed may hold its lock for a moment longer.
+const lock_wait = 2s
+
 // Does whatever is left of the job, and returns its summary.
 pub fn run(job: Job, folder: io.Folder, batch_bytes: Size) -> Text {
+  _lock = folder.lock(wait: lock_wait) catch io.Error { reason: :busy, .. } { fail Refusal.in_use }
   bins = job.bins()
   description = job.description()
   reserve(folder, description, bins)
