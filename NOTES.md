@@ -4,6 +4,7 @@
 - **Where is the barcode?** The spec doesn't say. It's taken from the first read's header, where Illumina's software puts it. Barcodes among the bases, or in a third file, aren't supported.
 - **How far off may a barcode be?** One base, unless the user says otherwise.
 - **Does "killed" include a power cut?** It's taken to mean that the process ends. After the machine restarts, unfinished files may be damaged anywhere, and not just at their ends, so that split starts again from the first pair.
+- **What about a failing disk?** A failed sync makes the next run start again too. But if a second fault keeps the run from recording that failure, the next run can't tell, which is the one known exception to rule 6. A run that's still alive then asks the user to remove the outputs. Closing the gap would mean starting again after any kill during the last sync, against rule 4.
 - **May the inputs be compressed?** No, since a run resumes by going to a byte offset in each.
 
 ## Rules that must always hold

@@ -1,15 +1,22 @@
 // These tests run the real main on a simulated machine.
 import sim
 import server/scenarios {
-  CommandResult, check_concurrent, read_file, remove_file, run_command, start_command, write_file,
+  CommandResult, check_concurrent, main_host, power_loss, set_disk_fault, read_file, remove_file,
+  run_command, start_command, write_file,
 }
 import ./model { Kind, Kinds, mixed }
 
 const command = "samples r1 r2 out"
+const boot_id = "/proc/sys/kernel/random/boot_id"
 
 fn with_input(kinds: [Kind], scene: fn()) {
   (first, second) = (model.input(kinds, 1), model.input(kinds, 2))
-  files: List<(Str, [u8])> = [("samples", model.sheet), ("r1", first), ("r2", second)]
+  files: List<(Str, [u8])> = [
+    ("samples", model.sheet),
+    ("r1", first),
+    ("r2", second),
+    (boot_id, "first"),
+  ]
   scenarios.run(main, autostart: false, files: files, scene)
 }
 
@@ -171,5 +178,66 @@ test "a split isn't called finished if its inputs grew meanwhile" with scenarios
 test "two runs in one folder act as if one ran after the other" with scenarios {
   with_input(mixed, () => {
     check_concurrent(command, each(command, "{command} -m 0"), busy: ["another run is using"])
+  })
+}
+
+test "after a restart of the machine, damage in the middle of a file isn't kept" with scenarios {
+  with_input(mixed, () => {
+    leave_unfinished("b_R1.fastq", 1)
+    write_file("out/a_R1.fastq", model.outputs(mixed)[0].1.replace("@p1", "\u{0}\u{0}\u{0}"))
+    write_file(boot_id, "second")
+    _ = kill_at(each(1..=100), command)
+    expect run_command(command).exit_code == 0
+    expect_finished(mixed)
+  })
+}
+
+test "writes that a failed sync lost are made again" with scenarios {
+  with_input(mixed, () => {
+    leave_unfinished("b_R1.fastq", 30)
+    set_disk_fault(:error_after(each(2..=11)))  // The first two syncs are of folders.
+    expect run_command(command).stderr.contains("The next run will start from the first pair")
+    set_disk_fault(:ok)
+    expect run_command(command) == CommandResult { stdout: model.summary(mixed) }
+    power_loss()
+    expect_finished(mixed)
+  })
+}
+
+// Runs a new or a torn split under faults. If it's called finished then, it has to be.
+fn run_under_faults(except: [sim.FaultKind]) -> CommandResult {
+  if each(false, true) { leave_unfinished("c_R2.fastq", 1) }
+  result = simulate(except: except, () => run_command("{command} --buffer 200"))
+  if result.exit_code == 0 or read_file("out/summary.tsv") is not none { expect_finished(mixed) }
+  result
+}
+
+fn expect_to_finish_durably() {
+  expect run_command(command).stdout == model.summary(mixed)
+  power_loss()
+  expect_finished(mixed)
+}
+
+test "after a kill or a failing disk, the next run finishes the split" with scenarios {
+  with_input(mixed, () => {
+    // A power loss brings a new boot id, as in the next test.
+    result = run_under_faults(except: [:power_loss])
+
+    // If a sync failed, and a second fault kept the run from recording that, the next run can't
+    // tell. A run that's still alive has to ask the user to remove the outputs.
+    if main_host().edit_disk(disk => disk.has_lost_writes() and disk.files.has("out/.boot-id")) {
+      expect result.exit_code == 137 or result.stderr.contains("remove them before you run this")
+      for (name, _) in model.outputs(mixed) { remove_file("out/{name}") }
+    }
+
+    expect_to_finish_durably()
+  })
+}
+
+test "after any failure and a new boot, the next run finishes the split" with scenarios {
+  with_input(mixed, () => {
+    _ = run_under_faults(except: [])
+    write_file(boot_id, "second")
+    expect_to_finish_durably()
   })
 }

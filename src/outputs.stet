@@ -9,6 +9,9 @@ pub fn file_names(bins: [Text]) -> List<Text> {
   bins.flat_map(bin => [file_name(bin, 0), file_name(bin, 1)])
 }
 
+// The system accepted some writes, and may have lost them since.
+pub data LostWrites { cause: io.Error }
+
 pub type Outputs { folder: read io.Folder, bins: [Text], sizes: List<[Size; 2]> }
 
 // Creates the files that are missing, and cuts each to its size in `sizes`.
@@ -19,7 +22,7 @@ pub fn Outputs.trim(folder: io.Folder, bins: [Text], take sizes: List<[Size; 2]>
     for mate in 0..2 {
       file = folder.open_to_write(file_name(bin, mate), durable: false)
       file.resize(sizes[index][mate])
-      file.close()
+      close(file)
     }
   }
 
@@ -35,7 +38,7 @@ pub fn Outputs.write(edit self, edit batch: Batch) {
       edit size = @sizes[index][mate]
       if file.size() != size { fail file.error(:changed) }
       file.write_at(size, reads)
-      file.close()
+      close(file)
       size += reads.size
     }
   }
@@ -44,6 +47,14 @@ pub fn Outputs.write(edit self, edit batch: Batch) {
 }
 
 pub fn Outputs.sync(self) {
-  for name in file_names(@bins) { @folder.sync(name) }
+  for name in file_names(@bins) {
+    @folder.sync(name) catch cause { fail LostWrites { cause } }
+  }
+
   @folder.sync()
+}
+
+// A network disk may report a failed write only here.
+fn close(take file: io.File) {
+  file.close() catch cause { fail LostWrites { cause } }
 }

@@ -2,6 +2,7 @@
 import io
 import ./barcodes { Matcher }
 import ./batch { Batch }
+import ./boot
 import ./job { Job, Refusal }
 import ./outputs { Outputs }
 import ./pairs { Position }
@@ -27,20 +28,34 @@ pub fn run(job: Job, folder: io.Folder, batch_bytes: Size) -> Text {
     return folder.read_text(summary_name)
   }
 
-  point = resume.find(folder, bins)
-  if point.position.pairs > 0 {
+  counts = complete_outputs(job, folder, batch_bytes) catch outputs.LostWrites(lost) {
+    fail boot.distrust(folder, lost.cause)
+  }
+
+  if job.description() != description { fail Refusal.input_changed }
+  summary = summarize(bins, counts)
+  folder.save(summary_name, summary)
+  summary
+}
+
+// Returns how many pairs each bin has, once they're all on the disk.
+fn complete_outputs(job: Job, folder: io.Folder, batch_bytes: Size) -> List<Size> {
+  bins = job.bins()
+  trust = boot.trust(folder)
+  point = if trust is :trusted { resume.find(folder, bins) } else { resume.beginning(bins.size) }
+  if trust is :other_boot {
+    Log.line("pairsplit: starting again, since the machine has restarted or is another one")
+  } else if point.position.pairs > 0 {
     Log.line("pairsplit: resuming after pair {point.position.pairs}")
   }
 
   var files = Outputs.trim(folder, bins, point.bins.map(bin => [bin[0].size, bin[1].size]))
+  if trust is not :trusted { boot.record(folder) }
+
   var batch = Batch(point.bins.map(bin => bin[0].mark.rank))
   distribute(job, point.position, batch_bytes, edit batch, edit files)
-  if job.description() != description { fail Refusal.input_changed }
   files.sync()
-
-  summary = summarize(bins, batch)
-  folder.save(summary_name, summary)
-  summary
+  batch.bins.map(bin => bin.pairs)
 }
 
 // Makes sure that any file with one of this job's names is the job's own, and so may be trimmed.
@@ -75,8 +90,8 @@ fn distribute(
   files.write(edit batch)
 }
 
-fn summarize(bins: [Text], batch: Batch) -> Text {
+fn summarize(bins: [Text], counts: [Size]) -> Text {
   var summary = "sample\tpairs\n"
-  for index, bin in batch.bins { summary.add("{bins[index]}\t{bin.pairs}\n") }
+  for index, count in counts { summary.add("{bins[index]}\t{count}\n") }
   summary
 }

@@ -1,0 +1,42 @@
+// Says whether unfinished outputs can be trusted to be damaged only at their ends.
+//
+// They aren't synced until the end, since the kernel keeps what a killed process wrote. A power cut
+// or a failed sync can leave holes anywhere, which no look at the ends would find. So the folder
+// records which boot of the machine holds its writes.
+import io
+
+const record_name = ".boot-id"
+
+fn current_id() -> List<u8> { io.read("/proc/sys/kernel/random/boot_id") }
+
+pub type Trust = trusted | other_boot | unrecorded
+
+pub fn trust(folder: io.Folder) -> Trust {
+  recorded = folder.read(record_name) catch io.Error { reason: :missing, .. } { return :unrecorded }
+  if recorded == current_id() { :trusted } else { :other_boot }
+}
+
+// Call this only once the outputs that weren't trusted have been emptied. It needn't be durable,
+// since it no longer matches after a power cut, whatever is left of it.
+pub fn record(folder: io.Folder) { folder.save(record_name, current_id(), durable: false) }
+
+// Writes may have been lost. `is_known` says whether the next run will be able to tell.
+pub data Distrusted { cause: io.Error, is_known: Bool }
+
+Distrusted is Shown {
+  fn text(self) -> LogLine {
+    if @is_known {
+      "{@cause}. The next run will start from the first pair"
+    } else {
+      "{@cause}. The outputs may be damaged, so remove them before you run this again"
+    }
+  }
+}
+
+pub fn distrust(folder: io.Folder, cause: io.Error) -> Distrusted {
+  folder.remove(record_name, durable: false) catch _ {
+    return Distrusted { cause, is_known: false }
+  }
+
+  Distrusted { cause, is_known: true }
+}
