@@ -16,6 +16,21 @@ pub fn Batch.new(pairs: [Size]) -> Batch {
 pub fn Batch.add(edit self, pair: Pair, destination: Size) {
   require destination < @bins.size
 
+  // Both reads go to the end of that bin, once, with the same pair number and rank.
+  claim @bins.size == old @bins.size
+  claim @bins[destination].pairs == old @bins[destination].pairs + 1
+  claim every mate in 0..2 {
+    @bins[destination].unwritten[mate]
+      == (old @bins)[destination].unwritten[mate] + marks.marked(
+        pair.reads[mate],
+        pair.end.pairs,
+        @bins[destination].pairs,
+        pair.end.offsets[mate],
+      )
+  }
+
+  claim every other in 0..@bins.size { other == destination or @bins[other] == (old @bins)[other] }
+
   edit bin = @bins[destination]
   bin.pairs += 1
   for mate in 0..2 {

@@ -8,8 +8,25 @@ pub data Mark { pair: Size, rank: Size, input_offset: Size }
 
 const label = "split="
 
-// Adds the four lines of a read to `out`, with the mark as the last word of its header.
+// A read's four lines, unchanged but for a mark as the last word of the header.
+pub spec fn marked(original: Read, pair: Int, rank: Int, input_offset: Int) -> [u8] {
+  numbers =
+    signed_decimal(pair) + [','] + signed_decimal(rank) + [','] + signed_decimal(input_offset)
+  original.header
+    + " split=".bytes
+    + numbers
+    + ['\n']
+    + original.bases
+    + ['\n']
+    + original.divider
+    + ['\n']
+    + original.qualities
+    + ['\n']
+}
+
 pub fn add_read(edit out: List<u8>, original: Read, mark: Mark) {
+  claim out == old out + marked(original, mark.pair, mark.rank, mark.input_offset)
+
   out.extend(original.header)
   out.push(' ')
   out.extend(label)

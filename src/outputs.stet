@@ -47,6 +47,10 @@ pub fn Outputs.write(edit self, edit batch: Batch) {
 }
 
 pub fn Outputs.sync(self) {
+  claim if succeeds {
+    every name in file_names(@bins) { io.Folder.sync(_, name) returned _ }
+  }
+
   for name in file_names(@bins) {
     @folder.sync(name) catch cause { fail LostWrites { cause } }
   }

@@ -19,8 +19,7 @@ pub fn beginning(bin_count: Size) -> Point {
   Point { position: Position {}, bins: List.filled(bin_count, [ends.empty, ends.empty]) }
 }
 
-// This only reads the files.
-pub fn find(folder: io.Folder, names: [Text]) -> Point {
+pub fn find(folder: io.Folder, names: [Text]) -> Point uses files.read {
   var latest = names.map(name => [ragged_end(folder, name, 0), ragged_end(folder, name, 1)])
   furthest = latest.map(bin => bin[0].mark.pair).max() else 0
   reached = search.last_passing(furthest, pairs => {
@@ -61,4 +60,36 @@ fn rewind(folder: io.Folder, names: [Text], bins: [Ends], pairs: Size) -> List<E
 fn hold_all(bins: [Ends], pairs: Size) -> Bool {
   bins.all(bin => bin[0].mark.rank == bin[1].mark.rank)
     and bins.sum(bin => i128(bin[0].mark.rank)) == pairs
+}
+
+// Counting is enough. `bin_of` says where each of the first pairs belongs. If no file has more
+// reads than it should, `hold_all` is true exactly when none has fewer.
+pub proof fn counting_finds_any_gap(bins: [Ends], bin_of: [Size]) {
+  require every bin in bin_of { bin < bins.size }
+  require every bin in 0..bins.size {
+    bins[bin][0].mark.rank <= share(bin_of, bin) and bins[bin][1].mark.rank <= share(bin_of, bin)
+  }
+
+  claim hold_all(bins, bin_of.size) == every bin in 0..bins.size {
+    bins[bin][0].mark.rank == share(bin_of, bin) and bins[bin][1].mark.rank == share(bin_of, bin)
+  }
+
+  shortfall(bins, bin_of, bins.size)
+  prove bin_of.count(bin => bin < bins.size) == bin_of.size
+}
+
+spec fn share(bin_of: [Size], bin: Int) -> Int { bin_of.count(other => other == bin) }
+
+// The same for the first `n` bins, by induction.
+proof fn shortfall(bins: [Ends], bin_of: [Size], n: Int) {
+  require 0 <= n <= bins.size
+  require every bin in 0..n { bins[bin][0].mark.rank <= share(bin_of, bin) }
+  claim bins[..n].sum(bin => i128(bin[0].mark.rank)) <= bin_of.count(bin => bin < n)
+  claim (bins[..n].sum(bin => i128(bin[0].mark.rank)) == bin_of.count(bin => bin < n))
+    == every bin in 0..n { bins[bin][0].mark.rank == share(bin_of, bin) }
+
+  if n > 0 {
+    shortfall(bins, bin_of, n - 1)
+    prove bin_of.count(bin => bin < n) == bin_of.count(bin => bin < n - 1) + share(bin_of, n - 1)
+  }
 }

@@ -19,6 +19,13 @@ const lock_wait = 2s
 
 // Does whatever is left of the job, and returns its summary.
 pub fn run(job: Job, folder: io.Folder, batch_bytes: Size) -> Text {
+  // No output is trimmed or written until the folder is locked, and known to be this job's.
+  claim before complete_outputs(_, _, _) { io.Folder.lock returned _ and reserve returned _ }
+
+  // The summary is saved only after the outputs are synced, and they aren't written after that.
+  claim before io.Folder.save(_, name, _) { name != summary_name or Outputs.sync returned _ }
+  claim before io.File.write_at(_, _, _) { Outputs.sync never called }
+
   _lock = folder.lock(wait: lock_wait) catch io.Error { reason: :busy, .. } { fail Refusal.in_use }
   bins = job.bins()
   description = job.description()
