@@ -75,7 +75,6 @@ pub proof fn counting_finds_any_gap(bins: [Ends], bin_of: [Size]) {
   }
 
   shortfall(bins, bin_of, bins.size)
-  prove bin_of.count(bin => bin < bins.size) == bin_of.size
 }
 
 spec fn share(bin_of: [Size], bin: Int) -> Int { bin_of.count(other => other == bin) }
@@ -88,8 +87,5 @@ proof fn shortfall(bins: [Ends], bin_of: [Size], n: Int) {
   claim (bins[..n].sum(bin => i128(bin[0].mark.rank)) == bin_of.count(bin => bin < n))
     == every bin in 0..n { bins[bin][0].mark.rank == share(bin_of, bin) }
 
-  if n > 0 {
-    shortfall(bins, bin_of, n - 1)
-    prove bin_of.count(bin => bin < n) == bin_of.count(bin => bin < n - 1) + share(bin_of, n - 1)
-  }
+  if n > 0 { shortfall(bins, bin_of, n - 1) }
 }
