@@ -15,3 +15,14 @@
 5. Only a few files are open, however many samples I have.
 6. A split is never called finished unless all of it is on the disk.
 7. My other files are never overwritten, and two different splits are never mixed.
+
+## Other rules
+- An N is a mismatch, and so is each base by which a barcode is longer or shorter than the sample's. Two indexes share one allowance. A header with no barcode has an empty one, and R2's barcode is ignored.
+- A sample's name has letters, digits, `_`, `-` and `.`, doesn't begin with `.`, and isn't `unassigned`. A sheet is refused if it's empty, or repeats a barcode or a name, in either letter case.
+- Every sample gets its two files, even if they're empty.
+- The run stops at a malformed read, at mates whose names differ (apart from `/1` and `/2`), or if one input has more reads than the other. Bases and qualities have to be printable ASCII with no spaces.
+- Blank lines between reads, CR LF and a missing last line ending are accepted. The outputs always use LF.
+- A new split refuses a folder that has a file with one of its names. Other files there are left alone.
+- An input counts as the same if its size, its modification time and its first 64 KiB are. So an input that was mended, or copied without its time, needs a new folder.
+- Running a finished split again prints its summary and changes nothing. In an unfinished one, outputs that were removed or cut short are written again.
+- A second run in the same folder waits for 2 seconds, and then gives up.
