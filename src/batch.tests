@@ -1,13 +1,13 @@
-import arrays
 import ./fastq { Read }
 import ./pairs { Position }
 
-fn pair_number(number: Size) -> Pair {
-  reads = arrays.map(["A", "C"], bases => {
-    Read { header: "@a".bytes, bases: bases.bytes, divider: "+".bytes, qualities: "I".bytes }
-  })
+fn with_base(base: Str) -> Read {
+  Read { header: "@a".bytes, bases: base.bytes, divider: "+".bytes, qualities: "I".bytes }
+}
 
-  Pair { reads, end: Position { pairs: number, offsets: [10 * number, 20 * number] } }
+fn pair_number(number: Size) -> Pair {
+  end = Position { pairs: number, offsets: [10 * number, 20 * number] }
+  Pair { reads: [with_base("A"), with_base("C")], end }
 }
 
 test "both reads go to one bin, whose count goes on from batch to batch" {
