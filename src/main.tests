@@ -4,24 +4,22 @@ import server/scenarios {
   CommandResult, check_concurrent, main_host, power_loss, set_disk_fault, read_file, remove_file,
   run_command, start_command, write_file,
 }
-import ./model { Kind, Kinds, mixed }
+import ./model { Kind, Kinds, Style, awkward, mixed }
 
 const command = "samples r1 r2 out"
 const boot_id = "/proc/sys/kernel/random/boot_id"
 
-fn with_input(kinds: [Kind], scene: fn()) {
-  (first, second) = (model.input(kinds, 1), model.input(kinds, 2))
-  files: List<(Str, [u8])> = [
-    ("samples", model.sheet),
-    ("r1", first),
-    ("r2", second),
-    (boot_id, "first"),
-  ]
+fn with_input(kinds: [Kind], scene: fn()) { with_styled_input(kinds, Style {}, scene) }
+
+fn with_styled_input(kinds: [Kind], style: Style, scene: fn()) {
+  (sheet, first, second) =
+    (model.sheet(style), model.input(kinds, 1, style), model.input(kinds, 2, style))
+  files: List<(Str, [u8])> = [("samples", sheet), ("r1", first), ("r2", second), (boot_id, "first")]
   scenarios.run(main, autostart: false, files: files, scene)
 }
 
-fn expect_finished(kinds: [Kind]) {
-  for (name, text) in model.outputs(kinds) { expect read_file("out/{name}") == text }
+fn expect_finished(kinds: [Kind], style: Style = Style {}) {
+  for (name, text) in model.outputs(kinds, style) { expect read_file("out/{name}") == text }
   expect read_file("out/summary.tsv") == model.summary(kinds)
 }
 
@@ -29,12 +27,15 @@ fn expect_refusal(arguments: Str, message: Str) {
   expect run_command(arguments) == CommandResult { exit_code: 1, stderr: "pairsplit: {message}\n" }
 }
 
-test "the files match the model's, whatever the buffer's size" (kinds: Kinds, buffer: u16)
-    with scenarios {
-  with_input(kinds, () => {
+test "the files match the model's, whatever the buffer's size" (
+  kinds: Kinds,
+  style: Style,
+  buffer: u16,
+) with scenarios {
+  with_styled_input(kinds, style, () => {
     expect run_command("{command} --buffer {buffer}")
       == CommandResult { stdout: model.summary(kinds) }
-    expect_finished(kinds)
+    expect_finished(kinds, style)
   })
 }
 
@@ -84,14 +85,15 @@ fn leave_unfinished(name: Str, lost_bytes: Size) {
 }
 
 test "a run goes on from just before the first torn read" with scenarios {
-  with_input(mixed, () => {
+  style = each(Style {}, awkward)
+  with_styled_input(mixed, style, () => {
     leave_unfinished(each("b_R1.fastq", "b_R2.fastq"), each(1, 9, 30))
     expect run_command(command) == CommandResult {
       stdout: model.summary(mixed),
       stderr: "pairsplit: resuming after pair 7\n",
     }
 
-    expect_finished(mixed)
+    expect_finished(mixed, style)
   })
 }
 
@@ -108,26 +110,56 @@ type Operation = Int where 1 <= it <= max_operations
 data KilledRun { operation: Operation, buffer: u8 }
 type Runs = List<KilledRun> where it.size <= 5
 
-test "a kill before any one file operation changes nothing in the result" with scenarios {
-  with_input(mixed, () => {
+fn expect_to_survive_each_kill(style: Style) {
+  with_styled_input(mixed, style, () => {
     operation = each(1..=max_operations)
     was_killed = kill_at(operation, "{command} --buffer 100")
     if operation == 1 { expect was_killed }
     if operation == max_operations { expect not was_killed }  // So no operation was left out.
     expect run_command(command).stdout == model.summary(mixed)
-    expect_finished(mixed)
+    expect_finished(mixed, style)
   })
 }
 
-test "every pair comes out once, however often the run is killed" (kinds: Kinds, runs: Runs)
-    with scenarios {
-  with_input(kinds, () => {
+test "a kill before any one file operation changes nothing in the result" with scenarios {
+  expect_to_survive_each_kill(Style {})
+}
+
+test "nor does it with CR LF, blank lines, two indexes and old marks" with scenarios {
+  expect_to_survive_each_kill(awkward)
+}
+
+test "every pair comes out once, however often the run is killed" (
+  kinds: Kinds,
+  style: Style,
+  runs: Runs,
+) with scenarios {
+  with_styled_input(kinds, style, () => {
     for run in runs {
       _ = kill_at(run.operation, "{command} --buffer {run.buffer}")
     }
 
     expect run_command(command).stdout == model.summary(kinds)
-    expect_finished(kinds)
+    expect_finished(kinds, style)
+  })
+}
+
+test "the unassigned files can be split again, and resumed from any byte" with scenarios {
+  with_input(mixed, () => {
+    expect run_command(command).exit_code == 0
+    write_file("more", "late CCTT\n")
+    again = "more out/unassigned_R1.fastq out/unassigned_R2.fastq again"
+    expect run_command(again).exit_code == 0
+
+    late = "@p6 1:N:0:CCTT split=7,2,157 split=2,1,71\nACG\n+\n@+@\n"
+    remove_file("again/summary.tsv")
+    write_file("again/late_R1.fastq", late[..each(0..late.size)])
+    expect run_command(again) == CommandResult {
+      stdout: "sample\tpairs\nlate\t1\nunassigned\t1\n",
+      stderr: "pairsplit: resuming after pair 1\n",
+    }
+
+    expect read_file("again/late_R1.fastq") == late
   })
 }
 

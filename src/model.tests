@@ -1,7 +1,6 @@
 // Inputs for tests, and a slow, plain model of the files that they should be split into. It calls
 // none of the program's code.
 
-pub const sheet = "a AAAA\nb AACC\nc GGGG\nrare TTTT\n"
 pub const bins: List<Text> = ["a", "b", "c", "rare", "unassigned"]
 
 // Each kind of barcode, and where it should go when one mismatch is allowed.
@@ -18,33 +17,86 @@ pub type Kinds = List<Kind> where it.size <= 24
 
 pub const mixed: List<Kind> = [:c, :a, :b, :tie, :near_a, :a, :far, :b, :a]
 
-fn header(index: Int, kind: Kind, mate: Int) -> Text { "@p{index} {mate}:N:0:{kind.barcode}" }
-
-// Reads vary in length, and their qualities begin as a header or a divider does.
-fn body(index: Int, mate: Int) -> Text {
-  length = (index + mate) % 4
-  "\n{"ACG"[..length]}\n+\n{(if mate == 1 { "@+@" } else { "+@+" })[..length]}\n"
+// The ways in which an input may differ from the plainest FASTQ.
+pub data Style {
+  has_crlf: Bool = false,
+  has_blank_lines: Bool = false,
+  lacks_last_ending: Bool = false,
+  repeats_header: Bool = false,  // after the + of the third line
+  has_two_indexes: Bool = false,
+  has_old_marks: Bool = false,
 }
 
-// `mate` is 1 or 2.
-pub fn input(kinds: [Kind], mate: Int) -> Text {
+pub const awkward = Style {
+  has_crlf: true,
+  has_blank_lines: true,
+  lacks_last_ending: true,
+  repeats_header: true,
+  has_two_indexes: true,
+  has_old_marks: true,
+}
+
+fn spelled(barcode: Str, style: Style) -> Text {
+  if style.has_two_indexes { "{barcode[..2]}+{barcode[2..]}" } else { barcode }
+}
+
+pub fn sheet(style: Style = Style {}) -> Text {
+  samples = [("a", "AAAA"), ("b", "AACC"), ("c", "GGGG"), ("rare", "TTTT")]
+  samples.map(((name, barcode)) => "{name} {spelled(barcode, style)}\n").join("")
+}
+
+// Reads vary in length, and their qualities begin as a header or a divider does.
+fn lines(index: Int, kind: Kind, mate: Int, style: Style) -> List<Text> {
+  var title = "p{index} {mate}:N:0:{spelled(kind.barcode, style)}"
+  if style.has_old_marks { title += " split={2 * index + 2},{index + 1},7" }
+  length = (index + mate) % 4
+  [
+    "@{title}",
+    "ACG"[..length],
+    if style.repeats_header { "+{title}" } else { "+" },
+    (if mate == 1 { "@+@" } else { "+@+" })[..length],
+  ]
+}
+
+// Returns the input as far as the end of its first `pairs` reads. `mate` is 1 or 2.
+pub fn input_up_to(pairs: Int, kinds: [Kind], mate: Int, style: Style) -> Text {
+  ending = if style.has_crlf { "\r\n" } else { "\n" }
   var text = ""
-  for index, kind in kinds { text += header(index, kind, mate) + body(index, mate) }
+  for index, kind in kinds[..pairs] {
+    if style.has_blank_lines { text += ending.repeat((index + mate) % 3) }
+    record = lines(index, kind, mate, style)
+    text += record.join(ending)
+
+    // An empty line needs its ending, or it isn't there.
+    is_bare = style.lacks_last_ending and index == kinds.size - 1 and not record[3].is_empty()
+    if not is_bare { text += ending }
+  }
+
   text
 }
 
+pub fn input(kinds: [Kind], mate: Int, style: Style = Style {}) -> Text {
+  has_blank_end = style.has_blank_lines and not style.lacks_last_ending
+  input_up_to(kinds.size, kinds, mate, style) + if has_blank_end { "\n" } else { "" }
+}
+
 // Returns the name and contents of each finished FASTQ file.
-pub fn outputs(kinds: [Kind]) -> List<(Text, Text)> {
+pub fn outputs(kinds: [Kind], style: Style = Style {}) -> List<(Text, Text)> {
+  outputs_up_to(kinds.size, kinds, style)
+}
+
+pub fn outputs_up_to(pairs: Int, kinds: [Kind], style: Style) -> List<(Text, Text)> {
   var files = List<(Text, Text)>()
   for bin in bins {
     for mate in 1..=2 {
       var text = ""
-      for index, kind in kinds {
+      for index, kind in kinds[..pairs] {
         if kind.bin != bin { continue }
-        so_far = kinds[..index + 1]
-        rank = so_far.count(other => other.bin == bin)
-        text += "{header(index, kind, mate)} split={so_far.size},{rank},{input(so_far, mate).size}"
-        text += body(index, mate)
+        rank = kinds[..index + 1].count(other => other.bin == bin)
+        offset = input_up_to(index + 1, kinds, mate, style).size
+        var record = lines(index, kind, mate, style)
+        record[0] += " split={index + 1},{rank},{offset}"
+        text += record.join("\n") + "\n"
       }
 
       files.push(("{bin}_R{mate}.fastq", text))

@@ -31,6 +31,14 @@ test "a read may be longer than the buffer" {
     == Position { pairs: 2, offsets: [first.size, second.size] }
 }
 
+test "a buffer may end at any byte of a read, even between its CR and LF" {
+  second_read = "\r\n@b\r\nAC\r\n+b\r\nII\r\n"
+  first_size = min_fill_bytes - each(0..=second_read.size)
+  first_read = "@a {"x".repeat(first_size - 10)}\nA\n+\nI\n"
+  ends = positions(first_read + second_read, record("a") + record("b"))
+  expect ends.map(end => end.offsets[0]) == [first_size, first_size + second_read.size]
+}
+
 test "files that don't match are refused" {
   (one, two) = (record("a"), record("a") + record("b"))
   expect positions(one, two) fails BadInput { file: "r1", pair: 2, problem: :missing_read }
