@@ -104,7 +104,8 @@ fn kill_at(operation: Int, arguments: Str) -> Bool {
   killed is not none
 }
 
-const max_operations = 250
+const max_operations = 300
+const midway = 110  // A new run has written some of `mixed` by this operation, and not all.
 
 type Operation = Int where 1 <= it <= max_operations
 data KilledRun { operation: Operation, buffer: u8 }
@@ -204,6 +205,73 @@ test "a split isn't called finished if its inputs grew meanwhile" with scenarios
 
     expect result.stderr == "pairsplit: an input changed while it was being read\n"
     expect read_file("out/summary.tsv") is none
+  })
+}
+
+// Calls `act` just before this file operation of a run, and returns how the run ended.
+fn interrupt_at(operation: Int, act: concurrent fn()) -> CommandResult {
+  (result, acted) = sim.pause_at_file_operation(
+    operation,
+    1m,
+    () => run_command("{command} --buffer 100"),
+    _ => act(),
+  )
+  if operation == max_operations { expect acted is none }  // So no operation was left out.
+  result
+}
+
+type Meddling = remove | empty | shorten | repeat
+
+// Changes an output's size, as another program might, unless all the writing is done.
+fn meddle(path: Str, meddling: Meddling) {
+  if model.outputs(mixed).all(((name, text)) => read_file("out/{name}") == text) { return }
+  text = read_file(path) else return
+  match meddling {
+    :remove => remove_file(path)
+    :empty => write_file(path, "")
+    :shorten => write_file(path, text[..max(text.size - 1, 0)])
+    :repeat => write_file(path, text + text)
+  }
+}
+
+fn expect_to_survive_meddling(path: Str, meddling: Meddling) {
+  result = interrupt_at(each(1..=max_operations), () => meddle(path, meddling))
+  if result.exit_code != 0 {
+    expect result.exit_code == 1 and result.stderr.contains(path)
+    expect read_file("out/summary.tsv") is none
+    expect run_command(command).exit_code == 0
+  }
+
+  expect_finished(mixed)
+}
+
+test "an output that's changed between its writes is written again" with scenarios {
+  with_input(mixed, () => expect_to_survive_meddling("out/a_R1.fastq", each(Meddling.all)))
+}
+
+test "an output that's changed after its last write is written again" with scenarios {
+  with_input(mixed, () => expect_to_survive_meddling("out/c_R2.fastq", each(Meddling.all)))
+}
+
+test "an output that's cut during a recovery is written again" with scenarios {
+  with_input(mixed, () => {
+    leave_unfinished("b_R1.fastq", 1)
+    expect_to_survive_meddling("out/a_R2.fastq", each(Meddling.remove, :empty, :shorten))
+  })
+}
+
+test "reads that another program puts in an output's place aren't overwritten" with scenarios {
+  with_input(mixed, () => {
+    mine = model.input(mixed, 1)
+    result = interrupt_at(midway, () => write_file("out/a_R1.fastq", mine))
+    message = `"out/a_R1.fastq": something else has changed it. Remove it, and run this again`
+    expect result == CommandResult { exit_code: 1, stderr: "pairsplit: {message}\n" }
+    expect_refusal(command, message)
+    expect read_file("out/a_R1.fastq") == mine
+
+    remove_file("out/a_R1.fastq")
+    expect run_command(command).exit_code == 0
+    expect_finished(mixed)
   })
 }
 

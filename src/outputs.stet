@@ -2,6 +2,7 @@
 // ends, so a kill leaves each with the beginning of what it will hold when it's finished.
 import io
 import ./batch { Batch }
+import ./ends
 
 pub fn file_name(bin: Str, mate: Size) -> Text { "{bin}_R{mate + 1}.fastq" }
 
@@ -9,7 +10,7 @@ pub fn file_names(bins: [Text]) -> List<Text> {
   bins.flat_map(bin => [file_name(bin, 0), file_name(bin, 1)])
 }
 
-// The system accepted some writes, and may have lost them since.
+// The system accepted some writes, and it or another program may have undone them since.
 pub data LostWrites { cause: io.Error }
 
 pub type Outputs { folder: read io.Folder, bins: [Text], sizes: List<[Size; 2]> }
@@ -22,6 +23,7 @@ pub fn Outputs.trim(folder: io.Folder, bins: [Text], take sizes: List<[Size; 2]>
     for mate in 0..2 {
       file = folder.open_to_write(file_name(bin, mate), durable: false)
       file.resize(sizes[index][mate])
+      check_no_hole(file, sizes[index][mate])
       close(file)
     }
   }
@@ -36,8 +38,9 @@ pub fn Outputs.write(edit self, edit batch: Batch) {
       if reads.is_empty() { continue }
       file = @folder.open_to_write(file_name(@bins[index], mate), create: false)
       edit size = @sizes[index][mate]
-      if file.size() != size { fail file.error(:changed) }
+      check_size(file, size)
       file.write_at(size, reads)
+      check_no_hole(file, size)
       close(file)
       size += reads.size
     }
@@ -56,6 +59,32 @@ pub fn Outputs.sync(self) {
   }
 
   @folder.sync()
+
+  // This comes last, since the syncs can take minutes.
+  for index, bin in @bins {
+    for mate in 0..2 {
+      check_size(@folder.open(file_name(bin, mate)), @sizes[index][mate])
+    }
+  }
+}
+
+// Fails if something else has cut the file or added to it.
+fn check_size(file: io.File, size: Size) {
+  actual = file.size()
+  if actual == size { return }
+
+  // If it holds someone else's lines, this fails, and so does each run until it's removed.
+  // Otherwise its end may look right to the next run, which mustn't go on from there.
+  _ = ends.last_whole(file, actual)
+  fail LostWrites { cause: file.error(:changed) }
+}
+
+// If something else cut the file just before it was resized or written at `size`, the system has
+// filled the gap with zeros.
+fn check_no_hole(file: io.File, size: Size) {
+  if size > 0 and file.read_exact(size - 1, 1) is not some(['\n']) {
+    fail LostWrites { cause: file.error(:changed) }
+  }
 }
 
 // A network disk may report a failed write only here.
