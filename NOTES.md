@@ -5,6 +5,7 @@
 - **How far off may a barcode be?** One base, unless the user says otherwise.
 - **Does "killed" include a power cut?** It's taken to mean that the process ends. After the machine restarts, unfinished files may be damaged anywhere, and not just at their ends, so that split starts again from the first pair.
 - **What about a failing disk?** A failed sync makes the next run start again too. But if a second fault keeps the run from recording that failure, the next run can't tell, which is the one known exception to rule 6. A run that's still alive then asks the user to remove the outputs. Closing the gap would mean starting again after any kill during the last sync, against rule 4.
+- **What if an input may have changed?** An edit that keeps its size and modification time can't be told from a copy or a `chmod` without reading it all. Rule 7 is put before rule 4 there, so the split starts again from the first pair. This goes by the file's inode and its change time (ctime), so it misses an edit that the disk doesn't date.
 - **What if something else edits an output?** Once a split has begun, its names in the folder are its own. A run notices any change of size until its last sync, but not an edit that keeps the size, and recovery looks only at the ends. Finding those would mean reading every output back.
 - **May the inputs be compressed?** No, since a run resumes by going to a byte offset in each.
 
@@ -25,6 +26,7 @@
 - Blank lines between reads, CR LF and a missing last line ending are accepted. The outputs always use LF.
 - A new split refuses a folder that has a file with one of its names. Other files there are left alone.
 - An input counts as the same if its size, its modification time and its first 64 KiB are. So an input that was mended, or copied without its time, needs a new folder.
+- If such an input has been rewritten, copied or renamed, or its permissions changed, an unfinished split starts again from the first pair. If that happens during a run, the run stops.
 - Running a finished split again prints its summary and changes nothing. In an unfinished one, outputs that were removed or cut short are written again.
 - A run stops if something else removes an output or changes its size. The next one writes that file again if it was removed, refuses it if it ends in lines that aren't a split's, and otherwise starts from the first pair.
 - A second run in the same folder waits for 2 seconds, and then gives up.

@@ -26,7 +26,7 @@ Each header that's written gains a last word, as in `@a 1:N:0:AAAT split=1042,7,
 
 The file that stops earliest may just be a rare sample's, so recovery counts. If the files' last reads from among the first n pairs have ranks that add up to n, in R1 and in R2, then none of those pairs is missing. It searches back from the ends for the largest such n, cuts every file there, and reads on from that pair's offsets. The finished files are the same, byte for byte, as those of a run that was never killed.
 
-No progress is saved anywhere else. `job.txt` says which inputs, samples and mismatches the folder is for. `.boot-id` shows whether the machine has restarted, in which case an unfinished split starts again from the first pair.
+No progress is saved anywhere else. `job.txt` says which inputs, samples and mismatches the folder is for. `.boot-id` shows whether the machine has restarted or an input has been touched, in which case an unfinished split starts again from the first pair.
 
 ## What's proved, and what's tested
 

@@ -2,23 +2,31 @@
 //
 // They aren't synced until the end, since the kernel keeps what a killed process wrote. A power cut
 // or a failed sync can leave holes anywhere, which no look at the ends would find. So the folder
-// records which boot of the machine holds its writes.
+// records which boot of the machine holds its writes. It also records the inputs' stamp, since the
+// ends wouldn't show that earlier reads came from an input that has been changed either.
 import io
 
 const record_name = ".boot-id"
 
-fn current_id() -> List<u8> { io.read("/proc/sys/kernel/random/boot_id") }
+const heading = "pairsplit, in boot "
 
-pub type Trust = trusted | other_boot | unrecorded
+fn current_boot() -> List<u8> {
+  concat([heading, io.read("/proc/sys/kernel/random/boot_id")])
+}
 
-pub fn trust(folder: io.Folder) -> Trust {
+pub type Trust = trusted | other_boot | other_stamp | unrecorded
+
+pub fn trust(folder: io.Folder, stamp: Str) -> Trust {
   recorded = folder.read(record_name) catch io.Error { reason: :missing, .. } { return :unrecorded }
-  if recorded == current_id() { :trusted } else { :other_boot }
+  recorded_stamp = recorded.strip_prefix(current_boot()) else return :other_boot
+  if recorded_stamp == stamp.bytes { :trusted } else { :other_stamp }
 }
 
 // Call this only once the outputs that weren't trusted have been emptied. It needn't be durable,
 // since it no longer matches after a power cut, whatever is left of it.
-pub fn record(folder: io.Folder) { folder.save(record_name, current_id(), durable: false) }
+pub fn record(folder: io.Folder, stamp: Str) {
+  folder.save(record_name, concat([current_boot(), stamp]), durable: false)
+}
 
 // Writes may have been lost. `is_known` says whether the next run will be able to tell.
 pub data Distrusted { cause: io.Error, is_known: Bool }

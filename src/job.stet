@@ -1,4 +1,5 @@
 // What a split is asked to do. These things alone decide what its finished files hold.
+import file_details
 import io
 import xxh
 import ./sheet { Sample }
@@ -44,6 +45,19 @@ pub fn Job.description(self) -> Text {
   for mate, input in @inputs { text.add("R{mate + 1} {fingerprint(input)}\n") }
   text.add("mismatches {@max_mismatches}\n")
   for sample in @samples { text.add("sample {sample.name} {sample.barcode}\n") }
+  text
+}
+
+// Returns a text that changes whenever an input is written or replaced, even if its size and its
+// modification time are kept. It also changes with an input's name or permissions, so it's only a
+// reason to doubt earlier work, and no part of the description.
+pub fn Job.stamp(self) -> Text {
+  var text = ""
+  for mate, input in @inputs {
+    metadata = file_details.metadata_of(input)
+    text.add("R{mate + 1} inode={metadata.inode} changed={metadata.changed}\n")
+  }
+
   text
 }
 

@@ -1,5 +1,7 @@
 // These tests run the real main on a simulated machine.
+import file_details
 import sim
+import system { FileTime }
 import server/scenarios {
   CommandResult, check_concurrent, main_host, power_loss, set_disk_fault, read_file, remove_file,
   run_command, start_command, write_file,
@@ -205,6 +207,76 @@ test "a split isn't called finished if its inputs grew meanwhile" with scenarios
 
     expect result.stderr == "pairsplit: an input changed while it was being read\n"
     expect read_file("out/summary.tsv") is none
+  })
+}
+
+const fixed_time = FileTime.from_seconds(1_000_000_000)
+
+// Writes a file and gives it the same time as always, as `cp -p` or an archive might.
+fn write_with_fixed_time(path: Path, text: Str) {
+  scenarios.wait(1s)
+  write_file(path.display(), text)
+  main_host().edit_disk((edit disk) => with Fs, Disk, FileInfo, FileControl = edit disk {
+    file_details.set_times(path, fixed_time, fixed_time)
+  })
+}
+
+// The inputs differ in one barcode, which comes after the part that job.txt has a hash of.
+const original: List<Kind> = [:c, :a, :b, :a]
+const mended: List<Kind> = [:c, :b, :b, :a]
+const padding = "\n".repeat(70_000)
+
+fn write_first_input(kinds: [Kind]) { write_with_fixed_time("r1", padding + model.input(kinds, 1)) }
+
+fn expect_same_as_new_split() {
+  expect run_command("samples r1 r2 new").exit_code == 0
+  for name in model.outputs([]).map(file => file.0) + ["summary.tsv"] {
+    expect read_file("out/{name}") == read_file("new/{name}")
+  }
+}
+
+test "a split isn't continued if an input was changed far from its start" with scenarios {
+  with_input(original, () => {
+    write_first_input(original)
+    leave_unfinished("a_R1.fastq", 1)
+    before = read_file("out/a_R1.fastq")
+    write_file("r1", padding + model.input(mended, 1))
+    expect_refusal(command, "the folder holds a split of other inputs, samples or mismatches")
+    expect read_file("out/a_R1.fastq") == before
+  })
+}
+
+test "if that input's time was put back, the split starts again" with scenarios {
+  with_input(original, () => {
+    write_first_input(original)
+    leave_unfinished("a_R1.fastq", 1)
+    write_first_input(mended)
+    expect run_command(command) == CommandResult {
+      stdout: model.summary(mended),
+      stderr: "pairsplit: starting again, since an input may have changed\n",
+    }
+
+    expect_same_as_new_split()
+  })
+}
+
+test "nothing is kept from an input that was changed during a run, and then restored"
+    with scenarios {
+  with_input(original, () => {
+    write_first_input(original)
+    result = interrupt_at(each(1..=max_operations), () => {
+      if read_file("out/job.txt") is not none and read_file("out/a_R1.fastq") == "" {
+        write_first_input(mended)
+      }
+    })
+
+    if read_file("r1") != padding + model.input(original, 1) {
+      expect result.stderr == "pairsplit: an input changed while it was being read\n"
+      write_first_input(original)
+    }
+
+    expect run_command(command).stdout == model.summary(original)
+    expect_same_as_new_split()
   })
 }
 

@@ -20,7 +20,7 @@ const lock_wait = 2s
 // Does whatever is left of the job, and returns its summary.
 pub fn run(job: Job, folder: io.Folder, batch_bytes: Size) -> Text {
   // No output is trimmed or written until the folder is locked, and known to be this job's.
-  claim before complete_outputs(_, _, _) { io.Folder.lock returned _ and reserve returned _ }
+  claim before complete_outputs(_, _, _, _) { io.Folder.lock returned _ and reserve returned _ }
 
   // The summary is saved only after the outputs are synced, and they aren't written after that.
   claim before io.Folder.save(_, name, _) { name != summary_name or Outputs.sync returned _ }
@@ -28,6 +28,7 @@ pub fn run(job: Job, folder: io.Folder, batch_bytes: Size) -> Text {
 
   _lock = folder.lock(wait: lock_wait) catch io.Error { reason: :busy, .. } { fail Refusal.in_use }
   bins = job.bins()
+  stamp = job.stamp()
   description = job.description()
   reserve(folder, description, bins)
   if folder.exists(summary_name) {
@@ -35,29 +36,31 @@ pub fn run(job: Job, folder: io.Folder, batch_bytes: Size) -> Text {
     return folder.read_text(summary_name)
   }
 
-  counts = complete_outputs(job, folder, batch_bytes) catch outputs.LostWrites(lost) {
+  counts = complete_outputs(job, stamp, folder, batch_bytes) catch outputs.LostWrites(lost) {
     fail boot.distrust(folder, lost.cause)
   }
 
-  if job.description() != description { fail Refusal.input_changed }
+  if job.description() != description or job.stamp() != stamp { fail Refusal.input_changed }
   summary = summarize(bins, counts)
   folder.save(summary_name, summary)
   summary
 }
 
 // Returns how many pairs each bin has, once they're all on the disk.
-fn complete_outputs(job: Job, folder: io.Folder, batch_bytes: Size) -> List<Size> {
+fn complete_outputs(job: Job, stamp: Str, folder: io.Folder, batch_bytes: Size) -> List<Size> {
   bins = job.bins()
-  trust = boot.trust(folder)
+  trust = boot.trust(folder, stamp)
   point = if trust is :trusted { resume.find(folder, bins) } else { resume.beginning(bins.size) }
   if trust is :other_boot {
     Log.line("pairsplit: starting again, since the machine has restarted or is another one")
+  } else if trust is :other_stamp {
+    Log.line("pairsplit: starting again, since an input may have changed")
   } else if point.position.pairs > 0 {
     Log.line("pairsplit: resuming after pair {point.position.pairs}")
   }
 
   var files = Outputs.trim(folder, bins, point.bins.map(bin => [bin[0].size, bin[1].size]))
-  if trust is not :trusted { boot.record(folder) }
+  if trust is not :trusted { boot.record(folder, stamp) }
 
   var batch = Batch(point.bins.map(bin => bin[0].mark.rank))
   distribute(job, point.position, batch_bytes, edit batch, edit files)
