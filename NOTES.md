@@ -24,7 +24,7 @@
 - Every sample gets its two files, even if they're empty.
 - The run stops at a malformed read, at mates whose names differ (apart from `/1` and `/2`), or if one input has more reads than the other. Bases and qualities have to be printable ASCII with no spaces.
 - Blank lines between reads, CR LF and a missing last line ending are accepted. The outputs always use LF.
-- A new split refuses a folder that has a file with one of its names. Other files there are left alone.
+- A new split refuses a folder that has a file with one of its names, unless that's an earlier split's `.boot-id`. Other files there are left alone.
 - An input counts as the same if its size, its modification time and its first 64 KiB are. So an input that was mended, or copied without its time, needs a new folder.
 - If such an input has been rewritten, copied or renamed, or its permissions changed, an unfinished split starts again from the first pair. If that happens during a run, the run stops.
 - Running a finished split again prints its summary and changes nothing. In an unfinished one, outputs that were removed or cut short are written again.

@@ -6,7 +6,7 @@
 // ends wouldn't show that earlier reads came from an input that has been changed either.
 import io
 
-const record_name = ".boot-id"
+pub const record_name = ".boot-id"
 
 const heading = "pairsplit, in boot "
 
@@ -20,6 +20,12 @@ pub fn trust(folder: io.Folder, stamp: Str) -> Trust {
   recorded = folder.read(record_name) catch io.Error { reason: :missing, .. } { return :unrecorded }
   recorded_stamp = recorded.strip_prefix(current_boot()) else return :other_boot
   if recorded_stamp == stamp.bytes { :trusted } else { :other_stamp }
+}
+
+// Whether some other file has the record's name. One of ours may be left over, since `rm *` misses
+// it.
+pub fn is_name_taken(folder: io.Folder) -> Bool {
+  folder.exists(record_name) and not folder.read(record_name).starts_with(heading)
 }
 
 // Call this only once the outputs that weren't trusted have been emptied. It needn't be durable,

@@ -71,10 +71,22 @@ test "a split that meets a bad read isn't called finished" with scenarios {
 
 test "a file that was in the folder already isn't overwritten" with scenarios {
   with_input(mixed, () => {
-    path = each("out/b_R2.fastq", "out/unassigned_R1.fastq", "out/summary.tsv")
+    path = each("out/b_R2.fastq", "out/unassigned_R1.fastq", "out/summary.tsv", "out/.boot-id")
     write_file(path, "mine")
     expect_refusal(command, "\"{path}\": it already exists")
     expect read_file(path) == "mine"
+  })
+}
+
+test "a folder that `rm *` has cleared can be used again" with scenarios {
+  with_input(mixed, () => {
+    expect run_command("{command} -m 0").exit_code == 0
+    for name in model.outputs([]).map(file => file.0) + ["job.txt", "summary.tsv"] {
+      remove_file("out/{name}")
+    }
+
+    expect run_command(command) == CommandResult { stdout: model.summary(mixed) }
+    expect_finished(mixed)
   })
 }
 
@@ -115,12 +127,15 @@ type Runs = List<KilledRun> where it.size <= 5
 
 fn expect_to_survive_each_kill(style: Style) {
   with_styled_input(mixed, style, () => {
+    others = ["out/a.fastq", "out/z_R1.fastq", "out/a_R1.fastq.tmp", "out/job.txt.tmp"]
+    for path in others { write_file(path, "mine") }
     operation = each(1..=max_operations)
     was_killed = kill_at(operation, "{command} --buffer 100")
     if operation == 1 { expect was_killed }
     if operation == max_operations { expect not was_killed }  // So no operation was left out.
     expect run_command(command).stdout == model.summary(mixed)
     expect_finished(mixed, style)
+    expect others.all(path => read_file(path) == "mine")
   })
 }
 

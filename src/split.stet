@@ -80,6 +80,7 @@ fn reserve(folder: io.Folder, description: Str, bins: [Text]) {
     if folder.exists(name) { fail folder.error(name, :exists) }
   }
 
+  if boot.is_name_taken(folder) { fail folder.error(boot.record_name, :exists) }
   folder.save(job_name, description)
 }
 
