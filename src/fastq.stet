@@ -3,6 +3,19 @@
 // The lines of a read, without their line endings.
 pub data Read { header: [u8], bases: [u8], divider: [u8], qualities: [u8] }
 
+// What recovery needs of a read: it has just four lines, and only the first can both begin with @
+// and have a space.
+pub spec fn Read.is_well_formed(self) -> Bool {
+  @header.starts_with("@")
+    and not @header.has('\n')
+    and not @bases.has(' ')
+    and not @bases.has('\n')
+    and @divider.starts_with("+")
+    and not @divider.has('\n')
+    and not @qualities.has(' ')
+    and not @qualities.has('\n')
+}
+
 pub table Problem | message: LogLine {
   bad_header      | "expected a header that begins with @"
   compressed      | "the file is compressed, and has to be unpacked first"
@@ -19,6 +32,10 @@ const blanks = ascii_set(" \t")
 // Returns the first read in `bytes` and the offset at which it ends, or none if `bytes` don't hold
 // a whole one. `is_all` says that no more bytes will come.
 pub fn parse(bytes: [u8], is_all: Bool) -> (Read, Size)? {
+  claim if succeeds and result is some((found, end)) {
+    found.is_well_formed() and 0 < end <= bytes.size
+  }
+
   var at: Size = bytes.skip(0, line_endings)
   if at == bytes.size { return none }
   if bytes[at] != '@' {
@@ -48,6 +65,8 @@ fn next_line(bytes: [u8], edit at: Size, is_all: Bool) -> [u8]? {
 
 // This has no early exit, so that it's vectorized.
 simd fn is_visible(line: [u8]) -> Bool {
+  claim result == every byte in line { '!' <= byte <= '~' }
+
   var invisible: u8 = 0
   for byte in line { invisible |= u8(byte < '!') | u8(byte > '~') }
   invisible == 0

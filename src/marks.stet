@@ -8,13 +8,17 @@ pub data Mark { pair: Size, rank: Size, input_offset: Size }
 
 const label = "split="
 
-// A read's four lines, unchanged but for a mark as the last word of the header.
-pub spec fn marked(original: Read, pair: Int, rank: Int, input_offset: Int) -> [u8] {
+// What a mark adds to the end of a header.
+pub spec fn spelled(pair: Int, rank: Int, input_offset: Int) -> [u8] {
   numbers =
     signed_decimal(pair) + [','] + signed_decimal(rank) + [','] + signed_decimal(input_offset)
+  " split=".bytes + numbers
+}
+
+// A read's four lines, unchanged but for a mark as the last word of the header.
+pub spec fn marked(original: Read, pair: Int, rank: Int, input_offset: Int) -> [u8] {
   original.header
-    + " split=".bytes
-    + numbers
+    + spelled(pair, rank, input_offset)
     + ['\n']
     + original.bases
     + ['\n']
@@ -45,6 +49,16 @@ pub fn add_read(edit out: List<u8>, original: Read, mark: Mark) {
 // Returns the mark in a line of output, or none if the line isn't a header. Bases and qualities can
 // begin with @ too, but `fastq.parse` has made sure that they have no space.
 pub fn parse(line: [u8]) -> Mark? {
+  // The mark that was written is read back, whatever the header had in it already.
+  claim every mark: Mark {
+    if line.starts_with("@") and line.ends_with(spelled(mark.pair, mark.rank, mark.input_offset)) {
+      result == mark
+    }
+  }
+
+  // None of a well-formed read's other lines is taken for a header.
+  claim if result is not none { line.starts_with("@") and line.has(' ') }
+
   if not line.starts_with("@") { return none }
   last_word = try line.cut_last(' ').1
   (pair, some(rest)) = (try last_word.strip_prefix(label)).cut(',') else return none

@@ -33,6 +33,11 @@ fn Search.narrow(edit self, passed: Bool) {
 
 // Searches from 0 to `high`. 0 is taken to pass, and isn't tried.
 pub fn last_passing<E>(high: Size, passes: fn(Size) -> Bool fails E) -> Size {
+  // The answer passes, and the next number doesn't.
+  claim if succeeds { result <= high }
+  claim if succeeds and result > 0 { passes(result) returns true }
+  claim if succeeds and result < high { passes(result + 1) returns false }
+
   var search = Search { low: 0, high, stride: 0 }
   while search.low < search.high { search.narrow(passes(search.guess())) }
   search.low
