@@ -1,5 +1,9 @@
 // Examines the end of an output file, which a kill may have cut anywhere.
+part proofs/ends
+
 import io
+import ./fastq { Read }
+import ./plan { Plan, text_grows }
 import ./marks { Mark }
 import ./search
 
@@ -17,11 +21,65 @@ Damaged is Shown {
   }
 }
 
+// For claims: one of a plan's files, of which only the first `size` bytes have been written.
+pub spec data Output { plan: Plan, bin: Int, mate: Int, size: Size } where 0 <= mate < 2
+
+pub spec fn Output.is_sound(self) -> Bool {
+  @plan.is_well_formed() and @size <= @plan.text(@bin, @mate, @plan.pairs.size).size
+}
+
+pub spec fn Output.contents(self) -> [u8] {
+  require @is_sound()
+
+  @plan.text(@bin, @mate, @plan.pairs.size)[..@size]
+}
+
+// Whether that's what the file with this name has held whenever it was read.
+pub spec fn Output.is_read_from(self, name: Str) -> Bool {
+  @is_sound() and io.holds(name, @contents())
+}
+
+// The end of the last read that's within `limit` bytes, and is from the first `n` pairs.
+pub spec fn Output.last_end(self, limit: Size, n: Int) -> End {
+  decreases n
+  claim result.size <= limit and result.mark.pair <= min(max(n, 0), @plan.pairs.size)
+  claim result.size == @plan.text(@bin, @mate, result.mark.pair).size
+  claim result.mark.rank == @plan.share(@bin, result.mark.pair)
+  claim if result.mark.pair == 0 {
+    result == empty
+  } else {
+    @plan.bin_of[result.mark.pair - 1] == @bin
+      and result.mark.input_offset == @plan.pairs[result.mark.pair - 1].end.offsets[@mate]
+  }
+
+  if n <= 0 { return empty }
+  if n > @plan.pairs.size or @plan.bin_of[n - 1] != @bin { return @last_end(limit, n - 1) }
+  size = @plan.text(@bin, @mate, n).size
+  if size > limit { return @last_end(limit, n - 1) }
+  input_offset = @plan.pairs[n - 1].end.offsets[@mate]
+  End { size, mark: Mark { pair: n, rank: @plan.share(@bin, n), input_offset } }
+}
+
 const lines_per_read = 4
 const first_window_bytes = 1024
 
 // Returns the end of the last whole read in the file's first `limit` bytes.
 pub fn last_whole(file: io.File, limit: Size) -> End {
+  claim never uses files except [files.read]
+
+  // Wherever a kill has cut the file, the right read is found, and the file isn't called damaged.
+  claim every output: Output {
+    if output.is_read_from(file.name) and limit <= output.size {
+      fails io.Error or (succeeds and result == output.last_end(limit, output.plan.pairs.size))
+    }
+  }
+
+  prove every output: Output {
+    if output.is_sound() and limit <= output.size { output.ending(limit).is_right() }
+  } by {
+    ending_is_right(output, limit)
+  }
+
   var window = first_window_bytes
   loop {
     start = max(limit - window, 0)
@@ -36,12 +94,35 @@ data NoHeader {}
 
 // `bytes` are at offset `start` in their file. Returns none if it takes earlier bytes to tell.
 fn last_in_window(bytes: [u8], start: Size) -> End? {
+  claim every ending: Ending {
+    if ending.has_window(bytes, start) {
+      succeeds and (result == ending.end or (result is none and start > 0))
+    }
+  }
+
   // These are the offsets at which the last whole lines end, the latest first.
   var line_ends = List<Size>(), rest = bytes[..line_start(bytes)]
   while not rest.is_empty() {
+    invariant rest.size <= bytes.size and rest == bytes[..rest.size]
+    invariant every ending: Ending {
+      if ending.has_window(bytes, start) {
+        ((start > 0 and rest.is_empty())
+            or start + rest.size == lines_end(ending.text, line_ends.size))
+          and line_ends.size <= ending.torn + (if ending.end.size == 0 { 0 } else { 3 })
+          and every later, at in line_ends { start + at == lines_end(ending.text, later) }
+      }
+    }
+
     line_ends.push(rest.size)
     begin = line_start(rest[..rest.size - 1])
     if begin == 0 and start > 0 { return none }
+    prove every ending: Ending {
+      if ending.has_window(bytes, start) {
+        start + begin == lines_end(ending.text, line_ends.size)
+          and rest[begin..rest.size - 1] == line_from_end(ending.text, line_ends.size - 1)
+      }
+    }
+
     if line_ends.size >= lines_per_read {
       if marks.parse(rest[begin..rest.size - 1]) is some(mark) {
         return End { size: start + line_ends[line_ends.size - lines_per_read], mark }

@@ -28,6 +28,16 @@ pub spec fn marked(original: Read, pair: Int, rank: Int, input_offset: Int) -> [
     + ['\n']
 }
 
+pub proof fn has_four_lines(original: Read, pair: Size, rank: Size, input_offset: Size) {
+  require original.is_well_formed()
+  claim not spelled(pair, rank, input_offset).has('\n')
+  claim marked(original, pair, rank, input_offset).count(byte => byte == '\n') == 4
+
+  number_reads_back(pair, 0)
+  number_reads_back(rank, 0)
+  number_reads_back(input_offset, 0)
+}
+
 pub fn add_read(edit out: List<u8>, original: Read, mark: Mark) {
   claim out == old out + marked(original, mark.pair, mark.rank, mark.input_offset)
 
@@ -46,18 +56,22 @@ pub fn add_read(edit out: List<u8>, original: Read, mark: Mark) {
   }
 }
 
+pub spec fn is_header_with(line: [u8], mark: Mark) -> Bool {
+  line.starts_with("@") and line.ends_with(spelled(mark.pair, mark.rank, mark.input_offset))
+}
+
+pub spec fn may_be_header(line: [u8]) -> Bool { line.starts_with("@") and line.has(' ') }
+
 // Returns the mark in a line of output, or none if the line isn't a header. Bases and qualities can
 // begin with @ too, but `fastq.parse` has made sure that they have no space.
 pub fn parse(line: [u8]) -> Mark? {
   // The mark that was written is read back, whatever the header had in it already.
   claim every mark: Mark {
-    if line.starts_with("@") and line.ends_with(spelled(mark.pair, mark.rank, mark.input_offset)) {
-      result == mark
-    }
+    if is_header_with(line, mark) { result == mark }
   }
 
   // None of a well-formed read's other lines is taken for a header.
-  claim if result is not none { line.starts_with("@") and line.has(' ') }
+  claim if result is not none { may_be_header(line) }
 
   if not line.starts_with("@") { return none }
   last_word = try line.cut_last(' ').1
