@@ -5,7 +5,7 @@ import io
 import ./fastq { Read }
 import ./plan { Plan, text_grows }
 import ./marks { Mark }
-import ./search
+import ./search { Search }
 
 // A place just after a whole read: its offset in the file, and that read's mark.
 pub data End { size: Size, mark: Mark }
@@ -144,8 +144,35 @@ fn line_start(bytes: [u8]) -> Size { bytes.find_last('\n').map(at => at + 1) els
 // Returns the end of the last read, up to `end`, that belongs to pair number `pair` or an earlier
 // one.
 pub fn rewind(file: io.File, end: End, pair: Size) -> End {
-  last_whole(
-    file,
-    search.last_passing(end.size, limit => last_whole(file, limit).mark.pair <= pair),
-  )
+  claim never uses files except [files.read]
+  claim every output: Output {
+    if output.is_read_from(file.name)
+        and end == output.last_end(output.size, max(end.mark.pair, pair)) {
+      fails io.Error or (succeeds and result == output.last_end(output.size, pair))
+    }
+  }
+
+  var search = Search(end.size)
+  while search.guess() is some(limit) {
+    invariant search.high <= end.size
+    invariant every output: Output {
+      if output.is_read_from(file.name) and end.size <= output.size {
+        (search.low == 0 or output.last_pair(search.low) <= pair)
+          and (search.high == end.size or output.last_pair(search.high + 1) > pair)
+      }
+    }
+
+    search.narrow(last_whole(file, limit).mark.pair <= pair)
+  }
+
+  prove every output: Output {
+    if output.is_read_from(file.name)
+        and end == output.last_end(output.size, max(end.mark.pair, pair)) {
+      output.last_end(search.low, output.plan.pairs.size) == output.last_end(output.size, pair)
+    }
+  } by {
+    boundary_is_last(output, end, search.low, pair)
+  }
+
+  last_whole(file, search.low)
 }

@@ -7,7 +7,7 @@ import io
 import ./ends { End }
 import ./outputs
 import ./pairs { Position }
-import ./search
+import ./search { Search }
 
 // The ends of a bin's two files.
 pub type Ends = [End; 2]
@@ -21,14 +21,17 @@ pub fn beginning(bin_count: Size) -> Point {
 
 pub fn find(folder: io.Folder, names: [Text]) -> Point uses files.read {
   var latest = names.map(name => [ragged_end(folder, name, 0), ragged_end(folder, name, 1)])
-  furthest = latest.map(bin => bin[0].mark.pair).max() else 0
-  reached = search.last_passing(furthest, pairs => {
+  var search = Search(latest.map(bin => bin[0].mark.pair).max() else 0)
+  while search.guess() is some(pairs) {
     rewound = rewind(folder, names, latest, pairs)
-    if hold_all(rewound, pairs) { return true }
-    latest = rewound  // The later guesses are all lower, so they can start from here.
-    false
-  })
+    passed = hold_all(rewound, pairs)
 
+    // The later guesses are all lower, so they can start from here.
+    if not passed { latest = rewound }
+    search.narrow(passed)
+  }
+
+  reached = search.low
   bins = rewind(folder, names, latest, reached)
   last = bins.max_by(bin => bin[0].mark.pair) else return beginning(names.size)
   offsets = [last[0].mark.input_offset, last[1].mark.input_offset]

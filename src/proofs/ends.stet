@@ -204,3 +204,55 @@ pub proof fn holds_all_or_fewer(output: Output, limit: Size, n: Int) {
 
   if n > 0 { holds_all_or_fewer(output, limit, n - 1) }
 }
+
+// No read that fits comes between the last end and pair `n`.
+pub proof fn last_end_stays(output: Output, limit: Size, fewer: Int, n: Int) {
+  require output.last_end(limit, n).mark.pair <= fewer <= n
+  decreases n
+  claim output.last_end(limit, fewer) == output.last_end(limit, n)
+
+  if fewer < n { last_end_stays(output, limit, fewer, n - 1) }
+}
+
+proof fn fitting_read_is_reached(output: Output, limit: Size, pair: Int, n: Int) {
+  require 1 <= pair <= min(n, output.plan.pairs.size), output.plan.bin_of[pair - 1] == output.bin
+  require output.plan.text(output.bin, output.mate, pair).size <= limit
+  decreases n
+  claim output.last_end(limit, n).mark.pair >= pair
+
+  if pair < n { fitting_read_is_reached(output, limit, pair, n - 1) }
+}
+
+spec fn Output.last_pair(self, limit: Size) -> Int { @last_end(limit, @plan.pairs.size).mark.pair }
+
+// If the last read within `limit` is early enough, and one more byte brings in a later pair's or
+// is past `top`, then it's the last that's early enough.
+proof fn boundary_is_last(output: Output, top: End, limit: Size, pair: Size) {
+  spec total = output.plan.pairs.size
+
+  require top == output.last_end(output.size, max(top.mark.pair, pair)), limit <= top.size
+  require limit == 0 or output.last_pair(limit) <= pair
+  require limit == top.size or output.last_pair(limit + 1) > pair
+
+  claim output.last_end(limit, total) == output.last_end(output.size, pair)
+
+  (plan, bin, mate) = (output.plan, output.bin, output.mate)
+  found = output.last_end(limit, total).mark.pair
+  wanted = output.last_end(output.size, pair).mark.pair
+  if found > 0 {
+    prove limit > 0
+    fitting_read_is_reached(output, output.size, found, pair)
+  }
+
+  if wanted > 0 {
+    if limit == top.size {
+      fitting_read_is_reached(output, output.size, wanted, max(top.mark.pair, pair))
+      text_grows(plan, bin, mate, wanted, top.mark.pair)
+    } else {
+      next = output.last_end(limit + 1, total).mark.pair
+      text_grows(plan, bin, mate, wanted, next - 1)
+    }
+
+    fitting_read_is_reached(output, limit, wanted, total)
+  }
+}
