@@ -60,6 +60,11 @@ pub spec fn Output.last_end(self, limit: Size, n: Int) -> End {
   End { size, mark: Mark { pair: n, rank: @plan.share(@bin, n), input_offset } }
 }
 
+// Whether no read from the first `pair` pairs comes after `end`.
+pub spec fn Output.can_rewind(self, end: End, pair: Int) -> Bool {
+  end == @last_end(@size, max(end.mark.pair, pair))
+}
+
 const lines_per_read = 4
 const first_window_bytes = 1024
 
@@ -146,8 +151,7 @@ fn line_start(bytes: [u8]) -> Size { bytes.find_last('\n').map(at => at + 1) els
 pub fn rewind(file: io.File, end: End, pair: Size) -> End {
   claim never uses files except [files.read]
   claim every output: Output {
-    if output.is_read_from(file.name)
-        and end == output.last_end(output.size, max(end.mark.pair, pair)) {
+    if output.is_read_from(file.name) and output.can_rewind(end, pair) {
       fails io.Error or (succeeds and result == output.last_end(output.size, pair))
     }
   }
@@ -166,8 +170,7 @@ pub fn rewind(file: io.File, end: End, pair: Size) -> End {
   }
 
   prove every output: Output {
-    if output.is_read_from(file.name)
-        and end == output.last_end(output.size, max(end.mark.pair, pair)) {
+    if output.is_read_from(file.name) and output.can_rewind(end, pair) {
       output.last_end(search.low, output.plan.pairs.size) == output.last_end(output.size, pair)
     }
   } by {

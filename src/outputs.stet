@@ -4,7 +4,15 @@ import io
 import ./batch { Batch }
 import ./ends
 
-pub fn file_name(bin: Str, mate: Size) -> Text { "{bin}_R{mate + 1}.fastq" }
+pub spec fn name_for(bin: [u8], mate: Int) -> [u8] {
+  bin + if mate == 0 { "_R1.fastq".bytes } else { "_R2.fastq".bytes }
+}
+
+pub fn file_name(bin: Str, mate: Size) -> Text {
+  claim if mate < 2 { result == name_for(bin, mate) }
+
+  "{bin}_R{mate + 1}.fastq"
+}
 
 pub fn file_names(bins: [Text]) -> List<Text> {
   bins.flat_map(bin => [file_name(bin, 0), file_name(bin, 1)])

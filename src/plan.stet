@@ -4,7 +4,7 @@ import ./pairs { Pair }
 
 // All the pairs of an input, in order, and the bin that each belongs in.
 pub spec data Plan { pairs: List<Pair>, bin_of: List<Size> }
-  where pairs.size == bin_of.size and pairs.size <= 1 << 56
+  where pairs.size == bin_of.size and pairs.size <= Size.max_items()
 
 // How many of the first `n` pairs belong in this bin.
 pub spec fn Plan.share(self, bin: Int, n: Int) -> Int {

@@ -3,10 +3,13 @@
 // A file's last pair doesn't show how far it has got, since a rare sample may have had no pair for
 // hours. Counting does. Each mark says how many reads its file has up to there, and no pair is in
 // two bins. So if the bins hold n pairs from among the first n, they hold them all.
+part proofs/resume
+
 import io
-import ./ends { End }
+import ./ends { End, Output }
 import ./outputs
 import ./pairs { Position }
+import ./plan { Plan, text_grows }
 import ./search { Search }
 
 // The ends of a bin's two files.
@@ -15,31 +18,166 @@ pub type Ends = [End; 2]
 // Where to go on reading, and where each bin's files have to end for that.
 pub data Point { position: Position, bins: List<Ends> }
 
+// Whether this is the place just after some of the plan's pairs, in the inputs and in every output.
+pub spec fn Point.fits(self, plan: Plan) -> Bool {
+  n = @position.pairs
+  n <= plan.pairs.size and every mate in 0..2 {
+    @position.offsets[mate] == (if n == 0 { 0 } else { plan.pairs[n - 1].end.offsets[mate] })
+      and every bin, ends in @bins {
+        ends[mate].size == plan.text(bin, mate, n).size
+          and ends[mate].mark.rank == plan.share(bin, n)
+      }
+  }
+}
+
+// For claims: what kills can leave, which is any number of the first bytes of each file.
+pub spec data Remains { plan: Plan, sizes: List<[Size; 2]> }
+
+spec fn Remains.output(self, bin: Int, mate: Int) -> Output {
+  require 0 <= bin < @sizes.size, 0 <= mate < 2
+
+  Output { plan: @plan, bin, mate, size: @sizes[bin][mate] }
+}
+
+spec fn Remains.has_bins(self, count: Int) -> Bool {
+  @sizes.size == count and every bin in @plan.bin_of { bin < count }
+}
+
+// Whether that's what the folder has held whenever it was read.
+spec fn Remains.are_in(self, names: [Text]) -> Bool {
+  @has_bins(names.size) and every bin, name in names {
+    every mate in 0..2 { is_in(@output(bin, mate), outputs.name_for(name, mate)) }
+  }
+}
+
+// A file that's missing counts as an empty one.
+spec fn is_in(output: Output, name: [u8]) -> Bool {
+  output.is_sound()
+    and (every io.Folder.open(_, path) returned file {
+      path != name or output.is_read_from(file.name)
+    })
+    and every io.Folder.open(_, path) failed error {
+      path != name or error.reason is not :missing or output.size == 0
+    }
+}
+
+// Whether each of the first `n` pairs is whole in both of its files.
+spec fn Remains.have(self, n: Int) -> Bool {
+  0 <= n <= @plan.pairs.size and every bin, sizes in @sizes {
+    every mate in 0..2 { @plan.text(bin, mate, n).size <= sizes[mate] }
+  }
+}
+
 pub fn beginning(bin_count: Size) -> Point {
+  claim result.bins.size == bin_count and result.position.pairs == 0
+  claim every plan: Plan { result.fits(plan) }
+
   Point { position: Position {}, bins: List.filled(bin_count, [ends.empty, ends.empty]) }
 }
 
 pub fn find(folder: io.Folder, names: [Text]) -> Point uses files.read {
-  var latest = names.map(name => [ragged_end(folder, name, 0), ragged_end(folder, name, 1)])
+  claim if succeeds { result.bins.size == names.size }
+
+  // Every pair before the point is in the files, and the next one isn't.
+  claim every remains: Remains {
+    if remains.are_in(names) {
+      fails io.Error
+        or (succeeds
+          and result.fits(remains.plan)
+          and remains.have(result.position.pairs)
+          and not remains.have(result.position.pairs + 1))
+    }
+  }
+
+  var latest = ragged_ends(folder, names)
   var search = Search(latest.map(bin => bin[0].mark.pair).max() else 0)
+  prove every remains: Remains {
+    if remains.are_in(names) { remains.end_between(search.low, search.high, latest) }
+  } by {
+    furthest_is_bound(remains, latest, search.high)
+  }
+
   while search.guess() is some(pairs) {
+    invariant latest.size == names.size
+    invariant every remains: Remains {
+      if remains.are_in(names) { remains.end_between(search.low, search.high, latest) }
+    }
+
     rewound = rewind(folder, names, latest, pairs)
     passed = hold_all(rewound, pairs)
+    prove every remains: Remains {
+      if remains.are_in(names) {
+        if passed {
+          remains.end_between(pairs, search.high, latest)
+        } else {
+          remains.end_between(search.low, pairs - 1, rewound)
+        }
+      }
+    } by {
+      guess_narrows(remains, search, latest, pairs, rewound)
+    }
 
     // The later guesses are all lower, so they can start from here.
     if not passed { latest = rewound }
     search.narrow(passed)
   }
 
-  reached = search.low
-  bins = rewind(folder, names, latest, reached)
-  last = bins.max_by(bin => bin[0].mark.pair) else return beginning(names.size)
-  offsets = [last[0].mark.input_offset, last[1].mark.input_offset]
-  Point { position: Position { pairs: reached, offsets }, bins }
+  point_after(search.low, rewind(folder, names, latest, search.low))
 }
 
-fn ragged_end(folder: io.Folder, name: Str, mate: Size) -> End {
-  file = folder.open(outputs.file_name(name, mate)) catch io.Error { reason: :missing, .. } {
+// `bins` have been rewound to the first `pairs` pairs, and hold them all.
+fn point_after(pairs: Size, take bins: List<Ends>) -> Point {
+  claim result.bins.size == bins.size
+  claim every remains: Remains {
+    if remains.has_bins(bins.size) and remains.end_at(bins, pairs) and remains.have(pairs) {
+      result.fits(remains.plan) and result.position.pairs == pairs
+    }
+  }
+
+  last = bins.max_by(bin => bin[0].mark.pair) else return beginning(0)
+  offsets = [last[0].mark.input_offset, last[1].mark.input_offset]
+  prove every remains: Remains {
+    if remains.has_bins(bins.size) and remains.end_at(bins, pairs) and remains.have(pairs) {
+      Point { position: Position { pairs, offsets }, bins }.fits(remains.plan)
+    }
+  } by {
+    point_fits(remains, bins, pairs, last)
+  }
+
+  Point { position: Position { pairs, offsets }, bins }
+}
+
+fn ragged_ends(folder: io.Folder, names: [Text]) -> List<Ends> {
+  claim if succeeds { result.size == names.size }
+  claim every remains: Remains {
+    if remains.are_in(names) {
+      fails io.Error or (succeeds and remains.end_at(result, remains.plan.pairs.size))
+    }
+  }
+
+  var bins = List<Ends>()
+  for index in 0..names.size {
+    invariant bins.size == index
+    invariant every remains: Remains {
+      if remains.are_in(names) { remains.end_at(bins, remains.plan.pairs.size) }
+    }
+
+    bins.push([ragged_end(folder, names, index, 0), ragged_end(folder, names, index, 1)])
+  }
+
+  bins
+}
+
+fn ragged_end(folder: io.Folder, names: [Text], bin: Size, mate: Size) -> End {
+  require bin < names.size, mate < 2
+  claim every remains: Remains {
+    if remains.are_in(names) {
+      fails io.Error
+        or (succeeds and result == remains.last_end(bin, mate, remains.plan.pairs.size))
+    }
+  }
+
+  file = folder.open(outputs.file_name(names[bin], mate)) catch io.Error { reason: :missing, .. } {
     return ends.empty
   }
 
@@ -48,47 +186,54 @@ fn ragged_end(folder: io.Folder, name: Str, mate: Size) -> End {
 
 // Returns where the files would end without the reads that come after the first `pairs` pairs.
 fn rewind(folder: io.Folder, names: [Text], bins: [Ends], pairs: Size) -> List<Ends> {
-  var rewound = copy bins
-  for index, name in names {
-    for mate, edit end in rewound[index] {
-      if end.mark.pair <= pairs { continue }
-      end = ends.rewind(folder.open(outputs.file_name(name, mate)), end, pairs)
+  require bins.size == names.size
+  claim if succeeds { result.size == names.size }
+  claim every remains: Remains {
+    if remains.are_in(names) and remains.can_rewind(bins, pairs) {
+      fails io.Error or (succeeds and remains.end_at(result, pairs))
     }
   }
 
+  var rewound = List<Ends>()
+  for index in 0..names.size {
+    invariant rewound.size == index
+    invariant every remains: Remains {
+      if remains.are_in(names) and remains.can_rewind(bins, pairs) {
+        remains.end_at(rewound, pairs)
+      }
+    }
+
+    [first, second] = bins[index]
+    rewound.push([
+      rewind_file(folder, names, index, 0, first, pairs),
+      rewind_file(folder, names, index, 1, second, pairs),
+    ])
+  }
+
   rewound
+}
+
+fn rewind_file(
+  folder: io.Folder,
+  names: [Text],
+  bin: Size,
+  mate: Size,
+  end: End,
+  pairs: Size,
+) -> End {
+  require bin < names.size, mate < 2
+  claim every remains: Remains {
+    if remains.are_in(names) and remains.output(bin, mate).can_rewind(end, pairs) {
+      fails io.Error or (succeeds and result == remains.last_end(bin, mate, pairs))
+    }
+  }
+
+  if end.mark.pair <= pairs { return end }
+  ends.rewind(folder.open(outputs.file_name(names[bin], mate)), end, pairs)
 }
 
 // Whether files that were rewound to the first `pairs` pairs hold both reads of each of them.
 fn hold_all(bins: [Ends], pairs: Size) -> Bool {
   bins.all(bin => bin[0].mark.rank == bin[1].mark.rank)
     and bins.sum(bin => i128(bin[0].mark.rank)) == pairs
-}
-
-// Counting is enough. `bin_of` says where each of the first pairs belongs. If no file has more
-// reads than it should, `hold_all` is true exactly when none has fewer.
-pub proof fn counting_finds_any_gap(bins: [Ends], bin_of: [Size]) {
-  require every bin in bin_of { bin < bins.size }
-  require every bin in 0..bins.size {
-    bins[bin][0].mark.rank <= share(bin_of, bin) and bins[bin][1].mark.rank <= share(bin_of, bin)
-  }
-
-  claim hold_all(bins, bin_of.size) == every bin in 0..bins.size {
-    bins[bin][0].mark.rank == share(bin_of, bin) and bins[bin][1].mark.rank == share(bin_of, bin)
-  }
-
-  shortfall(bins, bin_of, bins.size)
-}
-
-spec fn share(bin_of: [Size], bin: Int) -> Int { bin_of.count(other => other == bin) }
-
-// The same for the first `n` bins, by induction.
-proof fn shortfall(bins: [Ends], bin_of: [Size], n: Int) {
-  require 0 <= n <= bins.size
-  require every bin in 0..n { bins[bin][0].mark.rank <= share(bin_of, bin) }
-  claim bins[..n].sum(bin => i128(bin[0].mark.rank)) <= bin_of.count(bin => bin < n)
-  claim (bins[..n].sum(bin => i128(bin[0].mark.rank)) == bin_of.count(bin => bin < n))
-    == every bin in 0..n { bins[bin][0].mark.rank == share(bin_of, bin) }
-
-  if n > 0 { shortfall(bins, bin_of, n - 1) }
 }

@@ -206,7 +206,7 @@ pub proof fn holds_all_or_fewer(output: Output, limit: Size, n: Int) {
 }
 
 // No read that fits comes between the last end and pair `n`.
-pub proof fn last_end_stays(output: Output, limit: Size, fewer: Int, n: Int) {
+proof fn last_end_stays(output: Output, limit: Size, fewer: Int, n: Int) {
   require output.last_end(limit, n).mark.pair <= fewer <= n
   decreases n
   claim output.last_end(limit, fewer) == output.last_end(limit, n)
@@ -214,7 +214,17 @@ pub proof fn last_end_stays(output: Output, limit: Size, fewer: Int, n: Int) {
   if fewer < n { last_end_stays(output, limit, fewer, n - 1) }
 }
 
-proof fn fitting_read_is_reached(output: Output, limit: Size, pair: Int, n: Int) {
+pub proof fn can_rewind_further(output: Output, n: Int, fewer: Int) {
+  spec end = output.last_end(output.size, n)
+
+  require 0 <= fewer <= n
+
+  claim output.can_rewind(end, fewer)
+
+  last_end_stays(output, output.size, max(end.mark.pair, fewer), n)
+}
+
+pub proof fn fitting_read_is_reached(output: Output, limit: Size, pair: Int, n: Int) {
   require 1 <= pair <= min(n, output.plan.pairs.size), output.plan.bin_of[pair - 1] == output.bin
   require output.plan.text(output.bin, output.mate, pair).size <= limit
   decreases n
@@ -230,7 +240,7 @@ spec fn Output.last_pair(self, limit: Size) -> Int { @last_end(limit, @plan.pair
 proof fn boundary_is_last(output: Output, top: End, limit: Size, pair: Size) {
   spec total = output.plan.pairs.size
 
-  require top == output.last_end(output.size, max(top.mark.pair, pair)), limit <= top.size
+  require output.can_rewind(top, pair), limit <= top.size
   require limit == 0 or output.last_pair(limit) <= pair
   require limit == top.size or output.last_pair(limit + 1) > pair
 
