@@ -44,6 +44,9 @@ pub fn Batch.add(edit self, pair: Pair, destination: Size) {
 
 // This frees the lists. If they were kept, each might grow to the size of a whole batch in turn.
 pub fn Batch.clear(edit self) {
+  claim @bins.size == old @bins.size
+  claim every index, bin in @bins { bin == Bin { pairs: (old @bins)[index].pairs } }
+
   for edit bin in @bins { bin.unwritten = [[], []] }
   @bytes = 0
 }

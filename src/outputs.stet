@@ -15,52 +15,173 @@ pub fn file_name(bin: Str, mate: Size) -> Text {
 }
 
 pub fn file_names(bins: [Text]) -> List<Text> {
+  claim every bin in bins {
+    result.has(file_name(bin, 0)) and result.has(file_name(bin, 1))
+  }
+
   bins.flat_map(bin => [file_name(bin, 0), file_name(bin, 1)])
 }
 
 // The system accepted some writes, and it or another program may have undone them since.
 pub data LostWrites { cause: io.Error }
 
-pub type Outputs { folder: read io.Folder, bins: [Text], sizes: List<[Size; 2]> }
+pub type Outputs {
+  folder: read io.Folder,
+  pub readonly bins: [Text],
+  pub readonly sizes: List<[Size; 2]>,
+}
+  claim @sizes.size == @bins.size
 
 // Creates the files that are missing, and cuts each to its size in `sizes`.
 pub fn Outputs.trim(folder: io.Folder, bins: [Text], take sizes: List<[Size; 2]>) -> Outputs {
   require sizes.size == bins.size
+  claim never uses files except [cut]
+  claim if succeeds { result.bins == bins and result.sizes == sizes }
+
+  // Each file is cut to its own size, and no other file is.
+  claim before cut(_, name, size) {
+    any bin in 0..bins.size {
+      any mate in 0..2 {
+        name == name_for(bins[bin], mate) and size == sizes[bin][mate]
+      }
+    }
+  }
+
+  claim if succeeds {
+    every bin in 0..bins.size {
+      every mate in 0..2 { was_cut(bins[bin], mate, sizes[bin][mate]) }
+    }
+  }
 
   for index, bin in bins {
-    for mate in 0..2 {
-      file = folder.open_to_write(file_name(bin, mate), durable: false)
-      file.resize(sizes[index][mate])
-      check_no_hole(file, sizes[index][mate])
-      close(file)
+    invariant every done in 0..index {
+      every mate in 0..2 { was_cut(bins[done], mate, sizes[done][mate]) }
     }
+
+    cut(folder, file_name(bin, 0), sizes[index][0])
+    cut(folder, file_name(bin, 1), sizes[index][1])
   }
 
   Outputs { folder, bins, sizes }
 }
 
+spec fn was_cut(bin: [u8], mate: Int, size: Int) -> Bool {
+  any cut(_, name, to) returned _ { name == name_for(bin, mate) and to == size }
+}
+
+fn cut(folder: io.Folder, name: Str, size: Size) {
+  claim before io.File.resize(resized, to) { is_opened_as(resized, name) and to == size }
+  claim if succeeds { io.File.resize returned _ }
+
+  file = folder.open_to_write(name, durable: false)
+  file.resize(size)
+  check_no_hole(file, size)
+  close(file)
+}
+
+spec fn is_opened_as(file: io.File, name: Str) -> Bool {
+  any io.Folder.open_to_write(_, path) returned opened { path == name and opened.name == file.name }
+}
+
 // Adds the batch's reads to the files, and empties it.
 pub fn Outputs.write(edit self, edit batch: Batch) {
+  spec bins = old @bins
+  spec sizes = old @sizes
+  spec buffers = old batch.bins
+  require batch.bins.size == @bins.size
+  claim never uses files except [append]
+  claim @bins == bins and batch.bins.size == bins.size
+
+  // Each buffer goes to the end of its own file, and nothing else is written.
+  claim before append(_, name, at, reads) {
+    any bin in 0..bins.size {
+      any mate in 0..2 {
+        name == name_for(bins[bin], mate)
+          and at == sizes[bin][mate]
+          and reads == buffers[bin].unwritten[mate]
+      }
+    }
+  }
+
+  claim if succeeds {
+    every bin in 0..bins.size {
+      every mate in 0..2 {
+        was_appended(bins[bin], mate, sizes[bin][mate], buffers[bin].unwritten[mate])
+      }
+    }
+  }
+
+  // So the next batch goes just after this one.
+  claim if succeeds {
+    every bin in 0..bins.size {
+      batch.bins[bin].pairs == buffers[bin].pairs and every mate in 0..2 {
+        @sizes[bin][mate] == sizes[bin][mate] + buffers[bin].unwritten[mate].size
+          and batch.bins[bin].unwritten[mate].is_empty()
+      }
+    }
+  }
+
   for index, bin in batch.bins {
-    for mate, reads in bin.unwritten {
+    invariant @bins == bins and @sizes.size == sizes.size
+    invariant every other in 0..bins.size {
+      every mate in 0..2 {
+        @sizes[other][mate]
+          == sizes[other][mate]
+            + if other < index { buffers[other].unwritten[mate].size } else { 0 }
+      }
+    }
+
+    invariant every done in 0..index {
+      every mate in 0..2 {
+        was_appended(bins[done], mate, sizes[done][mate], buffers[done].unwritten[mate])
+      }
+    }
+
+    for mate in 0..2 {
+      reads = bin.unwritten[mate]
       if reads.is_empty() { continue }
-      file = @folder.open_to_write(file_name(@bins[index], mate), create: false)
-      edit size = @sizes[index][mate]
-      check_size(file, size)
-      file.write_at(size, reads)
-      check_no_hole(file, size)
-      close(file)
-      size += reads.size
+      append(@folder, file_name(@bins[index], mate), @sizes[index][mate], reads)
+      @sizes[index][mate] += reads.size
     }
   }
 
   batch.clear()
 }
 
+spec fn was_appended(bin: [u8], mate: Int, size: Int, buffer: [u8]) -> Bool {
+  buffer.is_empty() or any append(_, name, at, reads) returned _ {
+    name == name_for(bin, mate) and at == size and reads == buffer
+  }
+}
+
+// `size` is where the file should end so far.
+fn append(folder: io.Folder, name: Str, size: Size, reads: [u8]) {
+  claim before io.File.write_at(written, at, data) {
+    is_opened_as(written, name) and at == size and data == reads
+  }
+
+  claim if succeeds { io.File.write_at returned _ }
+
+  file = folder.open_to_write(name, create: false)
+  check_size(file, size)
+  file.write_at(size, reads)
+  check_no_hole(file, size)
+  close(file)
+}
+
 pub fn Outputs.sync(self) {
   claim if succeeds {
     every name in file_names(@bins) { io.Folder.sync(_, name) returned _ }
   }
+
+  // Each file had the size that it should, when it was last looked at.
+  claim if succeeds {
+    every bin in 0..@bins.size {
+      every mate in 0..2 { was_checked(@bins[bin], mate, @sizes[bin][mate]) }
+    }
+  }
+
+  claim before io.Folder.sync(_, _) { check_file never called }
 
   for name in file_names(@bins) {
     @folder.sync(name) catch cause { fail LostWrites { cause } }
@@ -70,14 +191,26 @@ pub fn Outputs.sync(self) {
 
   // This comes last, since the syncs can take minutes.
   for index, bin in @bins {
+    invariant every done in 0..index {
+      every mate in 0..2 { was_checked(@bins[done], mate, @sizes[done][mate]) }
+    }
+
     for mate in 0..2 {
-      check_size(@folder.open(file_name(bin, mate)), @sizes[index][mate])
+      check_file(@folder, file_name(bin, mate), @sizes[index][mate])
     }
   }
 }
 
+spec fn was_checked(bin: [u8], mate: Int, size: Int) -> Bool {
+  any check_file(_, name, wanted) returned _ { name == name_for(bin, mate) and wanted == size }
+}
+
+fn check_file(folder: io.Folder, name: Str, size: Size) { check_size(folder.open(name), size) }
+
 // Fails if something else has cut the file or added to it.
 fn check_size(file: io.File, size: Size) {
+  claim if succeeds { io.File.size returned size }
+
   actual = file.size()
   if actual == size { return }
 
