@@ -45,27 +45,45 @@ fn Input.error(self, pair: Size, problem: Problem) -> BadInput {
   BadInput { file: @reader.name, pair, problem }
 }
 
-// Passes each pair after `start` to `handle`, in order.
-pub fn each_pair<E>(files: [io.File; 2], start: Position, handle: fn(Pair) fails E) {
-  var first = Input { reader: files[0].reader(at: start.offsets[0]) }
-  var second = Input { reader: files[1].reader(at: start.offsets[1]) }
-  var position = start
+// The pairs after `position`. Call `fill`, then `peek` and `skip` until there's none, and so on.
+pub type Pairs { first: Input, second: Input, pub readonly position: Position }
+
+pub fn Pairs.new(files: [io.File; 2], start: Position) -> Pairs {
+  Pairs {
+    first: Input { reader: files[0].reader(at: start.offsets[0]) },
+    second: Input { reader: files[1].reader(at: start.offsets[1]) },
+    position: start,
+  }
+}
+
+// Reads until the next pair is buffered. Returns false if both files have ended.
+pub fn Pairs.fill(edit self) -> Bool {
+  pair = @position.pairs + 1
   loop {
-    pair = position.pairs + 1
-    match (first.buffered_read(pair), second.buffered_read(pair)) {
-      (some((read1, size1)), some((read2, size2))) => {
-        if read1.name() != read2.name() { fail second.error(pair, :different_name) }
-        offsets: [Size; 2] = [position.offsets[0] + size1, position.offsets[1] + size2]
-        position = Position { pairs: pair, offsets }
-        handle(Pair { reads: [read1, read2], end: position })
-        first.reader.skip(size1)
-        second.reader.skip(size2)
-      }
-      (none, _) if not first.is_all_buffered => first.fill()
-      (_, none) if not second.is_all_buffered => second.fill()
-      (none, some(_)) => fail first.error(pair, :missing_read)
-      (some(_), none) => fail second.error(pair, :missing_read)
-      (none, none) => return
+    match (@first.buffered_read(pair), @second.buffered_read(pair)) {
+      (some(_), some(_)) => return true
+      (none, _) if not @first.is_all_buffered => @first.fill()
+      (_, none) if not @second.is_all_buffered => @second.fill()
+      (none, some(_)) => fail @first.error(pair, :missing_read)
+      (some(_), none) => fail @second.error(pair, :missing_read)
+      (none, none) => return false
     }
   }
+}
+
+// Returns the next pair, if it's buffered.
+pub fn Pairs.peek(self) -> Pair? {
+  pair = @position.pairs + 1
+  (read1, size1) = try @first.buffered_read(pair)
+  (read2, size2) = try @second.buffered_read(pair)
+  if read1.name() != read2.name() { fail @second.error(pair, :different_name) }
+  offsets: [Size; 2] = [@position.offsets[0] + size1, @position.offsets[1] + size2]
+  Pair { reads: [read1, read2], end: Position { pairs: pair, offsets } }
+}
+
+// Moves to the end of the pair that `peek` returned.
+pub fn Pairs.skip(edit self, end: Position) {
+  @first.reader.skip(end.offsets[0] - @position.offsets[0])
+  @second.reader.skip(end.offsets[1] - @position.offsets[1])
+  @position = end
 }

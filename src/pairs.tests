@@ -11,7 +11,15 @@ fn positions(first: Str, second: Str, start: Position = Position {}) -> List<Pos
   Fs.files["r1"] = copy first.bytes
   Fs.files["r2"] = copy second.bytes
   var ends = List<Position>()
-  each_pair([io.open("r1"), io.open("r2")], start, pair => ends.push(pair.end))
+  files = [io.open("r1"), io.open("r2")]
+  var input = Pairs(files, start)
+  while input.fill() {
+    while input.peek() is some(pair) {
+      ends.push(pair.end)
+      input.skip(pair.end)
+    }
+  }
+
   ends
 }
 

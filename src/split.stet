@@ -5,7 +5,7 @@ import ./batch { Batch }
 import ./boot
 import ./job { Job, Refusal }
 import ./outputs { Outputs }
-import ./pairs { Position }
+import ./pairs { Pairs, Position }
 import ./resume
 
 // This is written first, and says which job the other files belong to. It holds no progress.
@@ -93,10 +93,14 @@ fn distribute(
 ) {
   var matcher = Matcher(job.samples.map(sample => copy sample.barcode.bytes), job.max_mismatches)
   unassigned = job.samples.size
-  pairs.each_pair(job.inputs, start, pair => {
-    batch.add(pair, matcher.owner_of(pair.reads[0].barcode()) else unassigned)
-    if batch.bytes >= batch_bytes { files.write(edit batch) }
-  })
+  var input = Pairs(job.inputs, start)
+  while input.fill() {
+    while input.peek() is some(pair) {
+      batch.add(pair, matcher.owner_of(pair.reads[0].barcode()) else unassigned)
+      input.skip(pair.end)
+      if batch.bytes >= batch_bytes { files.write(edit batch) }
+    }
+  }
 
   files.write(edit batch)
 }
