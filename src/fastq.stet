@@ -29,6 +29,42 @@ const gzip_signature: [u8] = [0x1f, 0x8b]
 const line_endings = ascii_set("\r\n")
 const blanks = ascii_set(" \t")
 
+// Where the line that begins at `at` ends, with its LF if it has one.
+spec fn line_end(text: [u8], at: Int) -> Int {
+  require 0 <= at <= text.size
+  claim at <= result <= text.size
+
+  if text[at..].find('\n') is some(length) { at + length + 1 } else { text.size }
+}
+
+spec fn line_at(text: [u8], at: Int) -> [u8] {
+  require 0 <= at <= text.size
+
+  line = text[at..].cut('\n').0
+  line.strip_suffix("\r") else line
+}
+
+pub spec fn is_blank(text: [u8]) -> Bool { text.skip(0, line_endings) == text.size }
+
+// Whether `found` is the first four lines of `text` after any blank ones, which end at `end`.
+pub spec fn is_first_read(found: Read, end: Int, text: [u8]) -> Bool {
+  first = text.skip(0, line_endings)
+  second = line_end(text, first)
+  third = line_end(text, second)
+  fourth = line_end(text, third)
+  first < text.size
+    and found.header == line_at(text, first)
+    and found.bases == line_at(text, second)
+    and found.divider == line_at(text, third)
+    and found.qualities == line_at(text, fourth)
+    and end == line_end(text, fourth)
+}
+
+// Whether `bytes` are the start of `text`, and all of it if `is_all` says so.
+pub spec fn is_start_of(text: [u8], bytes: [u8], is_all: Bool) -> Bool {
+  bytes.is_prefix_of(text) and (not is_all or bytes.size == text.size)
+}
+
 // Returns the first read in `bytes` and the offset at which it ends, or none if `bytes` don't hold
 // a whole one. `is_all` says that no more bytes will come.
 pub fn parse(bytes: [u8], is_all: Bool) -> (Read, Size)? {
@@ -36,8 +72,21 @@ pub fn parse(bytes: [u8], is_all: Bool) -> (Read, Size)? {
     found.is_well_formed() and 0 < end <= bytes.size
   }
 
+  // The read is the same wherever the buffer happens to end, and none is dropped at the very end.
+  claim every text: List<u8> {
+    if succeeds and result is some((found, end)) and is_start_of(text, bytes, is_all) {
+      is_first_read(found, end, text)
+    }
+  }
+
+  claim if succeeds and result is none and is_all { is_blank(bytes) }
+
   var at: Size = bytes.skip(0, line_endings)
   if at == bytes.size { return none }
+  prove every text: List<u8> {
+    if bytes.is_prefix_of(text) { text.skip(0, line_endings) == at }
+  }
+
   if bytes[at] != '@' {
     fail if bytes.starts_with(gzip_signature) { Problem.compressed } else { Problem.bad_header }
   }
@@ -55,6 +104,18 @@ pub fn parse(bytes: [u8], is_all: Bool) -> (Read, Size)? {
 // The last line of a file needn't have a line ending.
 fn next_line(bytes: [u8], edit at: Size, is_all: Bool) -> [u8]? {
   from bytes
+  require at <= bytes.size
+  claim old at <= at <= bytes.size
+  claim if succeeds and is_all { result is not none }
+  claim if succeeds and result is some(line) {
+    line == line_at(bytes, old at) and at == line_end(bytes, old at) and not line.has('\n')
+  }
+
+  claim every text: List<u8> {
+    if succeeds and result is some(line) and is_start_of(text, bytes, is_all) {
+      line == line_at(text, old at) and at == line_end(text, old at)
+    }
+  }
 
   (line, rest) = bytes[at..].cut('\n')
   if rest is none and not is_all { return none }

@@ -1,6 +1,7 @@
 // Reads the two input files in step.
 import io
 import ./fastq { Read }
+import ./plan { Plan }
 
 // A place between two pairs: how many pairs come before it, and its offset in each file.
 pub data Position { pairs: Size = 0, offsets: [Size; 2] = [0, 0] }
@@ -24,12 +25,58 @@ BadInput is Shown {
   }
 }
 
+// For claims: what the two files hold, and a plan of all the pairs in them.
+pub spec data Source { texts: [List<u8>; 2], plan: Plan }
+
+// Whether the plan has just the files' reads, each of which begins where the one before it ends.
+pub spec fn Source.is_planned(self) -> Bool {
+  every mate in 0..2 { is_planned(@texts[mate], @plan, mate) }
+}
+
+spec fn is_planned(text: [u8], plan: Plan, mate: Int) -> Bool {
+  require 0 <= mate < 2
+
+  text.size <= Size.max_items()
+    and (every n in 0..=plan.pairs.size { plan.offset(mate, n) <= text.size })
+    and fastq.is_blank(text[plan.offset(mate, plan.pairs.size)..])
+    and every n, pair in plan.pairs {
+      fastq.is_first_read(
+        pair.reads[mate],
+        pair.end.offsets[mate] - plan.offset(mate, n),
+        text[plan.offset(mate, n)..],
+      )
+    }
+}
+
+// Whether the files with these names have held the texts whenever they were read.
+pub spec fn Source.is_in(self, first: Str, second: Str) -> Bool {
+  @is_planned() and io.holds(first, @texts[0]) and io.holds(second, @texts[1])
+}
+
 const min_fill_bytes = 1 << 16
 
 // One of the two files. `is_all_buffered` says that the reader has reached its end.
 type Input { reader: io.Reader, is_all_buffered: Bool = false }
 
+spec fn Input.is_at(self, text: [u8], offset: Int) -> Bool {
+  0 <= offset <= text.size <= @reader.end
+    and @reader.position() == offset
+    and fastq.is_start_of(text[offset..], @reader.buffered(), @is_all_buffered)
+}
+
 fn Input.buffered_read(self, pair: Size) -> (Read, Size)? {
+  claim if succeeds and result is some((found, size)) { found.is_well_formed() and size > 0 }
+  claim every text: List<u8> {
+    if succeeds and @is_at(text, @reader.position()) {
+      rest = text[@reader.position()..]
+      if result is some((found, size)) {
+        fastq.is_first_read(found, size, rest)
+      } else {
+        not @is_all_buffered or fastq.is_blank(rest)
+      }
+    }
+  }
+
   fastq.parse(@reader.buffered(), @is_all_buffered) catch problem {
     fail @error(pair, :malformed(problem))
   }
@@ -37,6 +84,15 @@ fn Input.buffered_read(self, pair: Size) -> (Read, Size)? {
 
 // Doubling the buffer keeps a very long read from being parsed many times.
 fn Input.fill(edit self) {
+  claim @reader.name == old @reader.name
+  claim every text: List<u8> {
+    if succeeds
+        and io.holds(@reader.name, text)
+        and (old self).is_at(text, (old self).reader.position()) {
+      @is_at(text, (old self).reader.position())
+    }
+  }
+
   wanted = max(2 * @reader.buffered().size, min_fill_bytes)
   @is_all_buffered = @reader.fill(wanted) < wanted
 }
@@ -48,7 +104,21 @@ fn Input.error(self, pair: Size, problem: Problem) -> BadInput {
 // The pairs after `position`. Call `fill`, then `peek` and `skip` until there's none, and so on.
 pub type Pairs { first: Input, second: Input, pub readonly position: Position }
 
+// Whether the position is between two of the source's pairs, and what's buffered comes next.
+pub spec fn Pairs.is_in(self, source: Source) -> Bool {
+  source.plan.has_position(@position)
+    and @first.is_at(source.texts[0], @position.offsets[0])
+    and @second.is_at(source.texts[1], @position.offsets[1])
+}
+
+pub spec fn Pairs.names(self) -> (Text, Text) { (@first.reader.name, @second.reader.name) }
+
 pub fn Pairs.new(files: [io.File; 2], start: Position) -> Pairs {
+  claim result.position == start and result.names() == (files[0].name, files[1].name)
+  claim every source: Source {
+    if source.is_planned() and source.plan.has_position(start) { result.is_in(source) }
+  }
+
   Pairs {
     first: Input { reader: files[0].reader(at: start.offsets[0]) },
     second: Input { reader: files[1].reader(at: start.offsets[1]) },
@@ -58,8 +128,21 @@ pub fn Pairs.new(files: [io.File; 2], start: Position) -> Pairs {
 
 // Reads until the next pair is buffered. Returns false if both files have ended.
 pub fn Pairs.fill(edit self) -> Bool {
+  claim never uses files except [files.read]
+  claim @position == old @position and @names() == (old self).names()
+  claim every source: Source {
+    if succeeds and source.is_in(@names().0, @names().1) and (old self).is_in(source) {
+      @is_in(source) and (result or @position.pairs == source.plan.pairs.size)
+    }
+  }
+
   pair = @position.pairs + 1
   loop {
+    invariant @position == old @position and @names() == (old self).names()
+    invariant every source: Source {
+      if source.is_in(@names().0, @names().1) and (old self).is_in(source) { @is_in(source) }
+    }
+
     match (@first.buffered_read(pair), @second.buffered_read(pair)) {
       (some(_), some(_)) => return true
       (none, _) if not @first.is_all_buffered => @first.fill()
@@ -73,6 +156,21 @@ pub fn Pairs.fill(edit self) -> Bool {
 
 // Returns the next pair, if it's buffered.
 pub fn Pairs.peek(self) -> Pair? {
+  claim if succeeds and result is some(pair) {
+    pair.end.pairs == @position.pairs + 1
+      and pair.reads[0].is_well_formed()
+      and pair.reads[1].is_well_formed()
+      and pair.reads[0].name() == pair.reads[1].name()
+  }
+
+  claim every source: Source {
+    if succeeds and result is some(pair) and source.is_planned() and @is_in(source) {
+      @position.pairs < source.plan.pairs.size
+        and pair.reads == source.plan.pairs[@position.pairs].reads
+        and source.plan.has_position(pair.end)
+    }
+  }
+
   pair = @position.pairs + 1
   (read1, size1) = try @first.buffered_read(pair)
   (read2, size2) = try @second.buffered_read(pair)
@@ -83,6 +181,11 @@ pub fn Pairs.peek(self) -> Pair? {
 
 // Moves to the end of the pair that `peek` returned.
 pub fn Pairs.skip(edit self, end: Position) {
+  claim @position == end and @names() == (old self).names()
+  claim every source: Source {
+    if (old self).is_in(source) and source.plan.has_position(end) { @is_in(source) }
+  }
+
   @first.reader.skip(end.offsets[0] - @position.offsets[0])
   @second.reader.skip(end.offsets[1] - @position.offsets[1])
   @position = end

@@ -1,10 +1,23 @@
 // What the output files are meant to hold. Only claims and proofs use this.
 import ./marks
-import ./pairs { Pair }
+import ./pairs { Pair, Position }
 
 // All the pairs of an input, in order, and the bin that each belongs in.
 pub spec data Plan { pairs: List<Pair>, bin_of: List<Size> }
   where pairs.size == bin_of.size and pairs.size <= Size.max_items()
+
+// Where the first `n` pairs end in one of the inputs.
+pub spec fn Plan.offset(self, mate: Int, n: Int) -> Int {
+  require 0 <= mate < 2, 0 <= n <= @pairs.size
+
+  if n == 0 { 0 } else { @pairs[n - 1].end.offsets[mate] }
+}
+
+pub spec fn Plan.has_position(self, position: Position) -> Bool {
+  position.pairs <= @pairs.size
+    and position.offsets[0] == @offset(0, position.pairs)
+    and position.offsets[1] == @offset(1, position.pairs)
+}
 
 // How many of the first `n` pairs belong in this bin.
 pub spec fn Plan.share(self, bin: Int, n: Int) -> Int {
