@@ -15,7 +15,7 @@ fn distance(a: [u8], b: [u8]) -> Size {
 }
 
 // Whether this sample is close enough to the barcode that was seen, and closer than every other.
-spec fn is_owner(sample: Int, samples: [Barcode], seen: [u8], max_mismatches: Int) -> Bool {
+pub spec fn is_owner(sample: Int, samples: [Barcode], seen: [u8], max_mismatches: Int) -> Bool {
   0 <= sample < samples.size
     and distance(samples[sample], seen) <= max_mismatches
     and every other in 0..samples.size {
@@ -46,8 +46,8 @@ const max_remembered_bytes = 64
 
 // Finds owners, and remembers them, since a run sees the same few barcodes millions of times.
 pub type Matcher {
-  samples: List<Barcode>,
-  max_mismatches: Size,
+  pub readonly samples: List<Barcode>,
+  pub readonly max_mismatches: Size,
   remembered: Map<Barcode, Size?> = Map(),
 }
   claim every seen, answer in @remembered { answer == owner(@samples, seen, @max_mismatches) }

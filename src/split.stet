@@ -1,12 +1,10 @@
 // Runs a job in its output folder.
 import io
-import ./barcodes { Matcher }
-import ./batch { Batch }
 import ./boot
 import ./job { Job, Refusal }
 import ./outputs { Outputs }
-import ./pairs { Pairs, Position }
 import ./resume
+import ./sorting
 
 // This is written first, and says which job the other files belong to. It holds no progress.
 const job_name = "job.txt"
@@ -59,13 +57,10 @@ fn complete_outputs(job: Job, stamp: Str, folder: io.Folder, batch_bytes: Size) 
     Log.line("pairsplit: resuming after pair {point.position.pairs}")
   }
 
-  var files = Outputs.trim(folder, bins, point.bins.map(bin => [bin[0].size, bin[1].size]))
+  files = Outputs.trim(folder, bins, point.bins.map(bin => [bin[0].size, bin[1].size]))
   if trust is not :trusted { boot.record(folder, stamp) }
 
-  var batch = Batch(point.bins.map(bin => bin[0].mark.rank))
-  distribute(job, point.position, batch_bytes, edit batch, edit files)
-  files.sync()
-  batch.bins.map(bin => bin.pairs)
+  sorting.finish(job, point, batch_bytes, files)
 }
 
 // Makes sure that any file with one of this job's names is the job's own, and so may be trimmed.
@@ -82,27 +77,6 @@ fn reserve(folder: io.Folder, description: Str, bins: [Text]) {
 
   if boot.is_name_taken(folder) { fail folder.error(boot.record_name, :exists) }
   folder.save(job_name, description)
-}
-
-fn distribute(
-  job: Job,
-  start: Position,
-  batch_bytes: Size,
-  edit batch: Batch,
-  edit files: Outputs,
-) {
-  var matcher = Matcher(job.samples.map(sample => copy sample.barcode.bytes), job.max_mismatches)
-  unassigned = job.samples.size
-  var input = Pairs(job.inputs, start)
-  while input.fill() {
-    while input.peek() is some(pair) {
-      batch.add(pair, matcher.owner_of(pair.reads[0].barcode()) else unassigned)
-      input.skip(pair.end)
-      if batch.bytes >= batch_bytes { files.write(edit batch) }
-    }
-  }
-
-  files.write(edit batch)
 }
 
 fn summarize(bins: [Text], counts: [Size]) -> Text {

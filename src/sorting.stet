@@ -1,0 +1,171 @@
+// Sends each pair after a point to its bin's two files.
+part proofs/sorting
+
+import ./barcodes { Barcode, Matcher, is_owner }
+import ./batch { Batch }
+import ./job { Job }
+import ./outputs { Outputs }
+import ./pairs { Pair, Pairs, Source }
+import ./plan { Plan, text_grows }
+import ./resume { Point }
+
+// Whether a pair belongs in this bin: its barcode's owner's, or the last one if it has no owner.
+spec fn belongs(pair: Pair, bin: Int, samples: [Barcode], max_mismatches: Int) -> Bool {
+  seen = pair.reads[0].barcode()
+  is_owner(bin, samples, seen, max_mismatches)
+    or (bin == samples.size
+      and every sample in 0..bin { not is_owner(sample, samples, seen, max_mismatches) })
+}
+
+spec fn is_sorted_by(plan: Plan, samples: [Barcode], max_mismatches: Int) -> Bool {
+  every n, pair in plan.pairs { belongs(pair, plan.bin_of[n], samples, max_mismatches) }
+}
+
+// Whether the source is this job's input, with each pair where it belongs, and the point is in it.
+spec fn is_for(source: Source, job: Job, point: Point) -> Bool {
+  source.is_in(job.inputs[0].name, job.inputs[1].name)
+    and is_sorted_by(
+      source.plan,
+      job.samples.map(sample => sample.barcode.bytes),
+      job.max_mismatches,
+    )
+    and point.fits(source.plan)
+}
+
+// Returns how many pairs each bin has, once they're all on the disk.
+pub fn finish(job: Job, point: Point, batch_bytes: Size, take files: Outputs) -> List<Size> {
+  require point.bins.size == job.samples.size + 1, files.bins.size == point.bins.size
+  proved require every bin, ends in point.bins { files.sizes[bin] == [ends[0].size, ends[1].size] }
+  claim never uses files except [files.read, Outputs.write, Outputs.sync]
+
+  // Each buffer that's written is just what its file should have next.
+  claim before Outputs.write(written, batch) {
+    written.bins == files.bins and every source: Source {
+      if is_for(source, job, point) { is_next(source.plan, batch, written) }
+    }
+  }
+
+  // Nothing is left out of the files that are synced, or out of the counts.
+  claim before Outputs.sync(synced) {
+    synced.bins == files.bins and every source: Source {
+      if is_for(source, job, point) { is_complete(source.plan, synced) }
+    }
+  }
+
+  claim if succeeds { Outputs.sync returned _ and result.size == point.bins.size }
+  claim every source: Source {
+    if succeeds and is_for(source, job, point) {
+      every bin, count in result { count == source.plan.share(bin, source.plan.pairs.size) }
+    }
+  }
+
+  spec bins = files.bins
+  spec names = (job.inputs[0].name, job.inputs[1].name)
+  var sorter = Sorter(job, point, files), input = Pairs(job.inputs, point.position)
+  while input.fill() {
+    invariant sorter.files.bins == bins and input.names() == names
+    invariant every source: Source {
+      if is_for(source, job, point) {
+        input.is_in(source) and sorter.has_reached(source.plan, input.position.pairs)
+      }
+    }
+
+    while input.peek() is some(pair) {
+      invariant sorter.files.bins == bins and input.names() == names
+      invariant every source: Source {
+        if is_for(source, job, point) {
+          input.is_in(source) and sorter.has_reached(source.plan, input.position.pairs)
+        }
+      }
+
+      sorter.add(pair)
+      input.skip(pair.end)
+      if sorter.batch.bytes >= batch_bytes { sorter.write() }
+    }
+  }
+
+  sorter.write()
+  sorter.files.sync()
+  sorter.batch.bins.map(bin => bin.pairs)
+}
+
+spec fn is_next(plan: Plan, batch: Batch, files: Outputs) -> Bool {
+  batch.bins.size == files.sizes.size and every bin, sizes in files.sizes {
+    every mate in 0..2 {
+      appears_at(
+        plan.text(bin, mate, plan.pairs.size),
+        batch.bins[bin].unwritten[mate],
+        sizes[mate],
+      )
+    }
+  }
+}
+
+spec fn is_complete(plan: Plan, files: Outputs) -> Bool {
+  every bin, sizes in files.sizes {
+    every mate in 0..2 { sizes[mate] == plan.text(bin, mate, plan.pairs.size).size }
+  }
+}
+
+type Sorter { matcher: Matcher, batch: Batch, files: Outputs }
+  claim @batch.bins.size == @files.bins.size == @matcher.samples.size + 1
+
+fn Sorter.new(job: Job, point: Point, take files: Outputs) -> Sorter {
+  require point.bins.size == job.samples.size + 1, files.bins.size == point.bins.size
+  proved require every bin, ends in point.bins { files.sizes[bin] == [ends[0].size, ends[1].size] }
+  claim result.files.bins == files.bins
+  claim every plan: Plan {
+    if is_sorted_by(plan, job.samples.map(sample => sample.barcode.bytes), job.max_mismatches)
+        and point.fits(plan) {
+      result.has_reached(plan, point.position.pairs)
+    }
+  }
+
+  Sorter {
+    matcher: Matcher(job.samples.map(sample => copy sample.barcode.bytes), job.max_mismatches),
+    batch: Batch(point.bins.map(bin => bin[0].mark.rank)),
+    files,
+  }
+}
+
+fn Sorter.add(edit self, pair: Pair) {
+  spec n = pair.end.pairs
+  claim @files.bins == old @files.bins
+  claim every plan: Plan {
+    if (old self).has_reached(plan, n - 1)
+        and plan.has_position(pair.end)
+        and plan.pairs[n - 1].reads == pair.reads {
+      @has_reached(plan, n)
+    }
+  }
+
+  spec before = @batch
+  unassigned = @matcher.samples.size
+  bin = @matcher.owner_of(pair.reads[0].barcode()) else unassigned
+  @batch.add(pair, bin)
+  prove belongs(pair, bin, @matcher.samples, @matcher.max_mismatches)
+  prove every plan: Plan {
+    if (old self).has_reached(plan, n - 1)
+        and plan.has_position(pair.end)
+        and plan.pairs[n - 1].reads == pair.reads {
+      plan.bin_of[n - 1] == bin
+    }
+  }
+}
+
+fn Sorter.write(edit self) {
+  claim @files.bins == old @files.bins
+  claim if succeeds {
+    every bin in @batch.bins {
+      every mate in 0..2 { bin.unwritten[mate].is_empty() }
+    }
+  }
+
+  claim every plan: Plan {
+    every n in 0..=plan.pairs.size {
+      if succeeds and (old self).has_reached(plan, n) { @has_reached(plan, n) }
+    }
+  }
+
+  @files.write(edit @batch)
+}
