@@ -34,7 +34,12 @@ fn open_input(path: Path) -> io.File {
 }
 
 // Returns the name of each bin. The samples' come in their order, and the unassigned one is last.
-pub fn Job.bins(self) -> List<Text> { @samples.map(sample => sample.name) + [sheet.unassigned] }
+pub fn Job.bins(self) -> List<Text> {
+  claim result.size == @samples.size + 1 and result[@samples.size] == "unassigned"
+  claim every index, sample in @samples { result[index] == sample.name }
+
+  @samples.map(sample => sample.name) + [sheet.unassigned]
+}
 
 const hashed_bytes = 1 << 16
 

@@ -21,6 +21,8 @@ Options is cli.Cli {
   mismatches as "-m --mismatches"
 }
 
+claim never uses files except [files.read, io.Folder.open_or_create, split.run]
+
 fn run(options: Options) {
   job = Job.open(
     options.sheet.path(),

@@ -73,11 +73,32 @@ pub fn parse(line: [u8]) -> Mark? {
   // None of a well-formed read's other lines is taken for a header.
   claim if result is not none { may_be_header(line) }
 
+  prove every mark: Mark {
+    if is_header_with(line, mark) {
+      line.cut_last(' ').1 == spelled(mark.pair, mark.rank, mark.input_offset)[1..]
+    }
+  } by {
+    is_last_word(line, mark)
+  }
+
   if not line.starts_with("@") { return none }
   last_word = try line.cut_last(' ').1
   (pair, some(rest)) = (try last_word.strip_prefix(label)).cut(',') else return none
   (rank, some(offset)) = rest.cut(',') else return none
   Mark { pair: try number(pair), rank: try number(rank), input_offset: try number(offset) }
+}
+
+proof fn is_last_word(line: [u8], mark: Mark) {
+  spec word = spelled(mark.pair, mark.rank, mark.input_offset)[1..]
+
+  require is_header_with(line, mark)
+
+  claim line.find_last(' ') == line.size - word.size - 1
+
+  number_reads_back(mark.pair, 0)
+  number_reads_back(mark.rank, 0)
+  number_reads_back(mark.input_offset, 0)
+  prove not word.has(' ')
 }
 
 fn number(digits: [u8]) -> Size? { Size.of(try digits.parse_digits(10)) }

@@ -70,6 +70,7 @@ spec fn Remains.have(self, n: Int) -> Bool {
 
 pub fn beginning(bin_count: Size) -> Point {
   claim result.bins.size == bin_count and result.position.pairs == 0
+  claim every bin in result.bins { bin == [ends.empty, ends.empty] }
   claim every plan: Plan { result.fits(plan) }
 
   Point { position: Position {}, bins: List.filled(bin_count, [ends.empty, ends.empty]) }

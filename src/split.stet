@@ -24,6 +24,29 @@ pub fn run(job: Job, folder: io.Folder, batch_bytes: Size) -> Text {
   claim before io.Folder.save(_, name, _) { name != summary_name or Outputs.sync returned _ }
   claim before io.File.write_at(_, _, _) { Outputs.sync never called }
 
+  // It's saved only if the inputs were found unchanged, when all their pairs had been written.
+  claim before io.Folder.save(_, name, _) {
+    name != summary_name
+      or (Job.stamp.calls.size == 2
+        and every Job.stamp returned seen { last Job.stamp returned latest and seen == latest })
+  }
+
+  // Nothing is changed but the outputs, and the three files that have fixed names.
+  claim never uses files except [
+    files.read,
+    io.Folder.lock,
+    io.Folder.sync,
+    io.Folder.save,
+    io.Folder.remove,
+    Outputs.trim,
+    Outputs.write,
+  ]
+  claim before io.Folder.save(_, name, _) {
+    name == job_name or name == summary_name or name == boot.record_name
+  }
+
+  claim before io.Folder.remove(_, name, _) { name == boot.record_name }
+
   _lock = folder.lock(wait: lock_wait) catch io.Error { reason: :busy, .. } { fail Refusal.in_use }
   bins = job.bins()
   stamp = job.stamp()
@@ -46,6 +69,24 @@ pub fn run(job: Job, folder: io.Folder, batch_bytes: Size) -> Text {
 
 // Returns how many pairs each bin has, once they're all on the disk.
 fn complete_outputs(job: Job, stamp: Str, folder: io.Folder, batch_bytes: Size) -> List<Size> {
+  // The run goes on from the point that recovery found in this job's files, if they can be trusted,
+  // and otherwise from the beginning. They're trimmed to that point first.
+  claim before resume.find(_, names) { names == job.bins() and Outputs.trim never called }
+  claim before sorting.finish(_, start, _, trimmed) {
+    trimmed.bins == job.bins()
+      and (last Outputs.trim returned cut and cut.sizes == trimmed.sizes)
+      and if boot.trust returned :trusted {
+        resume.find returned start
+      } else {
+        resume.beginning returned start
+      }
+  }
+
+  // Outputs that weren't trusted are emptied before the next run is told to trust them.
+  claim before boot.record(_, _) {
+    last Outputs.trim returned cut and every sizes in cut.sizes { sizes == [0, 0] }
+  }
+
   bins = job.bins()
   trust = boot.trust(folder, stamp)
   point = if trust is :trusted { resume.find(folder, bins) } else { resume.beginning(bins.size) }
