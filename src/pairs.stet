@@ -64,8 +64,11 @@ spec fn Input.is_at(self, text: [u8], offset: Int) -> Bool {
     and fastq.is_start_of(text[offset..], @reader.buffered(), @is_all_buffered)
 }
 
+spec fn Input.has_ended(self) -> Bool { @is_all_buffered and fastq.is_blank(@reader.buffered()) }
+
 fn Input.buffered_read(self, pair: Size) -> (Read, Size)? {
   claim if succeeds and result is some((found, size)) { found.is_well_formed() and size > 0 }
+  claim if succeeds and result is none and @is_all_buffered { @has_ended() }
   claim every text: List<u8> {
     if succeeds and @is_at(text, @reader.position()) {
       rest = text[@reader.position()..]
@@ -135,6 +138,9 @@ pub fn Pairs.fill(edit self) -> Bool {
       @is_in(source) and (result or @position.pairs == source.plan.pairs.size)
     }
   }
+
+  // No plan fits files with unequal numbers of reads. Neither is left unread in that case either.
+  claim if succeeds and not result { @first.has_ended() and @second.has_ended() }
 
   pair = @position.pairs + 1
   loop {

@@ -50,6 +50,8 @@ test "a buffer may end at any byte of a read, even between its CR and LF" {
 test "files that don't match are refused" {
   (one, two) = (record("a"), record("a") + record("b"))
   expect positions(one, two) fails BadInput { file: "r1", pair: 2, problem: :missing_read }
+  expect positions("", one) fails BadInput { file: "r1", pair: 1, problem: :missing_read }
+  expect positions(one, "") fails BadInput { file: "r2", pair: 1, problem: :missing_read }
   expect positions(two, one) fails BadInput { file: "r2", pair: 2, problem: :missing_read }
   expect positions(two, one + one) fails BadInput { file: "r2", pair: 2, problem: :different_name }
   expect positions(one + "@b\n", two) fails BadInput {
