@@ -44,8 +44,12 @@ def make_inputs():
                 seen = seen[:at] + rng.choice("ACGTN") + seen[at + 1 :]
             for mate, file in ((1, first), (2, second)):
                 length = rng.randrange(50, 151)
-                read = f"@p{pair} {mate}:N:0:{seen}\n{'G' * length}\n+\n{'@' * length}\n"
-                file.write(read)
+                old_mark = " split=9,9,9" if pair % 5 == 1 else ""
+                read = f"@p{pair} {mate}:N:0:{seen}{old_mark}\n{'G' * length}\n+\n{'@' * length}\n"
+
+                # Neither blank lines nor CR LF reach the outputs, but they move the offsets.
+                spaced = "\n" + read if pair % 7 == mate else read
+                file.write(spaced.replace("\n", "\r\n") if pair % 3 == mate else spaced)
                 expected[f"{bin_of(seen)}_R{mate}.fastq"].append(read)
     return expected
 
