@@ -83,9 +83,6 @@ pub fn parse(bytes: [u8], is_all: Bool) -> (Read, Size)? {
 
   var at: Size = bytes.skip(0, line_endings)
   if at == bytes.size { return none }
-  prove every text: List<u8> {
-    if bytes.is_prefix_of(text) { text.skip(0, line_endings) == at }
-  }
 
   if bytes[at] != '@' {
     fail if bytes.starts_with(gzip_signature) { Problem.compressed } else { Problem.bad_header }

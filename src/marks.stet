@@ -77,8 +77,6 @@ pub fn parse(line: [u8]) -> Mark? {
     if is_header_with(line, mark) {
       line.cut_last(' ').1 == spelled(mark.pair, mark.rank, mark.input_offset)[1..]
     }
-  } by {
-    is_last_word(line, mark)
   }
 
   if not line.starts_with("@") { return none }
@@ -86,19 +84,6 @@ pub fn parse(line: [u8]) -> Mark? {
   (pair, some(rest)) = (try last_word.strip_prefix(label)).cut(',') else return none
   (rank, some(offset)) = rest.cut(',') else return none
   Mark { pair: try number(pair), rank: try number(rank), input_offset: try number(offset) }
-}
-
-proof fn is_last_word(line: [u8], mark: Mark) {
-  spec word = spelled(mark.pair, mark.rank, mark.input_offset)[1..]
-
-  require is_header_with(line, mark)
-
-  claim line.find_last(' ') == line.size - word.size - 1
-
-  number_reads_back(mark.pair, 0)
-  number_reads_back(mark.rank, 0)
-  number_reads_back(mark.input_offset, 0)
-  prove not word.has(' ')
 }
 
 fn number(digits: [u8]) -> Size? { Size.of(try digits.parse_digits(10)) }

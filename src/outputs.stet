@@ -54,10 +54,6 @@ pub fn Outputs.trim(folder: io.Folder, bins: [Text], take sizes: List<[Size; 2]>
   }
 
   for index, bin in bins {
-    invariant every done in 0..index {
-      every mate in 0..2 { was_cut(bins[done], mate, sizes[done][mate]) }
-    }
-
     cut(folder, file_name(bin, 0), sizes[index][0])
     cut(folder, file_name(bin, 1), sizes[index][1])
   }
@@ -122,18 +118,11 @@ pub fn Outputs.write(edit self, edit batch: Batch) {
   }
 
   for index, bin in batch.bins {
-    invariant @bins == bins and @sizes.size == sizes.size
     invariant every other in 0..bins.size {
       every mate in 0..2 {
         @sizes[other][mate]
           == sizes[other][mate]
             + if other < index { buffers[other].unwritten[mate].size } else { 0 }
-      }
-    }
-
-    invariant every done in 0..index {
-      every mate in 0..2 {
-        was_appended(bins[done], mate, sizes[done][mate], buffers[done].unwritten[mate])
       }
     }
 
@@ -191,10 +180,6 @@ pub fn Outputs.sync(self) {
 
   // This comes last, since the syncs can take minutes.
   for index, bin in @bins {
-    invariant every done in 0..index {
-      every mate in 0..2 { was_checked(@bins[done], mate, @sizes[done][mate]) }
-    }
-
     for mate in 0..2 {
       check_file(@folder, file_name(bin, mate), @sizes[index][mate])
     }

@@ -144,11 +144,6 @@ pub fn Pairs.fill(edit self) -> Bool {
 
   pair = @position.pairs + 1
   loop {
-    invariant @position == old @position and @names() == (old self).names()
-    invariant every source: Source {
-      if source.is_in(@names().0, @names().1) and (old self).is_in(source) { @is_in(source) }
-    }
-
     match (@first.buffered_read(pair), @second.buffered_read(pair)) {
       (some(_), some(_)) => return true
       (none, _) if not @first.is_all_buffered => @first.fill()

@@ -107,6 +107,7 @@ spec fn is_complete(plan: Plan, files: Outputs) -> Bool {
   }
 }
 
+// Each output is what `files` has written, followed by what `batch` holds for it.
 type Sorter { matcher: Matcher, batch: Batch, files: Outputs }
   claim @batch.bins.size == @files.bins.size == @matcher.samples.size + 1
 
@@ -139,18 +140,9 @@ fn Sorter.add(edit self, pair: Pair) {
     }
   }
 
-  spec before = @batch
   unassigned = @matcher.samples.size
   bin = @matcher.owner_of(pair.reads[0].barcode()) else unassigned
   @batch.add(pair, bin)
-  prove belongs(pair, bin, @matcher.samples, @matcher.max_mismatches)
-  prove every plan: Plan {
-    if (old self).has_reached(plan, n - 1)
-        and plan.has_position(pair.end)
-        and plan.pairs[n - 1].reads == pair.reads {
-      plan.bin_of[n - 1] == bin
-    }
-  }
 }
 
 fn Sorter.write(edit self) {

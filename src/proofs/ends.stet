@@ -68,7 +68,6 @@ proof fn after_more(text: [u8], more: [u8], dropped: Int) {
     rest = more[..more.size - 1]
     after_more(text, rest, dropped)
     after_byte(text + rest, byte, dropped + line_count(rest))
-    prove text + more == text + rest + [byte]
   }
 }
 
@@ -78,7 +77,6 @@ proof fn lines_stay(text: [u8], more: [u8], later: Int) {
   claim line_from_end(text + more, later + line_count(more)) == line_from_end(text, later)
 
   after_more(text, more, later)
-  after_more(text, more, later + 1)
 }
 
 // `line` is found, whatever comes after it.
@@ -87,10 +85,6 @@ proof fn line_is_found(before: [u8], line: [u8], later: [u8]) {
   claim line_from_end(before + line + ['\n'] + later, line_count(later)) == line
   claim lines_end(before + line + ['\n'] + later, line_count(later)) == before.size + line.size + 1
 
-  prove line_count(line + ['\n']) == 1
-
-  after_more(before, line + ['\n'], 0)
-  prove before + (line + ['\n']) == before + line + ['\n']
   lines_stay(before + line + ['\n'], later, 0)
 }
 
@@ -109,19 +103,12 @@ proof fn read_is_found(before: [u8], original: Read, end: End, torn: [u8]) {
   three = two + divider + ['\n']
   last_one = qualities + ['\n'] + torn
   last_two = divider + ['\n'] + last_one
-  last_three = bases + ['\n'] + last_two
-  prove line_count(last_one) == line_count(torn) + 1
   prove line_count(last_two) == line_count(torn) + 2
-  prove line_count(last_three) == line_count(torn) + 3
-  prove whole + torn == three + qualities + ['\n'] + torn
-  prove whole + torn == three + last_one
-  prove whole + torn == two + last_two
-  prove whole + torn == one + last_three
-  line_is_found(three, qualities, torn)
-  line_is_found(two, divider, last_one)
-  line_is_found(one, bases, last_two)
-  line_is_found(before, header, last_three)
-  prove marks.is_header_with(header, end.mark)
+
+  line_is_found(three, qualities, torn)  // Going back, the read's lines are met in this order.
+  line_is_found(two, divider, last_one)  // It begins with +.
+  line_is_found(one, bases, last_two)  // Like the qualities, it has no space.
+  line_is_found(before, header, bases + ['\n'] + last_two)  // So this is the first with a mark.
 }
 
 proof fn text_is_whole(plan: Plan, bin: Int, mate: Int, n: Int) {
@@ -146,9 +133,7 @@ proof fn torn_part_is_short(output: Output, limit: Size, n: Int) {
     earlier = output.plan.text(output.bin, output.mate, n - 1)
     size = output.last_end(limit, n).size
     if output.plan.bin_of[n - 1] == output.bin and limit < text.size {
-      if limit < earlier.size {
-        prove text[size..limit] == earlier[size..limit]
-      } else {
+      if limit >= earlier.size {
         holds_all_or_fewer(output, limit, n - 1)
         pair = output.plan.pairs[n - 1]
         rank = output.plan.share(output.bin, n)
@@ -181,7 +166,6 @@ proof fn ending_is_right(output: Output, limit: Size) {
   torn_part_is_short(output, limit, plan.pairs.size)
   prove torn == plan.text(bin, mate, plan.pairs.size)[end.size..limit]
   text_grows(plan, bin, mate, n, plan.pairs.size)
-  prove text == plan.text(bin, mate, n) + torn
   if n == 0 {
     after_more([], torn, 0)
   } else {
@@ -205,23 +189,12 @@ pub proof fn holds_all_or_fewer(output: Output, limit: Size, n: Int) {
   if n > 0 { holds_all_or_fewer(output, limit, n - 1) }
 }
 
-// No read that fits comes between the last end and pair `n`.
-proof fn last_end_stays(output: Output, limit: Size, fewer: Int, n: Int) {
-  require output.last_end(limit, n).mark.pair <= fewer <= n
-  decreases n
-  claim output.last_end(limit, fewer) == output.last_end(limit, n)
-
-  if fewer < n { last_end_stays(output, limit, fewer, n - 1) }
-}
-
 pub proof fn can_rewind_further(output: Output, n: Int, fewer: Int) {
   spec end = output.last_end(output.size, n)
 
   require 0 <= fewer <= n
 
   claim output.can_rewind(end, fewer)
-
-  last_end_stays(output, output.size, max(end.mark.pair, fewer), n)
 }
 
 pub proof fn fitting_read_is_reached(output: Output, limit: Size, pair: Int, n: Int) {
@@ -249,10 +222,7 @@ proof fn boundary_is_last(output: Output, top: End, limit: Size, pair: Size) {
   (plan, bin, mate) = (output.plan, output.bin, output.mate)
   found = output.last_end(limit, total).mark.pair
   wanted = output.last_end(output.size, pair).mark.pair
-  if found > 0 {
-    prove limit > 0
-    fitting_read_is_reached(output, output.size, found, pair)
-  }
+  if found > 0 { fitting_read_is_reached(output, output.size, found, pair) }
 
   if wanted > 0 {
     if limit == top.size {

@@ -58,8 +58,6 @@ proof fn furthest_is_bound(remains: Remains, bins: [Ends], furthest: Int) {
   require furthest == (bins.map(bin => bin[0].mark.pair).max() else 0)
   claim remains.end_between(0, furthest, bins)
 
-  prove furthest <= remains.plan.pairs.size
-
   prove every n in 0..=furthest { remains.can_rewind(bins, n) } by {
     can_rewind_further(remains, bins, remains.plan.pairs.size, n)
   }
@@ -72,7 +70,6 @@ proof fn furthest_is_bound(remains: Remains, bins: [Ends], furthest: Int) {
       furthest + 1,
       remains.plan.pairs.size,
     )
-    prove bins.map(ends => ends[0].mark.pair)[bin] > furthest
   }
 }
 
@@ -142,12 +139,7 @@ proof fn point_fits(remains: Remains, bins: List<Ends>, n: Size, last: Ends) {
     ends.holds_all_or_fewer(remains.output(bin, 1), remains.sizes[bin][1], n)
   }
 
-  if n > 0 {
-    pair_is_last(remains, n, 0)
-    pair_is_last(remains, n, 1)
-    prove bins[plan.bin_of[n - 1]][0].mark.pair == n
-    prove last == bins[plan.bin_of[n - 1]]
-  }
+  if n > 0 { pair_is_last(remains, n, 0) }
 }
 
 // Counting is enough. `bin_of` says where each of the first pairs belongs. If no file has more
