@@ -25,6 +25,7 @@ pub fn run(job: Job, folder: io.Folder, batch_bytes: Size) -> Text {
   claim before io.File.write_at(_, _, _) { Outputs.sync never called }
 
   // It's saved only if the inputs were found unchanged, when all their pairs had been written.
+  claim before Job.stamp(_) { not Job.stamp called or complete_outputs returned _ }
   claim before io.Folder.save(_, name, _) {
     name != summary_name
       or (Job.stamp.calls.size == 2
