@@ -67,7 +67,7 @@ pub spec fn is_start_of(text: [u8], bytes: [u8], is_all: Bool) -> Bool {
 
 // Returns the first read in `bytes` and the offset at which it ends, or none if `bytes` don't hold
 // a whole one. `is_all` says that no more bytes will come.
-pub fn parse(bytes: [u8], is_all: Bool) -> (Read, Size)? {
+pub inline fn parse(bytes: [u8], is_all: Bool) -> (Read, Size)? {
   claim if succeeds and result is some((found, end)) {
     found.is_well_formed() and 0 < end <= bytes.size
   }
@@ -99,7 +99,7 @@ pub fn parse(bytes: [u8], is_all: Bool) -> (Read, Size)? {
 }
 
 // The last line of a file needn't have a line ending.
-fn next_line(bytes: [u8], edit at: Size, is_all: Bool) -> [u8]? {
+inline fn next_line(bytes: [u8], edit at: Size, is_all: Bool) -> [u8]? {
   from bytes
   require at <= bytes.size
   claim old at <= at <= bytes.size

@@ -66,7 +66,7 @@ spec fn Input.is_at(self, text: [u8], offset: Int) -> Bool {
 
 spec fn Input.has_ended(self) -> Bool { @is_all_buffered and fastq.is_blank(@reader.buffered()) }
 
-fn Input.buffered_read(self, pair: Size) -> (Read, Size)? {
+inline fn Input.buffered_read(self, pair: Size) -> (Read, Size)? {
   claim if succeeds and result is some((found, size)) { found.is_well_formed() and size > 0 }
   claim if succeeds and result is none and @is_all_buffered { @has_ended() }
   claim every text: List<u8> {

@@ -129,7 +129,7 @@ fn Sorter.new(job: Job, point: Point, take files: Outputs) -> Sorter {
   }
 }
 
-fn Sorter.add(edit self, pair: Pair) {
+inline fn Sorter.add(edit self, pair: Pair) {
   spec n = pair.end.pairs
   claim @files.bins == old @files.bins
   claim every plan: Plan {
