@@ -26,17 +26,30 @@ Each header that's written gains a last word, as in `@a 1:N:0:AAAT split=1042,7,
 
 The file that stops earliest may just be a rare sample's, so recovery counts. If the files' last reads from among the first n pairs have ranks that add up to n, in R1 and in R2, then none of those pairs is missing. It searches back from the ends for the largest such n, cuts every file there, and reads on from that pair's offsets. The finished files are the same, byte for byte, as those of a run that was never killed.
 
-No progress is saved anywhere else. `job.txt` says which inputs, samples and mismatches the folder is for. `.boot-id` shows whether the machine has restarted or an input has been touched, in which case an unfinished split starts again from the first pair.
+No progress is saved anywhere else. `job.txt` says which inputs, samples and mismatches the folder is for. `.boot-id` shows whether the machine has restarted or an input may have changed, in which case an unfinished split starts again from the first pair.
 
 ## What's proved, and what's tested
 
-Proved:
-- A barcode is matched to a sample exactly when that one is within the allowed mismatches and closer than every other, so a tie matches none. That includes answers from the cache. Taking the barcode from the header, and sending unmatched pairs to the unassigned files, are only tested.
-- Adding a pair to the buffer puts both of its reads, once, at the end of one sample's buffers, unchanged but for marks with the same pair number and rank. Reading the pairs and writing the buffers out are only tested.
-- Recovery's count comes out right exactly when no file lacks a read, provided that no file has more than it should. Each step of the search narrows its range and keeps the answer in it. Finding the marks in torn files, and trimming there, are only tested.
-- A run doesn't start on the outputs until it has locked the folder and checked whose they are. It saves the summary only after its sync of every output has succeeded. What that check refuses is only tested.
+src/plan.stet says what a finished file holds: its mate of each pair that belongs there, once, in input order, and with its mark. The proofs of recovery and of writing both refer to that, so a sample's two files have the same pairs.
+
+Proved, of one run:
+- **Matching.** A barcode is matched to a sample exactly when that one is within the allowed mismatches and closer than every other. That includes answers from the cache. Any other pair, such as a tie, belongs in the unassigned files. Taking the barcode from the header, and reading the sample sheet, are only tested.
+- **Reading.** If the inputs stay as they are, their pairs are read once each and in order, from the start or from after any pair. Reading ends only when both have nothing left but blank lines. That valid FASTQ is accepted is only tested.
+- **Writing.** From such a point, each write puts in a file just what the finished file has at that offset. By the time of the syncs, nothing is left out, and the counts are right. Formatting them as the summary is only tested.
+- **Recovery.** Suppose that each output is missing, or has any number of the first bytes of its finished file, and stays so while it's examined. Then unless a file can't be read, recovery returns the last point that all outputs have reached, with the right size and count for each file and the right offset in each input. A mark reads back even after an older one, and no other line of an accepted read is taken for a header.
+- **Resuming.** A run trims each file to that point and writes on from there, or from the first pair if it doesn't trust the outputs. When it trusts them is only tested.
+- **Finishing.** The summary is saved only after every output's sync has succeeded.
+- **Other files.** A run makes the folder, and changes nothing else but its outputs, `job.txt`, `summary.tsv` and `.boot-id`. It doesn't start on the outputs until it has locked the folder and checked whose they are. What that check refuses is only tested.
+
+The proofs are about the calls that the program makes. They don't say what the system does with those, or that a run ends.
+
+Checked at run time:
+- That each output has the expected size before each write and after the syncs, and that no cut has left a hole in it.
+- That the inputs' sizes, times and first 64 KiB are the same at the end of a run as at its start.
 
 Only tested:
-- That every pair comes out exactly once, in order, however often the run is killed. On a simulated machine, the files are compared with a plain model's after a kill at each file operation, repeated kills, full and failing disks, and power cuts. NOTES.md names one double fault of the disk that isn't survived.
+- That a kill leaves the outputs as recovery supposes, and so that every pair comes out exactly once however often the run is killed. On a simulated machine, the files are compared with a plain model's after a kill at each file operation, repeated kills, full and failing disks, and power cuts. The kills also meet CR LF, blank lines, two indexes and headers that have a mark already. NOTES.md names one double fault of the disk that isn't survived.
+- That two splits aren't mixed when an input is edited, even if it keeps its size and its modification time.
+- That an output is written again if something else removes it, cuts it or adds to it while a run is writing. An edit that keeps its size isn't noticed.
 - That two runs at once don't disturb each other.
 - That few files are open: test/kills.py kills the built program repeatedly, with 384 samples and a limit of 16 descriptors.
