@@ -39,7 +39,7 @@ Proved, of one run:
 - **Recovery.** Suppose that each output is missing, or has any number of the first bytes of its finished file, and stays so while it's examined. Then unless a file can't be read, recovery returns the last point that all outputs have reached, with the right size and count for each file and the right offset in each input. A mark reads back even after an older one, and no other line of an accepted read is taken for a header.
 - **Resuming.** A run trims each file to that point and writes on from there, or from the first pair if it doesn't trust the outputs. When it trusts them is only tested.
 - **Finishing.** The summary is saved only after every output's sync has succeeded.
-- **Other files.** A run makes the folder, and changes nothing else but its outputs, `job.txt`, `summary.tsv` and `.boot-id`. It doesn't start on the outputs until it has locked the folder and checked whose they are. What that check refuses is only tested.
+- **Other files.** A run makes the folder, and changes nothing else but its outputs, `job.txt`, `summary.tsv` and `.boot-id`. Those three are saved by way of hidden temporary files. It doesn't start on the outputs until it has locked the folder and checked whose they are. What that check refuses is only tested.
 
 The proofs are about the calls that the program makes. They don't say what the system does with those, or that a run ends.
 

@@ -391,6 +391,8 @@ test "writes that a failed sync lost are made again" with scenarios {
   })
 }
 
+const summary_failure = "pairsplit: \"out/summary.tsv\": the system reported an error\n"
+
 // Runs a new or a torn split under faults. If it's called finished then, it has to be.
 fn run_under_faults(except: [sim.FaultKind]) -> CommandResult {
   if each(false, true) { leave_unfinished("c_R2.fastq", 1) }
@@ -411,8 +413,11 @@ test "after a kill or a failing disk, the next run finishes the split" with scen
     result = run_under_faults(except: [:power_loss])
 
     // If a sync failed, and a second fault kept the run from recording that, the next run can't
-    // tell. A run that's still alive has to ask the user to remove the outputs.
-    if main_host().edit_disk(disk => disk.has_lost_writes() and disk.files.has("out/.boot-id")) {
+    // tell. A run that's still alive has to ask the user to remove the outputs, unless all that was
+    // lost is the summary's temporary file.
+    if result.stderr != summary_failure
+        and main_host()
+          .edit_disk(disk => disk.has_lost_writes() and disk.files.has("out/.boot-id")) {
       expect result.exit_code == 137 or result.stderr.contains("remove them before you run this")
       for (name, _) in model.outputs(mixed) { remove_file("out/{name}") }
     }
@@ -425,6 +430,17 @@ test "after any failure and a new boot, the next run finishes the split" with sc
   with_input(mixed, () => {
     _ = run_under_faults(except: [])
     write_file(boot_id, "second")
+    expect_to_finish_durably()
+  })
+}
+
+test "a split is finished after its summary couldn't be synced or cleared away" with scenarios {
+  with_input(mixed, () => {
+    result = simulate(
+      replay: "error(Disk.sync_yielding, 15, failed(other)), error(Disk.unlink, 1, failed(other))",
+      () => run_command("{command} --buffer 200"),
+    )
+    expect result.stderr == summary_failure
     expect_to_finish_durably()
   })
 }
