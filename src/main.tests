@@ -195,6 +195,18 @@ test "a finished split is left alone" with scenarios {
   })
 }
 
+fn changed_message(path: Str) -> Text {
+  "\"{path}\": something else has changed it. Remove it, and run this again"
+}
+
+test "the empty file that `> out/summary.tsv` makes doesn't finish a split" with scenarios {
+  with_input(mixed, () => {
+    expect kill_at(midway, "{command} --buffer 100")
+    write_file("out/summary.tsv", "")
+    expect_refusal(command, changed_message("out/summary.tsv"))
+  })
+}
+
 test "a split isn't continued with other inputs, samples or mismatches" with scenarios {
   with_input(mixed, () => {
     leave_unfinished("b_R1.fastq", 1)
@@ -351,7 +363,7 @@ test "reads that another program puts in an output's place aren't overwritten" w
   with_input(mixed, () => {
     mine = model.input(mixed, 1)
     result = interrupt_at(midway, () => write_file("out/a_R1.fastq", mine))
-    message = `"out/a_R1.fastq": something else has changed it. Remove it, and run this again`
+    message = changed_message("out/a_R1.fastq")
     expect result == CommandResult { exit_code: 1, stderr: "pairsplit: {message}\n" }
     expect_refusal(command, message)
     expect read_file("out/a_R1.fastq") == mine
