@@ -207,6 +207,44 @@ test "the empty file that `> out/summary.tsv` makes doesn't finish a split" with
   })
 }
 
+// Texts that are more or less like a finished split's summary.
+type NotSummary = other(Text) | cut(u8) | longer(Text) | without_line(u8) | other_samples | signed
+
+fn NotSummary.text(self) -> Text {
+  summary = model.summary(mixed)
+  match self {
+    :other(text) => text
+    :cut(size) => summary[..Int(size) % summary.size]
+    :longer(more) => "{summary}{more}\n"
+    :without_line(n) => summary.replace("{summary.lines()[Int(n) % summary.lines().size]}\n", "")
+    :other_samples => summary.replace("rare", "common")
+    :signed => summary.replace("\t0", "\t-1")
+  }
+}
+
+test "wherever a run is killed, nothing but its own summary finishes the split" (
+  operation: Operation,
+  other: NotSummary,
+) with scenarios {
+  with_input(mixed, () => {
+    _ = kill_at(operation, "{command} --buffer 100")
+    write_file("out/summary.tsv", other.text())
+    result = run_command(command)
+    expect result.exit_code == 1 and result.stdout == "" and result.stderr.contains("summary.tsv")
+    expect read_file("out/summary.tsv") == other.text()
+
+    remove_file("out/summary.tsv")
+    expect run_command(command).stdout == model.summary(mixed)
+    expect_finished(mixed)
+  })
+}
+
+test "a finished split prints its summary again" (kinds: Kinds) with scenarios {
+  with_input(kinds, () => {
+    for _ in 0..2 { expect run_command(command).stdout == model.summary(kinds) }
+  })
+}
+
 test "a split isn't continued with other inputs, samples or mismatches" with scenarios {
   with_input(mixed, () => {
     leave_unfinished("b_R1.fastq", 1)
