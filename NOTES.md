@@ -27,6 +27,6 @@
 - A new split refuses a folder that has a file with one of its names, unless that's an earlier split's `.boot-id`. Other files there are left alone.
 - An input counts as the same if its size, its modification time and its first 64 KiB are. So an input that was mended, or copied without its time, needs a new folder.
 - If such an input has been rewritten, renamed or replaced by a copy, or its permissions or links changed, an unfinished split starts again from the first pair. If the file that a run is reading changes in such a way, that run fails at its end.
-- Running a finished split again prints its summary and changes nothing. In an unfinished one, outputs that were removed or cut short are written again.
+- Running a finished split again prints its summary and changes nothing. A `summary.tsv` that isn't a summary of the split's samples is refused. In an unfinished one, outputs that were removed or cut short are written again.
 - A run stops if something else removes an output or changes its size. The next one writes that file again if it was removed, refuses it if it ends in lines that aren't a split's, and otherwise starts from the first pair.
 - A second run in the same folder waits for 2 seconds, and then gives up.

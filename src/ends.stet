@@ -12,7 +12,7 @@ pub data End { size: Size, mark: Mark }
 
 pub const empty = End { size: 0, mark: Mark { pair: 0, rank: 0, input_offset: 0 } }
 
-// The file doesn't end as one of ours can.
+// The file holds something that one of ours can't.
 pub data Damaged { file: Text }
 
 Damaged is Shown {

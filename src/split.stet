@@ -1,6 +1,7 @@
 // Runs a job in its output folder.
 import io
 import ./boot
+import ./ends { Damaged }
 import ./job { Job, Refusal }
 import ./outputs { Outputs }
 import ./resume
@@ -54,8 +55,9 @@ pub fn run(job: Job, folder: io.Folder, batch_bytes: Size) -> Text {
   description = job.description()
   reserve(folder, description, bins)
   if folder.exists(summary_name) {
+    saved = read_summary(folder, bins)
     Log.line("pairsplit: this split is finished already")
-    return folder.read_text(summary_name)
+    return saved
   }
 
   counts = complete_outputs(job, stamp, folder, batch_bytes) catch outputs.LostWrites(lost) {
@@ -125,4 +127,12 @@ fn summarize(bins: [Text], counts: [Size]) -> Text {
   var summary = "sample\tpairs\n"
   for index, count in counts { summary.add("{bins[index]}\t{count}\n") }
   summary
+}
+
+// Fails unless the file is a summary of these bins. A shell's `>` makes an empty one, for example.
+fn read_summary(folder: io.Folder, bins: [Text]) -> Text {
+  saved = folder.read(summary_name).utf8_lossy()
+  counts = saved.lines().filter_map(line => Size.of(try line.cut('\t').1?.parse_digits(10)))
+  if counts.size == bins.size and saved == summarize(bins, counts) { return saved }
+  fail Damaged { file: folder.name_of(summary_name) }
 }
