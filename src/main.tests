@@ -412,6 +412,50 @@ test "reads that another program puts in an output's place aren't overwritten" w
   })
 }
 
+test "nor are they after a restart of the machine" with scenarios {
+  with_input(mixed, () => {
+    leave_unfinished("b_R1.fastq", 1)
+    write_file("out/a_R1.fastq", model.input(mixed, 1))
+    write_file(boot_id, "second")
+    expect_refusal(command, changed_message("out/a_R1.fastq"))
+    expect read_file("out/a_R1.fastq") == model.input(mixed, 1)
+  })
+}
+
+test "a short file in an output's place isn't taken for a torn read" with scenarios {
+  with_input(mixed, () => {
+    leave_unfinished("b_R1.fastq", 1)
+    write_file("out/a_R1.fastq", "my notes\n")
+    expect_refusal(command, changed_message("out/a_R1.fastq"))
+    expect read_file("out/a_R1.fastq") == "my notes\n"
+  })
+}
+
+test "an input that's moved into an output's place isn't emptied" with scenarios {
+  // With old marks, it's like an earlier split's unassigned files, and looks like an output.
+  style = Style { has_old_marks: each(false, true) }
+  with_styled_input(mixed, style, () => {
+    mate = each(1, 2)
+    path = "out/unassigned_R{mate}.fastq"
+    write_with_fixed_time("./r{mate}", model.input(mixed, mate, style))
+    leave_unfinished("b_R1.fastq", 1)
+    write_with_fixed_time("out/unassigned_R{mate}.fastq", model.input(mixed, mate, style))
+    expect_refusal(
+      command.replace("r{mate}", path),
+      "\"{path}\": it's an input, and has an output's name. Move it out of the folder",
+    )
+    expect read_file(path) == model.input(mixed, mate, style)
+  })
+}
+
+test "a summary.tsv that the user makes during a run isn't overwritten" with scenarios {
+  with_input(mixed, () => {
+    result = interrupt_at(midway, () => write_file("out/summary.tsv", "mine"))
+    expect read_file("out/summary.tsv") == "mine"
+    expect result.exit_code == 1 and result.stderr.contains("out/summary.tsv")
+  })
+}
+
 test "two runs in one folder act as if one ran after the other" with scenarios {
   with_input(mixed, () => {
     check_concurrent(command, each(command, "{command} -m 0"), busy: ["another run is using"])
