@@ -456,6 +456,48 @@ test "a summary.tsv that the user makes during a run isn't overwritten" with sce
   })
 }
 
+type UsersFile = notes(Text) | reads(Kinds, Style) | compressed(List<u8>)
+
+fn UsersFile.contents(self) -> List<u8> {
+  match self {
+    :notes(text) => concat(["#", text])
+    :reads(kinds, style) =>
+      concat([model.input([Kind.a] + kinds, 1, Style { ..style, has_old_marks: false })])
+    :compressed(bytes) => concat([[0x1f, 0x8b, 8, 0], bytes])
+  }
+}
+
+type Event = nothing | restart | input_rewritten
+
+test "whatever happened after a kill, a user's file with one of the split's names is left alone" (
+  operation: Operation,
+  event: Event,
+  choice: u8,
+  file: UsersFile,
+) with scenarios {
+  with_input(mixed, () => {
+    write_with_fixed_time("r1", model.input(mixed, 1))
+    _ = kill_at(operation, "{command} --buffer 100")
+    if read_file("out/summary.tsv") is not none { remove_file("out/summary.tsv") }
+    match event {
+      :nothing => {}
+      :restart => write_file(boot_id, "second")
+      :input_rewritten => write_with_fixed_time("r1", model.input(mixed, 1))
+    }
+
+    names = model.outputs([]).map(output => output.0) + ["job.txt", ".boot-id", "summary.tsv"]
+    path = "out/{names[Int(choice) % names.size]}"
+    write_file(path, file.contents())
+    expect run_command(command).exit_code == 1
+    expect scenarios.read_file_bytes(path) == file.contents()
+
+    if path == "out/job.txt" { return }  // Nothing says whose the outputs are any more.
+    remove_file(path)
+    expect run_command(command).exit_code == 0
+    expect_finished(mixed)
+  })
+}
+
 test "two runs in one folder act as if one ran after the other" with scenarios {
   with_input(mixed, () => {
     check_concurrent(command, each(command, "{command} -m 0"), busy: ["another run is using"])
