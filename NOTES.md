@@ -6,7 +6,7 @@
 - **Does "killed" include a power cut?** It's taken to mean that the process ends. After the machine restarts, unfinished files may be damaged anywhere, and not just at their ends, so that split starts again from the first pair.
 - **What about a failing disk?** A failed sync makes the next run start again too. But if a second fault keeps the run from recording that failure, the next run can't tell, which is the one known exception to rule 6. A run that's still alive then asks the user to remove the outputs. Closing the gap would mean starting again after any kill during the last sync, against rule 4.
 - **What if an input may have changed?** An edit that keeps its size and modification time can't be told from a copy or a `chmod` without reading it all. Rule 7 is put before rule 4 there, so the split starts again from the first pair. This goes by the file's inode and its change time (ctime), so it misses an edit that the disk doesn't date.
-- **What if something else edits an output?** Once a split has begun, its names in the folder are its own. A run notices any change of size until its last sync, but not an edit that keeps the size, and recovery looks only at the ends. Finding those would mean reading every output back.
+- **What if something else edits an output?** A file that begins as an output does, or with a zero byte, is taken for the split's own. A run notices any change of size until its last sync, but not an edit that keeps the size, and recovery looks only at the ends. Finding those would mean reading every output back.
 - **May the inputs be compressed?** No, since a run resumes by going to a byte offset in each.
 
 ## Rules that must always hold
@@ -24,9 +24,10 @@
 - Every sample gets its two files, even if they're empty.
 - The run stops at a malformed read, at mates whose names differ (apart from `/1` and `/2`), or if one input has more reads than the other. Bases and qualities have to be printable ASCII with no spaces.
 - Blank lines between reads, CR LF and a missing last line ending are accepted. The outputs always use LF.
-- A new split refuses a folder that has a file with one of its names, unless that's an earlier split's `.boot-id`. Other files there are left alone.
+- A new split refuses a folder that has a file with one of its names, unless that's an earlier split's `.boot-id`, or one that's empty or all zeros. No run replaces any other `.boot-id`. Other files there are left alone.
 - An input counts as the same if its size, its modification time and its first 64 KiB are. So an input that was mended, or copied without its time, needs a new folder.
 - If such an input has been rewritten, renamed or replaced by a copy, or its permissions or links changed, an unfinished split starts again from the first pair. If the file that a run is reading changes in such a way, that run fails at its end.
 - Running a finished split again prints its summary and changes nothing. A `summary.tsv` that isn't a summary of the split's samples is refused. In an unfinished one, outputs that were removed or cut short are written again.
-- A run stops if something else removes an output or changes its size. The next one writes that file again if it was removed, refuses it if it ends in lines that aren't a split's, and otherwise starts from the first pair.
+- A run stops if something else removes an output or changes its size. The next one writes that file again if it was removed, and otherwise starts from the first pair, unless it refuses the file.
+- An unfinished split refuses an output that's also an input, or whose first line isn't a marked header or what a kill or a power cut leaves of one. Unless it's starting again, it also refuses one that ends in four or more lines that aren't a split's.
 - A second run in the same folder waits for 2 seconds, and then gives up.

@@ -23,9 +23,10 @@ pub fn trust(folder: io.Folder, stamp: Str) -> Trust {
 }
 
 // Whether some other file has the record's name. One of ours may be left over, since `rm *` misses
-// it.
+// it, and a power cut may have left one empty or full of zeros.
 pub fn is_name_taken(folder: io.Folder) -> Bool {
-  folder.exists(record_name) and not folder.read(record_name).starts_with(heading)
+  recorded = folder.read(record_name) catch io.Error { reason: :missing, .. } { return false }
+  not (recorded.starts_with(heading) or recorded.all(byte => byte == 0))
 }
 
 // Call this only once the outputs that weren't trusted have been emptied. It needn't be durable,

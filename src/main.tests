@@ -90,6 +90,16 @@ test "a folder that `rm *` has cleared can be used again" with scenarios {
   })
 }
 
+test "so can one whose .boot-id lost its contents in a power cut" with scenarios {
+  with_input(mixed, () => {
+    write_file("out/.boot-id", each("", "\u{0}\u{0}"))
+    expect run_command(command) == CommandResult {
+      stdout: model.summary(mixed),
+      stderr: "pairsplit: starting again, since the machine has restarted or is another one\n",
+    }
+  })
+}
+
 // Leaves the folder as a kill might: finished, but for the summary and the end of one file.
 fn leave_unfinished(name: Str, lost_bytes: Size) {
   expect run_command(command).exit_code == 0
@@ -118,8 +128,8 @@ fn kill_at(operation: Int, arguments: Str) -> Bool {
   killed is not none
 }
 
-const max_operations = 300
-const midway = 110  // A new run has written some of `mixed` by this operation, and not all.
+const max_operations = 360
+const midway = 130  // A new run has written some of `mixed` by this operation, and not all.
 
 type Operation = Int where 1 <= it <= max_operations
 data KilledRun { operation: Operation, buffer: u8 }
@@ -202,6 +212,7 @@ fn changed_message(path: Str) -> Text {
 test "the empty file that `> out/summary.tsv` makes doesn't finish a split" with scenarios {
   with_input(mixed, () => {
     expect kill_at(midway, "{command} --buffer 100")
+    expect read_file("out/a_R1.fastq") != "" and read_file("out/unassigned_R2.fastq") == ""
     write_file("out/summary.tsv", "")
     expect_refusal(command, changed_message("out/summary.tsv"))
   })
@@ -262,7 +273,7 @@ test "a split isn't continued with other inputs, samples or mismatches" with sce
 test "a split isn't called finished if its inputs grew meanwhile" with scenarios {
   with_input(mixed, () => {
     (result, _) = sim.pause_at_file_operation(
-      80,  // This is after the job is saved, and before the last pair is written.
+      100,  // This is after the job is saved, and before the last pair is written.
       1m,
       () => run_command(command),
       _ => {
@@ -509,7 +520,7 @@ test "after a restart of the machine, damage in the middle of a file isn't kept"
     leave_unfinished("b_R1.fastq", 1)
     write_file("out/a_R1.fastq", model.outputs(mixed)[0].1.replace("@p1", "\u{0}\u{0}\u{0}"))
     write_file(boot_id, "second")
-    _ = kill_at(each(1..=100), command)
+    _ = kill_at(each(1..=160), command)
     expect run_command(command).exit_code == 0
     expect_finished(mixed)
   })

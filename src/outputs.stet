@@ -2,7 +2,8 @@
 // ends, so a kill leaves each with the beginning of what it will hold when it's finished.
 import io
 import ./batch { Batch }
-import ./ends
+import ./ends { Damaged }
+import ./marks
 
 pub spec fn name_for(bin: [u8], mate: Int) -> [u8] {
   bin + if mate == 0 { "_R1.fastq".bytes } else { "_R2.fastq".bytes }
@@ -20,6 +21,37 @@ pub fn file_names(bins: [Text]) -> List<Text> {
   }
 
   bins.flat_map(bin => [file_name(bin, 0), file_name(bin, 1)])
+}
+
+pub data IsInput { file: Text }
+
+IsInput is Shown {
+  fn text(self) -> LogLine {
+    "{@file}: it's an input, and has an output's name. Move it out of the folder"
+  }
+}
+
+const examined_bytes = 4096
+
+// Fails if a file that has an output's name is an input, or doesn't begin as an output does.
+pub fn check_own(folder: io.Folder, bins: [Text], inputs: [io.File; 2]) uses files.read {
+  for name in file_names(bins) {
+    file = folder.open(name) catch io.Error { reason: :missing, .. } { continue }
+    stat = file.stat()
+    if inputs.any(input => input.stat().is_same_file(stat)) { fail IsInput { file: file.name } }
+    start = file.read_exact(0, min(stat.size, examined_bytes)) else fail file.error(:changed)
+    if not may_begin_output(start) { fail Damaged { file: file.name } }
+  }
+}
+
+// A kill may have cut the first header short, and a power cut may have left zeros from any place.
+fn may_begin_output(bytes: [u8]) -> Bool {
+  (line, rest) = bytes.cut(0).0.cut('\n')
+  if rest is none {
+    line.is_empty() or line.starts_with("@")
+  } else {
+    marks.parse(line) is not none
+  }
 }
 
 // The system accepted some writes, and it or another program may have undone them since.

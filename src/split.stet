@@ -18,35 +18,40 @@ const lock_wait = 2s
 
 // Does whatever is left of the job, and returns its summary.
 pub fn run(job: Job, folder: io.Folder, batch_bytes: Size) -> Text {
-  // No output is trimmed or written until the folder is locked, and known to be this job's.
-  claim before complete_outputs(_, _, _, _) { io.Folder.lock returned _ and reserve returned _ }
+  // No output is trimmed or written until the folder is locked, and known to be this job's,
+  // and the files that have the outputs' names have been examined.
+  claim before complete_outputs(_, _, _, _) {
+    io.Folder.lock returned _
+      and reserve returned _
+      and any outputs.check_own(_, names, _) returned _ { names == job.bins() }
+  }
 
   // The summary is saved only after the outputs are synced, and they aren't written after that.
-  claim before io.Folder.save(_, name, _) { name != summary_name or Outputs.sync returned _ }
+  claim before io.Folder.save_new(_, name, _) { name != summary_name or Outputs.sync returned _ }
   claim before io.File.write_at(_, _, _) { Outputs.sync never called }
 
   // It's saved only if the inputs were found unchanged, when all their pairs had been written.
   claim before Job.stamp(_) { not Job.stamp called or complete_outputs returned _ }
-  claim before io.Folder.save(_, name, _) {
+  claim before io.Folder.save_new(_, name, _) {
     name != summary_name
       or (Job.stamp.calls.size == 2
         and every Job.stamp returned seen { last Job.stamp returned latest and seen == latest })
   }
 
-  // Nothing is changed but the outputs, and the three files that have fixed names.
+  // Nothing is changed but the outputs, and the three files that have fixed names. Of those, only
+  // the boot's record is ever replaced.
   claim never uses files except [
     files.read,
     io.Folder.lock,
     io.Folder.sync,
     io.Folder.save,
+    io.Folder.save_new,
     io.Folder.remove,
     Outputs.trim,
     Outputs.write,
   ]
-  claim before io.Folder.save(_, name, _) {
-    name == job_name or name == summary_name or name == boot.record_name
-  }
-
+  claim before io.Folder.save_new(_, name, _) { name == job_name or name == summary_name }
+  claim before io.Folder.save(_, name, _) { name == boot.record_name }
   claim before io.Folder.remove(_, name, _) { name == boot.record_name }
 
   _lock = folder.lock(wait: lock_wait) catch io.Error { reason: :busy, .. } { fail Refusal.in_use }
@@ -60,13 +65,14 @@ pub fn run(job: Job, folder: io.Folder, batch_bytes: Size) -> Text {
     return saved
   }
 
+  outputs.check_own(folder, bins, job.inputs)
   counts = complete_outputs(job, stamp, folder, batch_bytes) catch outputs.LostWrites(lost) {
     fail boot.distrust(folder, lost.cause)
   }
 
   if job.description() != description or job.stamp() != stamp { fail Refusal.input_changed }
   summary = summarize(bins, counts)
-  folder.save(summary_name, summary)
+  folder.save_new(summary_name, summary)
   summary
 }
 
@@ -107,8 +113,9 @@ fn complete_outputs(job: Job, stamp: Str, folder: io.Folder, batch_bytes: Size) 
   sorting.finish(job, point, batch_bytes, files)
 }
 
-// Makes sure that any file with one of this job's names is the job's own, and so may be trimmed.
+// Makes sure that the folder is this job's. A new job needs all of its names to be free.
 fn reserve(folder: io.Folder, description: Str, bins: [Text]) {
+  if boot.is_name_taken(folder) { fail folder.error(boot.record_name, :exists) }
   if folder.exists(job_name) {
     if folder.read(job_name) != description.bytes { fail Refusal.other_job }
     folder.sync()  // The run that saved it may have been killed before its name was on the disk.
@@ -119,8 +126,7 @@ fn reserve(folder: io.Folder, description: Str, bins: [Text]) {
     if folder.exists(name) { fail folder.error(name, :exists) }
   }
 
-  if boot.is_name_taken(folder) { fail folder.error(boot.record_name, :exists) }
-  folder.save(job_name, description)
+  folder.save_new(job_name, description)
 }
 
 fn summarize(bins: [Text], counts: [Size]) -> Text {
