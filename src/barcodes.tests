@@ -34,3 +34,16 @@ test "with no samples, nothing has an owner" {
   var matcher = matcher_for([], 1)
   expect matcher.owner_of("AAAA") is none
 }
+
+test "a base too many or too few in the first index doesn't shift the second" {
+  var matcher = matcher_for(["AAAA+CCGT"], 1)
+  expect matcher.owner_of(each("AAAAA+CCGT", "AAA+CCGT")) == 0
+}
+
+test "nor does it send a pair to a sample that's further off, or break a tie" {
+  var further = matcher_for(["AAAA+CCCC", "AAAAA+CCG"], 2)
+  expect further.owner_of("AAAAA+CCCC") == 0
+
+  var tied = matcher_for(["AAAA+CCCC", "AAAAA+CCCG"], 1)
+  expect tied.owner_of("AAAAA+CCCC") is none
+}
