@@ -6,7 +6,7 @@ import server/scenarios {
   CommandResult, check_concurrent, main_host, power_loss, set_disk_fault, read_file, remove_file,
   run_command, start_command, write_file,
 }
-import ./model { Kind, Kinds, Style, awkward, mixed }
+import ./model { Indexes, Kind, Kinds, Style, awkward, mixed }
 
 const command = "samples r1 r2 out"
 const boot_id = "/proc/sys/kernel/random/boot_id"
@@ -44,6 +44,34 @@ test "the files match the model's, whatever the buffer's size" (
 test "the user chooses how many mismatches to allow" with scenarios {
   with_input([:a, :near_a], () => {
     expect run_command("{command} -m 0").stdout == model.summary([:a, :far])
+  })
+}
+
+type Samples = List<Indexes> where 1 <= it.size <= 5
+type Allowance = Int where 0 <= it <= 4
+
+test "each pair goes to the closest sample, whatever the lengths of its indexes" (
+  drawn: Samples,
+  others: Samples,
+  allowed: Allowance,
+) with scenarios {
+  var samples = List<Indexes>(), sheet = "", reads = ""
+  for sample in drawn { _ = samples.push_unique(sample) }
+  for index, sample in samples { sheet.add("s{index} {sample.text()}\n") }
+  barcodes = samples + others
+  for index, seen in barcodes { reads.add("@p{index} 1:N:0:{seen.text()}\nA\n+\nI\n") }
+
+  with_input([], () => {
+    for (path, text) in [("samples", sheet), ("r1", reads), ("r2", reads)] {
+      write_file(path, text)
+    }
+
+    expect run_command("{command} -m {allowed}").exit_code == 0
+    for index, seen in barcodes {
+      bin = model.destination(samples, seen, allowed)
+      name = if bin < samples.size { "s{bin}" } else { "unassigned" }
+      expect (try read_file("out/{name}_R1.fastq")).contains("@p{index} ")
+    }
   })
 }
 

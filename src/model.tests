@@ -109,3 +109,39 @@ pub fn outputs_up_to(pairs: Int, kinds: [Kind], style: Style) -> List<(Text, Tex
 pub fn summary(kinds: [Kind]) -> Text {
   "sample\tpairs\n" + bins.map(bin => "{bin}\t{kinds.count(kind => kind.bin == bin)}\n").join("")
 }
+
+// A barcode as its bases, with no spelling. Two letters make near misses and ties common.
+pub table Base | letter: Str {
+  a            | "A"
+  c            | "C"
+}
+
+pub type Index = List<Base> where 1 <= it.size <= 4
+pub data Indexes { first: Index, second: Index? }
+
+pub fn Indexes.text(self) -> Text {
+  first = @first.map(base => base.letter).join("")
+  second = @second else return first
+  first + "+" + second.map(base => base.letter).join("")
+}
+
+fn mismatches(a: [Base], b: [Base]) -> Int {
+  match (a, b) {
+    ([x, ..], [y, ..]) => Int(x != y) + mismatches(a[1..], b[1..])
+    else => a.size + b.size
+  }
+}
+
+// Returns the position of the sample that a pair should go to, or the number of samples if none.
+pub fn destination(samples: [Indexes], seen: Indexes, allowed: Int) -> Int {
+  distances = samples.map(sample => {
+    mismatches(sample.first, seen.first) + mismatches(sample.second else [], seen.second else [])
+  })
+
+  for distance in 0..=allowed {
+    closest = distances.find(distance) else continue
+    return if distances.count(other => other == distance) == 1 { closest } else { samples.size }
+  }
+
+  samples.size
+}
