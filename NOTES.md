@@ -19,12 +19,13 @@
 7. My other files are never overwritten, and two different splits are never mixed.
 
 ## Other rules
-- An N is a mismatch, and so is each base by which a barcode is longer or shorter than the sample's. Two indexes share one allowance. A header with no barcode has an empty one, and R2's barcode is ignored.
+- An N is a mismatch, and so is each base by which an index is longer or shorter than the sample's. Two indexes are compared one by one, and share one allowance. A header with no barcode has an empty one, and R2's barcode is ignored.
 - A sample's name has letters, digits, `_`, `-` and `.`, doesn't begin with `.`, and isn't `unassigned`. A sheet is refused if it's empty, or repeats a barcode or a name, in either letter case.
 - Every sample gets its two files, even if they're empty.
 - The run stops at a malformed read, at mates whose names differ (apart from `/1` and `/2`), or if one input has more reads than the other. Bases and qualities have to be printable ASCII with no spaces.
 - Blank lines between reads, CR LF and a missing last line ending are accepted. The outputs always use LF.
 - A new split refuses a folder that has a file with one of its names, unless that's an earlier split's `.boot-id`, or one that's empty or all zeros. No run replaces any other `.boot-id`. Other files there are left alone.
+- A folder is refused, finished or not, if its split was made by a version that sorts pairs differently.
 - An input counts as the same if its size, its modification time and its first 64 KiB are. So an input that was mended, or copied without its time, needs a new folder.
 - If such an input has been rewritten, renamed or replaced by a copy, or its permissions or links changed, an unfinished split starts again from the first pair. If the file that a run is reading changes in such a way, that run fails at its end.
 - Running a finished split again prints its summary and changes nothing. A `summary.tsv` that isn't a summary of the split's samples is refused. In an unfinished one, outputs that were removed or cut short are written again.

@@ -2,16 +2,21 @@
 
 pub type Barcode = List<u8>
 
-// Counts the positions at which two barcodes differ. A base that only one of them has counts too.
-fn distance(a: [u8], b: [u8]) -> Size {
+// Counts the mismatches between two barcodes. Each index is compared with its own counterpart.
+fn distance(a: [u8], b: [u8]) -> Int {
+  (a_first, a_second) = a.cut('+')
+  (b_first, b_second) = b.cut('+')
+  index_distance(a_first, b_first) + index_distance(a_second else [], b_second else [])
+}
+
+// Counts the positions at which two indexes differ. A base that only one of them has counts too.
+fn index_distance(a: [u8], b: [u8]) -> Size {
   claim result == range_list(0, max(a.size, b.size)).count(i => a.get(i) != b.get(i))
 
+  common = min(a.size, b.size)
   var differences = 0
-  for i in 0..max(a.size, b.size) {
-    if a.get(i) != b.get(i) { differences += 1 }
-  }
-
-  differences
+  for i in 0..common { differences += Int(a[i] != b[i]) }
+  differences + max(a.size, b.size) - common
 }
 
 // Whether this sample is close enough to the barcode that was seen, and closer than every other.

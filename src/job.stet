@@ -10,6 +10,7 @@ pub table Refusal | message: LogLine {
   no_samples      | "the sample sheet lists no samples"
   same_input      | "R1 and R2 are the same file"
   other_job       | "the folder holds a split of other inputs, samples or mismatches"
+  other_version   | "the folder has a job.txt that this version of pairsplit didn't write"
   in_use          | "another run is using the folder"
   input_changed   | "an input changed while it was being read"
 }
@@ -43,10 +44,12 @@ pub fn Job.bins(self) -> List<Text> {
 
 const hashed_bytes = 1 << 16
 
-// Returns a text that tells this job from others. Change its version if the same job would come to
-// write other files.
+// Change the version if the same job would come to write other files.
+pub const description_heading = "pairsplit job, version 2\n"
+
+// Returns a text that tells this job from others.
 pub fn Job.description(self) -> Text {
-  var text = "pairsplit job, version 1\n"
+  var text: Text = description_heading
   for mate, input in @inputs { text.add("R{mate + 1} {fingerprint(input)}\n") }
   text.add("mismatches {@max_mismatches}\n")
   for sample in @samples { text.add("sample {sample.name} {sample.barcode}\n") }

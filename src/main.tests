@@ -298,6 +298,15 @@ test "a split isn't continued with other inputs, samples or mismatches" with sce
   })
 }
 
+test "nor is one that version 1 began, since it matched barcodes by another rule" with scenarios {
+  with_input(mixed, () => {
+    leave_unfinished("b_R1.fastq", 1)
+    description = read_file("out/job.txt") else panic("the run saved it")
+    write_file("out/job.txt", description.replace("version 2", "version 1"))
+    expect_refusal(command, "the folder has a job.txt that this version of pairsplit didn't write")
+  })
+}
+
 test "a split isn't called finished if its inputs grew meanwhile" with scenarios {
   with_input(mixed, () => {
     (result, _) = sim.pause_at_file_operation(

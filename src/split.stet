@@ -2,7 +2,7 @@
 import io
 import ./boot
 import ./ends { Damaged }
-import ./job { Job, Refusal }
+import ./job { Job, Refusal, description_heading }
 import ./outputs { Outputs }
 import ./resume
 import ./sorting
@@ -117,7 +117,9 @@ fn complete_outputs(job: Job, stamp: Str, folder: io.Folder, batch_bytes: Size) 
 fn reserve(folder: io.Folder, description: Str, bins: [Text]) {
   if boot.is_name_taken(folder) { fail folder.error(boot.record_name, :exists) }
   if folder.exists(job_name) {
-    if folder.read(job_name) != description.bytes { fail Refusal.other_job }
+    saved = folder.read(job_name)
+    if not saved.starts_with(description_heading) { fail Refusal.other_version }
+    if saved != description.bytes { fail Refusal.other_job }
     folder.sync()  // The run that saved it may have been killed before its name was on the disk.
     return
   }
