@@ -47,6 +47,14 @@ test "the user chooses how many mismatches to allow" with scenarios {
   })
 }
 
+test "a barcode in small letters goes to the sample that's spelled the same way" with scenarios {
+  with_input([], () => {
+    write_file("samples", "liver acgt\n")
+    for mate in 1..=2 { write_file("r{mate}", "@p {mate}:N:0:acgt\nA\n+\nI\n") }
+    expect run_command(command).stdout == "sample\tpairs\nliver\t1\nunassigned\t0\n"
+  })
+}
+
 type Samples = List<Indexes> where 1 <= it.size <= 5
 type Allowance = Int where 0 <= it <= 4
 
