@@ -58,16 +58,20 @@ test "a barcode in small letters goes to the sample that's spelled the same way"
 type Samples = List<Indexes> where 1 <= it.size <= 5
 type Allowance = Int where 0 <= it <= 4
 
-test "each pair goes to the closest sample, whatever the lengths of its indexes" (
+test "each pair goes to the closest sample, whatever its indexes' lengths and letter case" (
   drawn: Samples,
   others: Samples,
   allowed: Allowance,
+  sheet_case: u16,
+  header_case: u16,
 ) with scenarios {
   var samples = List<Indexes>(), sheet = "", reads = ""
   for sample in drawn { _ = samples.push_unique(sample) }
-  for index, sample in samples { sheet.add("s{index} {sample.text()}\n") }
+  for index, sample in samples { sheet.add("s{index} {sample.text(sheet_case)}\n") }
   barcodes = samples + others
-  for index, seen in barcodes { reads.add("@p{index} 1:N:0:{seen.text()}\nA\n+\nI\n") }
+  for index, seen in barcodes {
+    reads.add("@p{index} 1:N:0:{seen.text(header_case)}\nA\n+\nI\n")
+  }
 
   with_input([], () => {
     for (path, text) in [("samples", sheet), ("r1", reads), ("r2", reads)] {
@@ -78,7 +82,7 @@ test "each pair goes to the closest sample, whatever the lengths of its indexes"
     for index, seen in barcodes {
       bin = model.destination(samples, seen, allowed)
       name = if bin < samples.size { "s{bin}" } else { "unassigned" }
-      expect (try read_file("out/{name}_R1.fastq")).contains("@p{index} ")
+      expect read_file("out/{name}_R1.fastq") is some(text) and text.contains("@p{index} ")
     }
   })
 }

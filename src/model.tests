@@ -119,10 +119,15 @@ pub table Base | letter: Str {
 pub type Index = List<Base> where 1 <= it.size <= 4
 pub data Indexes { first: Index, second: Index? }
 
-pub fn Indexes.text(self) -> Text {
-  first = @first.map(base => base.letter).join("")
-  second = @second else return first
-  first + "+" + second.map(base => base.letter).join("")
+// Each bit of `small` says whether the letter at that position is a small one.
+pub fn Indexes.text(self, small: u16) -> Text {
+  var letters = @first.map(base => base.letter), text = ""
+  if @second is some(second) { letters += ["+"] + second.map(base => base.letter) }
+  for at, letter in letters {
+    text.add(if (small >> at) & 1 == 1 { letter.lower_ascii() } else { letter })
+  }
+
+  text
 }
 
 fn mismatches(a: [Base], b: [Base]) -> Int {
