@@ -19,7 +19,7 @@
 7. My other files are never overwritten, and two different splits are never mixed.
 
 ## Other rules
-- An N is a mismatch, and so is each base by which an index is longer or shorter than the sample's. Two indexes are compared one by one, and share one allowance. A header with no barcode has an empty one, and R2's barcode is ignored.
+- Letter case doesn't matter in a barcode. An N is a mismatch, and so is each base by which an index is longer or shorter than the sample's. Two indexes are compared one by one, and share one allowance. A header with no barcode has an empty one, and R2's barcode is ignored.
 - A sample's name has letters, digits, `_`, `-` and `.`, doesn't begin with `.`, and isn't `unassigned`. A sheet is refused if it's empty, or repeats a barcode or a name, in either letter case.
 - Every sample gets its two files, even if they're empty.
 - The run stops at a malformed read, at mates whose names differ (apart from `/1` and `/2`), or if one input has more reads than the other. Bases and qualities have to be printable ASCII with no spaces.

@@ -20,11 +20,13 @@ fn index_distance(a: [u8], b: [u8]) -> Size {
 }
 
 // Whether this sample is close enough to the barcode that was seen, and closer than every other.
+// The samples' barcodes are in capitals, and the one that was seen needn't be.
 pub spec fn is_owner(sample: Int, samples: [Barcode], seen: [u8], max_mismatches: Int) -> Bool {
+  bases = seen.upper_ascii()
   0 <= sample < samples.size
-    and distance(samples[sample], seen) <= max_mismatches
+    and distance(samples[sample], bases) <= max_mismatches
     and every other in 0..samples.size {
-      other == sample or distance(samples[sample], seen) < distance(samples[other], seen)
+      other == sample or distance(samples[sample], bases) < distance(samples[other], bases)
     }
 }
 
@@ -35,7 +37,8 @@ fn owner(samples: [Barcode], seen: [u8], max_mismatches: Size) -> Size? {
     every sample in 0..samples.size { not is_owner(sample, samples, seen, max_mismatches) }
   }
 
-  distances = samples.map(barcode => distance(barcode, seen))
+  bases = seen.upper_ascii()
+  distances = samples.map(barcode => distance(barcode, bases))
   closest = try distances.find_min_by(mismatches => mismatches)
   if distances[closest] > max_mismatches { return none }
   for other, mismatches in distances {
