@@ -24,5 +24,7 @@ test problem_with {
   "Unassigned CCCC" => :reserved_name
   "LIVER CCCC"      => :repeated_name
   "lung CCNC"       => :bad_barcode
+  "lung +"          => :bad_barcode
+  "lung ACGT+"      => :bad_barcode
   "lung acgt"       => :repeated_barcode
 }
