@@ -28,3 +28,10 @@ test problem_with {
   "lung ACGT+"      => :bad_barcode
   "lung acgt"       => :repeated_barcode
 }
+
+test "a barcode is accepted just when it's one index, or two with a + between them" {
+  lengths = List.filled_by(each(1..=4), _ => each(0..=2))
+  barcode = lengths.map(length => "GT"[..length]).join("+")
+  is_valid = lengths.size <= 2 and not lengths.has(0)
+  expect (problem_with("lung {barcode}") is none) == is_valid
+}
