@@ -5,7 +5,7 @@ pub const unassigned = "unassigned"
 
 const separators = ascii_set(" \t,")
 const name_bytes = ascii_set_where(c => c is 'A'..='Z' | 'a'..='z' | '0'..='9' | '_' | '-' | '.')
-const barcode_bytes = ascii_set("ACGT+")
+const bases = ascii_set("ACGT")
 
 pub data Sample { name: Text, barcode: Text }
 
@@ -50,6 +50,11 @@ fn parse_line(line: Str) -> Sample {
   if name.starts_with(".") or name.skip(0, name_bytes) < name.size { fail Problem.bad_name }
 
   barcode = letters.upper_ascii()
-  if barcode.skip(0, barcode_bytes) < barcode.size { fail Problem.bad_barcode }
+  indexes = barcode.split('+').list()
+  if indexes.size > 2 or not indexes.all(index => is_index(index)) { fail Problem.bad_barcode }
   Sample { name, barcode }
+}
+
+fn is_index(letters: Str) -> Bool {
+  not letters.is_empty() and letters.skip(0, bases) == letters.size
 }
