@@ -195,6 +195,9 @@ pub fn Outputs.sync(self) {
     every name in file_names(@bins) { io.Folder.sync(_, name) returned _ }
   }
 
+  // The files' names are on the disk too, or a power cut could keep the summary and lose them.
+  claim if succeeds { io.Folder.sync(_, "") returned _ }
+
   // Each file had the size that it should, when it was last looked at.
   claim if succeeds {
     every bin in 0..@bins.size {
@@ -222,7 +225,13 @@ spec fn was_checked(bin: [u8], mate: Int, size: Int) -> Bool {
   any check_file(_, name, wanted) returned _ { name == name_for(bin, mate) and wanted == size }
 }
 
-fn check_file(folder: io.Folder, name: Str, size: Size) { check_size(folder.open(name), size) }
+fn check_file(folder: io.Folder, name: Str, size: Size) {
+  claim if succeeds {
+    io.Folder.open(_, name) returned _ and io.File.size returned size
+  }
+
+  check_size(folder.open(name), size)
+}
 
 // Fails if something else has cut the file or added to it.
 fn check_size(file: io.File, size: Size) {
