@@ -6,7 +6,9 @@
 - **Does "killed" include a power cut?** It's taken to mean that the process ends. After the machine restarts, unfinished files may be damaged anywhere, and not just at their ends, so that split starts again from the first pair.
 - **What about a failing disk?** A failed sync makes the next run start again too. But if a second fault keeps the run from recording that failure, the next run can't tell, which is the one known exception to rule 6. A run that's still alive then asks the user to remove the outputs. Closing the gap would mean starting again after any kill during the last sync, against rule 4.
 - **What if an input may have changed?** An edit that keeps its size and modification time can't be told from a copy or a `chmod` without reading it all. Rule 7 is put before rule 4 there, so the split starts again from the first pair. This goes by the file's inode and its change time (ctime), so it misses an edit that the disk doesn't date.
-- **What if something else edits an output?** A file that begins as an output does, or with a zero byte, is taken for the split's own. A run notices any change of size until its last sync, but not an edit that keeps the size, and recovery looks only at the ends. Finding those would mean reading every output back.
+- **What if an input is edited after its split has finished?** If the edit keeps its size, its modification time and its first 64 KiB, running again says that the split is finished, and prints the old summary. The alternative is to refuse, but that would follow a `chmod` or a `cp -p` too.
+- **What if something else edits an output?** A run notices any change of size until its last sync, but not an edit that keeps the size. Between runs only a file's first line and its end are examined. So if a read is deleted from the middle, the split is finished with that sample's two files out of step, against rules 1 and 2. A fourth number in each mark, for its offset in the output, would catch that, and the rest would mean reading every output back.
+- **How is a stranger's file told from the split's own?** By its first line. One that begins with a marked header, as another split's output does, or with a zero byte, is taken for an output and may be overwritten. Another split's summary of the same samples is taken for this one's. Telling those apart would mean naming the job in each file.
 - **May the inputs be compressed?** No, since a run resumes by going to a byte offset in each.
 
 ## Rules that must always hold

@@ -11,7 +11,7 @@ Sorts paired sequencing reads into two FASTQ files for each sample. If it's kill
     printf '@a 2:N:0:AAAT\nTT\n+\nII\n@b 2:N:0:AAAC\nAA\n+\nII\n' > r2.fastq
     ./pairsplit samples.txt r1.fastq r2.fastq sorted
 
-Pair a goes to `sorted/liver_R1.fastq` and `liver_R2.fastq`. Pair b is one base from both samples, so it goes to `unassigned_R1.fastq` and `unassigned_R2.fastq`. The count for each sample is printed, and saved as `summary.tsv`. **The split is finished only once that file is there.** The exit code is 0 then, 2 for a wrong command line, and 1 for another failure.
+Pair a goes to `sorted/liver_R1.fastq` and `liver_R2.fastq`. Pair b is one base from both samples, so it goes to `unassigned_R1.fastq` and `unassigned_R2.fastq`. The count for each sample is printed, and saved as `summary.tsv`. **The split is finished only once the program has saved that file**, so don't send its output there with `>`. The exit code is 0 then, 2 for a wrong command line, and 1 for another failure.
 
 - The sample sheet has a name and a barcode on each line, with a comma, a tab or spaces between them. Lines that begin with `#` are skipped. Write two indexes as `ACGT+TTGA`.
 - The inputs are uncompressed files, and not pipes. A pair's barcode follows the last colon of the second word in R1's header.
@@ -33,13 +33,13 @@ No progress is saved anywhere else. `job.txt` says which inputs, samples and mis
 src/plan.stet says what a finished file holds: its mate of each pair that belongs there, once, in input order, and with its mark. The proofs of recovery and of writing both refer to that, so a sample's two files have the same pairs.
 
 Proved, of one run:
-- **Matching.** A barcode is matched to a sample exactly when that one is within the allowed mismatches and closer than every other. That includes answers from the cache. Any other pair, such as a tie, belongs in the unassigned files. Taking the barcode from the header, and reading the sample sheet, are only tested.
+- **Matching.** A barcode is matched to a sample exactly when that one is within the allowed mismatches and closer than every other. That includes answers from the cache. Any other pair, such as a tie, belongs in the unassigned files. Taking the barcode from the header, cutting it into its indexes, and reading the sample sheet, are only tested.
 - **Reading.** If the inputs stay as they are, their pairs are read once each and in order, from the start or from after any pair. Reading ends only when both have nothing left but blank lines. That valid FASTQ is accepted is only tested.
 - **Writing.** From such a point, each write puts in a file just what the finished file has at that offset. By the time of the syncs, nothing is left out, and the counts are right. Formatting them as the summary is only tested.
 - **Recovery.** Suppose that each output is missing, or has any number of the first bytes of its finished file, and stays so while it's examined. Then unless a file can't be read, recovery returns the last point that all outputs have reached, with the right size and count for each file and the right offset in each input. A mark reads back even after an older one, and no other line of an accepted read is taken for a header.
 - **Resuming.** A run trims each file to that point and writes on from there, or from the first pair if it doesn't trust the outputs. When it trusts them is only tested.
-- **Finishing.** The summary is saved only after every output's sync has succeeded.
-- **Other files.** A run makes the folder, and changes nothing else but its outputs, `job.txt`, `summary.tsv` and `.boot-id`. Those three are saved by way of hidden temporary files. It doesn't start on the outputs until it has locked the folder and checked whose they are. What that check refuses is only tested.
+- **Finishing.** The summary is saved only after the syncs of every output and of the folder have succeeded. Telling a summary that's there already from some other file is only tested.
+- **Other files.** A run makes the folder, and changes nothing else but its outputs, `job.txt`, `summary.tsv` and `.boot-id`. Those three are saved by way of hidden temporary files, the first two only if their names are free. It doesn't start on the outputs until it has locked the folder and checked whose they are. What that check refuses is only tested.
 
 The proofs are about the calls that the program makes. They don't say what the system does with those, or that a run ends.
 
@@ -50,6 +50,7 @@ Checked at run time:
 Only tested:
 - That a kill leaves the outputs as recovery supposes, and so that every pair comes out exactly once however often the run is killed. On a simulated machine, the files are compared with a plain model's after a kill at each file operation, repeated kills, full and failing disks, and power cuts. The kills also meet CR LF, blank lines, two indexes and headers that have a mark already. NOTES.md names one double fault of the disk that isn't survived.
 - That two splits aren't mixed when an input is edited, even if it keeps its size and its modification time.
-- That an output is written again if something else removes it, cuts it or adds to it while a run is writing. An edit that keeps its size isn't noticed.
+- That an output is written again if something else removes it, cuts it or adds to it while a run is writing, or is refused if it then holds someone else's lines. An edit that keeps its size isn't noticed, nor is one in the middle of a file between two runs.
+- That an input or another file of the user's is left alone if it takes an output's name between two runs. NOTES.md says which files can't be told from an output.
 - That two runs at once don't disturb each other.
 - That few files are open: test/kills.py kills the built program repeatedly, with 384 samples and a limit of 16 descriptors.
