@@ -8,7 +8,7 @@
 - **What if an input may have changed?** An edit that keeps its size and modification time can't be told from a copy or a `chmod` without reading it all. Rule 7 is put before rule 4 there, so the split starts again from the first pair. This goes by the file's inode and its change time (ctime), so it misses an edit that the disk doesn't date.
 - **What if an input is edited after its split has finished?** If the edit keeps its size, its modification time and its first 64 KiB, running again says that the split is finished, and prints the old summary. The alternative is to refuse, but that would follow a `chmod` or a `cp -p` too.
 - **What if something else edits an output?** A run notices any change of size until its last sync, but not an edit that keeps the size. Between runs only a file's first line and its end are examined. So if a read is deleted from the middle, the split is finished with that sample's two files out of step, against rules 1 and 2. A fourth number in each mark, for its offset in the output, would catch that, and the rest would mean reading every output back.
-- **How is a stranger's file told from the split's own?** By its first line. One that begins with a marked header, as another split's output does, or with a zero byte, is taken for an output and may be overwritten. Another split's summary of the same samples is taken for this one's. Telling those apart would mean naming the job in each file.
+- **How is a stranger's file told from the split's own?** By its first line. One that begins with a marked header, as another split's output does, or with a zero byte, or with an `@` line that doesn't end within 4 KiB, is taken for an output and may be overwritten. Another split's summary of the same samples is taken for this one's. Telling those apart would mean naming the job in each file.
 - **May the inputs be compressed?** No, since a run resumes by going to a byte offset in each.
 
 ## Rules that must always hold
@@ -30,7 +30,8 @@
 - A folder is refused, finished or not, if its split was made by a version that sorts pairs differently.
 - An input counts as the same if its size, its modification time and its first 64 KiB are. So an input that was mended, or copied without its time, needs a new folder.
 - If such an input has been rewritten, renamed or replaced by a copy, or its permissions or links changed, an unfinished split starts again from the first pair. If the file that a run is reading changes in such a way, that run fails at its end.
-- Running a finished split again prints its summary and changes nothing. A `summary.tsv` that isn't a summary of the split's samples is refused. In an unfinished one, outputs that were removed or cut short are written again.
+- Running a finished split again prints its summary and changes nothing. In an unfinished one, outputs that were removed or cut short are written again.
+- A `summary.tsv` that isn't a summary of the split's samples is refused. A run fails at its end if one has appeared meanwhile.
 - A run stops if something else removes an output or changes its size. The next one writes that file again if it was removed, and otherwise starts from the first pair, unless it refuses the file.
 - An unfinished split refuses an output that's also an input, or whose first line isn't a marked header or what a kill or a power cut leaves of one. Unless it's starting again, it also refuses one that ends in four or more lines that aren't a split's.
 - A second run in the same folder waits for 2 seconds, and then gives up.
