@@ -10,6 +10,7 @@ import ./model { Indexes, Kind, Kinds, Style, awkward, mixed }
 
 const command = "samples r1 r2 out"
 const boot_id = "/proc/sys/kernel/random/boot_id"
+const other_job = "the folder holds a split of other inputs, samples or mismatches"
 
 fn with_input(kinds: [Kind], scene: fn()) { with_styled_input(kinds, Style {}, scene) }
 
@@ -304,9 +305,62 @@ test "a split isn't continued with other inputs, samples or mismatches" with sce
     write_file("longer", model.input(mixed + [:a], 1))
     expect_refusal(
       each("samples r2 r1 out", "samples longer r2 out", "fewer r1 r2 out", "{command} -m 2"),
-      "the folder holds a split of other inputs, samples or mismatches",
+      other_job,
     )
     expect read_file("out/b_R1.fastq") == before
+  })
+}
+
+fn folder_contents() -> Map<Text, List<u8>> {
+  var files = main_host().edit_disk(disk => copy disk.files)
+  files.retain((path, _) => path.starts_with("out/"))
+  files
+}
+
+fn expect_other_job(arguments: Str) {
+  before = folder_contents()
+  expect_refusal(arguments, other_job)
+  expect before.has("out/job.txt") and folder_contents() == before
+}
+
+fn four_reads(mate: Int, bases: Str) -> Text {
+  var text = ""
+  for index, barcode in ["AAAA", "CCCC", "AAAT", "GGGG"] {
+    text.add("@p{index + 1} {mate}:N:0:{barcode}\n{bases}\n+\nIIII\n")
+  }
+
+  text
+}
+
+test "a finished split answers for its own samples and inputs, and no others" with scenarios {
+  with_input([], () => {
+    write_file("samples", "liver AAAA\nlung CCCC\n")
+    write_file("barcodes-exchanged", "liver CCCC\nlung AAAA\n")
+    write_file("names-exchanged", "lung AAAA\nliver CCCC\n")
+    write_file("respelled", "# the same samples\nliver,aaaa\nlung,cccc\n")
+    write_file("r1", four_reads(1, "ACGT"))
+    write_file("r2", four_reads(2, "TTGA"))
+    write_file("other-r2", four_reads(2, "TTGC"))
+    stdout = "sample\tpairs\nliver\t2\nlung\t1\nunassigned\t1\n"
+    finished = CommandResult { stdout, stderr: "pairsplit: this split is finished already\n" }
+
+    expect run_command(command) == CommandResult { stdout }
+    expect_other_job("barcodes-exchanged r1 r2 out")
+    expect_other_job("names-exchanged r1 r2 out")
+    expect run_command("respelled r1 r2 out") == finished
+    expect_other_job("samples r1 other-r2 out")
+    expect run_command(command) == finished
+  })
+}
+
+test "a split isn't continued if any one name or barcode in the sheet differs" with scenarios {
+  with_input(mixed, () => {
+    if each(false, true) { leave_unfinished("b_R1.fastq", 1) } else { _ = run_command(command) }
+    var lines = model.sheet().lines().map(line => "{line}\n")
+    edit line = lines[each(0..lines.size)]
+    line = each("x{line}", line.replace(" ", " C"), line.replace("\n", "+A\n"))
+    write_file("samples", lines.join(""))
+    expect_other_job(command)
   })
 }
 
@@ -366,7 +420,7 @@ test "a split isn't continued if an input was changed far from its start" with s
     leave_unfinished("a_R1.fastq", 1)
     before = read_file("out/a_R1.fastq")
     write_file("r1", padding + model.input(mended, 1))
-    expect_refusal(command, "the folder holds a split of other inputs, samples or mismatches")
+    expect_refusal(command, other_job)
     expect read_file("out/a_R1.fastq") == before
   })
 }
