@@ -430,11 +430,58 @@ test "if that input's time was put back, the split starts again" with scenarios 
     write_first_input(original)
     leave_unfinished("a_R1.fastq", 1)
     write_first_input(mended)
-    expect run_command(command) == CommandResult {
-      stdout: model.summary(mended),
-      stderr: "pairsplit: starting again, since an input may have changed\n",
-    }
+    expect run_command(command)
+      == CommandResult { stdout: model.summary(mended), stderr: starting_again }
 
+    expect_same_as_new_split()
+  })
+}
+
+const long_pairs = 2000
+
+// Each of these inputs takes several reads, and most of it is beyond the part that job.txt hashes.
+fn long_input(mate: Int) -> Text {
+  var text = ""
+  for pair in 1..=long_pairs {
+    barcode = mixed[pair % mixed.size].barcode
+    text.add("@p{pair} {mate}:N:0:{barcode}\n{"A".repeat(50)}\n+\n{"I".repeat(50)}\n")
+  }
+
+  text
+}
+
+const long_inputs: List<Text> = [long_input(1), long_input(2)]
+
+fn with_long_input(scene: fn()) {
+  with_input([], () => {
+    for mate in 1..=2 { write_with_fixed_time("./r{mate}", long_inputs[mate - 1]) }
+    scene()
+  })
+}
+
+// Returns the input with one pair's first base changed from A to C, or back again.
+fn with_other_base(input: Str, pair: Int) -> Text {
+  header = input.find_bytes("@p{pair} ") else panic("the input has that pair")
+  at = header + input[header..].find_or_end('\n') + 1
+  "{input[..at]}{if input[at] == 'A' { "C" } else { "A" }}{input[at + 1..]}"
+}
+
+// Changes a base in place, and keeps the input's size and time.
+fn change_base(mate: Int, pair: Int) {
+  input = read_file("r{mate}") else panic("the input is there")
+  write_with_fixed_time("./r{mate}", with_other_base(input, pair))
+}
+
+const starting_again = "pairsplit: starting again, since an input may have changed\n"
+
+test "a base that changes in either input after it was split reaches the finished files"
+    with scenarios {
+  with_long_input(() => {
+    leave_unfinished("a_R1.fastq", 1)
+    mate = each(1, 2)
+    change_base(mate, 1000)  // This pair is one of a's.
+    expect run_command(command).stderr == starting_again
+    expect read_file("out/a_R{mate}.fastq") is some(reads) and reads.contains("\nCAAA")
     expect_same_as_new_split()
   })
 }
