@@ -506,6 +506,36 @@ test "nothing is kept from an input that was changed during a run, and then rest
   })
 }
 
+fn protect(path: Path) {
+  scenarios.wait(1s)
+  main_host().edit_disk((edit disk) => with Fs, Disk, FileInfo, FileControl = edit disk {
+    file_details.chmod(path, 0o444)
+  })
+}
+
+test "a run finishes though its input is linked meanwhile" with scenarios {
+  with_input(mixed, () => {
+    result = interrupt_at(midway, () => {
+      scenarios.wait(1s)
+      main_host().edit_disk((edit disk) => with Fs, Disk, FileInfo, FileControl = edit disk {
+        file_details.make_hard_link("r1", "backup")
+      })
+    })
+
+    expect result == CommandResult { stdout: model.summary(mixed) }
+    expect_finished(mixed)
+  })
+}
+
+test "a split resumes though its input was protected after the kill" with scenarios {
+  with_input(mixed, () => {
+    leave_unfinished("b_R1.fastq", 1)
+    protect("r1")
+    expect run_command(command).stderr == "pairsplit: resuming after pair 7\n"
+    expect_finished(mixed)
+  })
+}
+
 // Calls `act` just before this file operation of a run, and returns how the run ended.
 fn interrupt_at(operation: Int, act: concurrent fn()) -> CommandResult {
   (result, acted) = sim.pause_at_file_operation(
