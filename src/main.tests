@@ -11,6 +11,7 @@ import ./model { Indexes, Kind, Kinds, Style, awkward, mixed }
 const command = "samples r1 r2 out"
 const boot_id = "/proc/sys/kernel/random/boot_id"
 const other_job = "the folder holds a split of other inputs, samples or mismatches"
+const finished_already = "pairsplit: this split is finished already\n"
 
 fn with_input(kinds: [Kind], scene: fn()) { with_styled_input(kinds, Style {}, scene) }
 
@@ -170,6 +171,7 @@ fn kill_at(operation: Int, arguments: Str) -> Bool {
 }
 
 const max_operations = 360
+const opening = 10  // A run has opened its inputs by this operation.
 const midway = 130  // A new run has written some of `mixed` by this operation, and not all.
 
 type Operation = Int where 1 <= it <= max_operations
@@ -236,10 +238,8 @@ test "a finished split is left alone" with scenarios {
   with_input(mixed, () => {
     expect run_command(command).exit_code == 0
     remove_file("out/a_R1.fastq")  // The user has taken it away.
-    expect run_command(command) == CommandResult {
-      stdout: model.summary(mixed),
-      stderr: "pairsplit: this split is finished already\n",
-    }
+    expect run_command(command)
+      == CommandResult { stdout: model.summary(mixed), stderr: finished_already }
 
     expect read_file("out/a_R1.fastq") is none
     expect read_file("out/a_R2.fastq") == model.outputs(mixed)[1].1
@@ -342,7 +342,7 @@ test "a finished split answers for its own samples and inputs, and no others" wi
     write_file("r2", four_reads(2, "TTGA"))
     write_file("other-r2", four_reads(2, "TTGC"))
     stdout = "sample\tpairs\nliver\t2\nlung\t1\nunassigned\t1\n"
-    finished = CommandResult { stdout, stderr: "pairsplit: this split is finished already\n" }
+    finished = CommandResult { stdout, stderr: finished_already }
 
     expect run_command(command) == CommandResult { stdout }
     expect_other_job("barcodes-exchanged r1 r2 out")
@@ -506,23 +506,50 @@ test "nothing is kept from an input that was changed during a run, and then rest
   })
 }
 
-fn protect(path: Path) {
-  scenarios.wait(1s)
+// The things that may happen to an input and leave it the same. The last two are `cp -p` to another
+// name and then `mv`, and `cp -p` onto the input itself.
+type Handling = link | rename | give_away | protect | replace | rewrite
+type Mate = Int where 1 <= it <= 2
+data Touch { mate: Mate, handling: Handling }
+
+fn input_name(mate: Int) -> Text {
+  if read_file("r{mate}") is none { "moved{mate}" } else { "r{mate}" }
+}
+
+fn rename(from: Path, to: Path) {
   main_host().edit_disk((edit disk) => with Fs, Disk, FileInfo, FileControl = edit disk {
-    file_details.chmod(path, 0o444)
+    expect Fs.rename(:path(from), :path(to)) is :done
   })
+}
+
+// Gives the file's name to a new one, which has the fixed time.
+fn replace_input(name: Str, text: Str) {
+  write_with_fixed_time("./copy", text)
+  rename("./copy", "./{name}")
+}
+
+// The input has to have the fixed time if it's to be replaced or rewritten.
+fn touch(mate: Int, handling: Handling) {
+  name = input_name(mate)
+  text = read_file(name) else panic("the input is there")
+  scenarios.wait(1s)
+  backup = "backup-{Clock.now().ms()}"
+  match handling {
+    :rename => rename("./{name}", "./moved{mate}")
+    :replace => replace_input(name, text)
+    :rewrite => write_with_fixed_time("./{name}", text)
+    else => main_host().edit_disk((edit disk) => with Fs, Disk, FileInfo, FileControl = edit disk {
+      if handling is :link { file_details.make_hard_link("./{name}", "./{backup}") }
+      if handling is :give_away { file_details.chown("./{name}", 7, 7) }
+      if handling is :protect { file_details.chmod("./{name}", 0o444) }
+    })
+  }
 }
 
 test "a run finishes though its input is linked meanwhile" with scenarios {
   with_input(mixed, () => {
-    result = interrupt_at(midway, () => {
-      scenarios.wait(1s)
-      main_host().edit_disk((edit disk) => with Fs, Disk, FileInfo, FileControl = edit disk {
-        file_details.make_hard_link("r1", "backup")
-      })
-    })
-
-    expect result == CommandResult { stdout: model.summary(mixed) }
+    expect interrupt_at(midway, () => touch(1, :link))
+      == CommandResult { stdout: model.summary(mixed) }
     expect_finished(mixed)
   })
 }
@@ -530,10 +557,82 @@ test "a run finishes though its input is linked meanwhile" with scenarios {
 test "a split resumes though its input was protected after the kill" with scenarios {
   with_input(mixed, () => {
     leave_unfinished("b_R1.fastq", 1)
-    protect("r1")
+    touch(1, :protect)
     expect run_command(command).stderr == "pairsplit: resuming after pair 7\n"
     expect_finished(mixed)
   })
+}
+
+// Returns how many of the long inputs' first pairs are whole in both of their files.
+fn pairs_reached() -> Int {
+  var copies = List.filled(long_pairs + 2, 0)
+  for (name, _) in model.outputs([]) {
+    text = read_file("out/{name}") else continue
+    for lines in text.split('\n').list().chunks(4) {
+      if lines.size == 4 and lines[3].size == 50 {
+        copies[lines[0][2..].cut(' ').0.to_int() else panic("it's a header")] += 1
+      }
+    }
+  }
+
+  copies[1..].find_where(count => count < 2) else panic("the last count is 0")
+}
+
+// What a run on the long inputs should say first, if they're the same as before.
+fn expected_greeting() -> Text {
+  if read_file("out/summary.tsv") is not none { return finished_already }
+  pairs = pairs_reached()
+  if pairs == 0 { "" } else { "pairsplit: resuming after pair {pairs}\n" }
+}
+
+// Runs on the long inputs, by whatever names they have now, and calls `act` at this operation.
+fn long_run(operation: Int, act: concurrent fn()) -> CommandResult {
+  arguments = "samples {input_name(1)} {input_name(2)} out --buffer 180000"
+  (result, acted) =
+    sim.pause_at_file_operation(operation, 1m, () => run_command(arguments), _ => act())
+  if operation == max_operations { expect acted is none }  // So no operation is out of reach.
+  result
+}
+
+type Touches = List<Touch> where it.size <= 3
+data TouchedRun { before: Touches, operation: Operation, during: Touches, is_killed: Bool }
+type TouchedRuns = List<TouchedRun> where it.size <= 4
+
+fn expect_no_work_lost(runs: [TouchedRun]) {
+  with_long_input(() => {
+    last = TouchedRun { before: [], operation: max_operations, during: [], is_killed: false }
+    for run in runs + [last] {
+      greeting = expected_greeting()
+      reached = pairs_reached()
+      for each_touch in run.before { touch(each_touch.mate, each_touch.handling) }
+      result = long_run(run.operation, () => {
+        for each_touch in run.during {
+          // A run that hasn't opened an input yet can't find it by its old name.
+          if each_touch.handling is :rename and run.operation <= opening { continue }
+          touch(each_touch.mate, each_touch.handling)
+        }
+
+        if run.is_killed { scenarios.kill() }
+      })
+
+      expect pairs_reached() >= reached
+      if not run.is_killed { expect result.exit_code == 0 and result.stderr == greeting }
+    }
+
+    for mate in 1..=2 { write_file("r{mate}", long_inputs[mate - 1]) }
+    expect_same_as_new_split()
+  })
+}
+
+test "no touch costs any work, whenever it comes" (runs: TouchedRuns) with scenarios {
+  expect_no_work_lost(runs)
+}
+
+test "nor does any one kind, of either input, early or late" with scenarios {
+  during = [Touch { mate: each(1, 2), handling: each(Handling.all) }]
+  expect_no_work_lost([
+    TouchedRun { before: [], operation: each(70, 160, 240), during, is_killed: each(false, true) },
+  ])
 }
 
 // Calls `act` just before this file operation of a run, and returns how the run ended.
