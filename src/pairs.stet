@@ -2,6 +2,7 @@
 import io
 import ./fastq { Read }
 import ./plan { Plan }
+import ./spans { Hasher, Span }
 
 // A place between two pairs: how many pairs come before it, and its offset in each file.
 pub data Position { pairs: Size = 0, offsets: [Size; 2] = [0, 0] }
@@ -55,8 +56,9 @@ pub spec fn Source.is_in(self, first: Str, second: Str) -> Bool {
 
 const min_fill_bytes = 1 << 16
 
-// One of the two files. `is_all_buffered` says that the reader has reached its end.
-type Input { reader: io.Reader, is_all_buffered: Bool = false }
+// One of the two files. `hasher` has been given all that the reader has read, and `is_all_buffered`
+// says that it has reached its end.
+type Input { reader: io.Reader, hasher: Hasher, is_all_buffered: Bool = false }
 
 spec fn Input.is_at(self, text: [u8], offset: Int) -> Bool {
   0 <= offset <= text.size <= @reader.end
@@ -96,8 +98,10 @@ fn Input.fill(edit self) {
     }
   }
 
-  wanted = max(2 * @reader.buffered().size, min_fill_bytes)
+  had = @reader.buffered().size
+  wanted = max(2 * had, min_fill_bytes)
   @is_all_buffered = @reader.fill(wanted) < wanted
+  @hasher.add(@reader.buffered()[had..])
 }
 
 fn Input.error(self, pair: Size, problem: Problem) -> BadInput {
@@ -122,12 +126,16 @@ pub fn Pairs.new(files: [io.File; 2], start: Position) -> Pairs {
     if source.is_planned() and source.plan.has_position(start) { result.is_in(source) }
   }
 
+  [first, second] = start.offsets
   Pairs {
-    first: Input { reader: files[0].reader(at: start.offsets[0]) },
-    second: Input { reader: files[1].reader(at: start.offsets[1]) },
+    first: Input { reader: files[0].reader(at: first), hasher: Hasher(first) },
+    second: Input { reader: files[1].reader(at: second), hasher: Hasher(second) },
     position: start,
   }
 }
+
+// Returns what has been read of each file so far, which may go beyond the position.
+pub fn Pairs.spans(self) -> [Span; 2] { [@first.hasher.span(), @second.hasher.span()] }
 
 // Reads until the next pair is buffered. Returns false if both files have ended.
 pub fn Pairs.fill(edit self) -> Bool {

@@ -1,4 +1,5 @@
 import system { FakeDisk }
+import xxh
 
 with Fs, Disk, FileInfo, FileControl = FakeDisk.new()
 
@@ -6,7 +7,8 @@ fn record(name: Str, length: Size = 1) -> Text {
   "@{name}\n{"A".repeat(length)}\n+\n{"I".repeat(length)}\n"
 }
 
-// Returns the position after each pair.
+// Returns the position after each pair. It also checks that every byte was hashed, once, by the
+// time that its pair was given out.
 fn positions(first: Str, second: Str, start: Position = Position {}) -> List<Position> {
   Fs.files["r1"] = copy first.bytes
   Fs.files["r2"] = copy second.bytes
@@ -15,9 +17,16 @@ fn positions(first: Str, second: Str, start: Position = Position {}) -> List<Pos
   var input = Pairs(files, start)
   while input.fill() {
     while input.peek() is some(pair) {
+      for mate, span in input.spans() { expect span.end >= pair.end.offsets[mate] }
       ends.push(pair.end)
       input.skip(pair.end)
     }
+  }
+
+  for mate, text in [first, second] {
+    from = start.offsets[mate]
+    expect input.spans()[mate]
+      == Span { start: from, end: text.size, hash: xxh.xxh64(text[from..]) }
   }
 
   ends
