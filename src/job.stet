@@ -1,10 +1,22 @@
 // What a split is asked to do. These things alone decide what its finished files hold.
 import file_details
 import io
+import system { FileTime }
 import xxh
 import ./sheet { Sample }
 
-pub data Job { inputs: [io.File; 2], samples: List<Sample>, max_mismatches: Size }
+// The fingerprints are those that the inputs had when they were opened.
+pub data Job {
+  paths: [Path; 2],
+  inputs: [io.File; 2],
+  fingerprints: [Fingerprint; 2],
+  samples: List<Sample>,
+  max_mismatches: Size,
+}
+
+// R1 and R2 often have the same size and time, so it takes a hash of their first bytes to notice
+// that they're swapped.
+pub data Fingerprint { size: Size, modified: FileTime, start: u64 }
 
 pub table Refusal | message: LogLine {
   no_samples      | "the sample sheet lists no samples"
@@ -24,7 +36,8 @@ pub fn Job.open(sheet_path: Path, first: Path, second: Path, max_mismatches: Siz
   if samples.is_empty() { fail Refusal.no_samples }
   inputs = [open_input(first), open_input(second)]
   if inputs[0].stat().is_same_file(inputs[1].stat()) { fail Refusal.same_input }
-  Job { inputs, samples, max_mismatches }
+  fingerprints = [fingerprint(inputs[0]), fingerprint(inputs[1])]
+  Job { paths: [first, second], inputs, fingerprints, samples, max_mismatches }
 }
 
 // A pipe won't do, since a run has to be able to begin in the middle.
@@ -50,28 +63,39 @@ pub const description_heading = "pairsplit job, version 2\n"
 // Returns a text that tells this job from others.
 pub fn Job.description(self) -> Text {
   var text: Text = description_heading
-  for mate, input in @inputs { text.add("R{mate + 1} {fingerprint(input)}\n") }
+  for mate, input in @fingerprints {
+    text.add(
+      "R{mate + 1} size={input.size} modified={input.modified} start={input.start.hex(16)}\n"
+    )
+  }
+
   text.add("mismatches {@max_mismatches}\n")
   for sample in @samples { text.add("sample {sample.name} {sample.barcode}\n") }
   text
 }
 
-// Returns a text that changes whenever an input is written or replaced, even if its size and its
-// modification time are kept. It also changes with an input's name or permissions, so it's only a
-// reason to doubt earlier work, and no part of the description.
-pub fn Job.stamp(self) -> Text {
-  var text = ""
-  for mate, input in @inputs {
-    metadata = file_details.metadata_of(input)
-    text.add("R{mate + 1} inode={metadata.inode} changed={metadata.changed}\n")
-  }
-
-  text
-}
-
-// R1 and R2 often have the same size and time, so it takes the hash to notice that they're swapped.
-fn fingerprint(input: io.File) -> Text {
+fn fingerprint(input: io.File) -> Fingerprint {
   stat = input.stat()
   start = input.read_exact(0, min(stat.size, hashed_bytes)) else fail input.error(:changed)
-  "size={stat.size} modified={stat.modified} start={xxh.xxh64(start).hex(16)}"
+  Fingerprint { size: Size(stat.size), modified: stat.modified, start: xxh.xxh64(start) }
+}
+
+pub fn Job.check_fingerprint(self, mate: Size, file: io.File) {
+  if fingerprint(file) != @fingerprints[mate] { fail Refusal.input_changed }
+}
+
+// Returns the file that has taken an input's place since it was opened, as an editor's or a
+// backup's new copy does. If the input was just renamed, an unrelated file may have its old name.
+pub fn Job.replacement(self, mate: Size) -> io.File? {
+  opened = @inputs[mate]
+  named = try (io.stat(@paths[mate]) catch io.Error { reason: :denied, .. } { none })
+  if named.is_same_file(opened.stat()) { return none }
+
+  was = @fingerprints[mate]
+  is_alike = named.size == was.size and named.modified == was.modified
+  if is_alike or file_details.metadata_of(opened).links == 0 {
+    open_input(@paths[mate])
+  } else {
+    none
+  }
 }

@@ -2,6 +2,7 @@
 import file_details
 import sim
 import system { FileTime }
+import xxh
 import server/scenarios {
   CommandResult, check_concurrent, main_host, power_loss, set_disk_fault, read_file, remove_file,
   run_command, start_command, write_file,
@@ -486,18 +487,27 @@ test "a base that changes in either input after it was split reaches the finishe
   })
 }
 
+const reading_barcode = 92  // A new run reads the barcode that's mended in this operation.
+
 test "nothing is kept from an input that was changed during a run, and then restored"
     with scenarios {
   with_input(original, () => {
     write_first_input(original)
-    result = interrupt_at(each(1..=max_operations), () => {
+    operation = each(1..=max_operations)
+    result = interrupt_at(operation, () => {
       if read_file("out/job.txt") is not none and read_file("out/a_R1.fastq") == "" {
         write_first_input(mended)
       }
     })
 
     if read_file("r1") != padding + model.input(original, 1) {
-      expect result.stderr == "pairsplit: an input changed while it was being read\n"
+      if operation <= reading_barcode {
+        expect result == CommandResult { stdout: model.summary(mended) }
+        remove_file("out/summary.tsv")  // As if it had been killed just before the end.
+      } else {
+        expect result.stderr == "pairsplit: an input changed while it was being read\n"
+      }
+
       write_first_input(original)
     }
 
@@ -548,7 +558,7 @@ fn touch(mate: Int, handling: Handling) {
 
 test "a run finishes though its input is linked meanwhile" with scenarios {
   with_input(mixed, () => {
-    expect interrupt_at(midway, () => touch(1, :link))
+    expect interrupt_at(each(1..=max_operations), () => touch(1, :link))
       == CommandResult { stdout: model.summary(mixed) }
     expect_finished(mixed)
   })
@@ -585,22 +595,23 @@ fn expected_greeting() -> Text {
   if pairs == 0 { "" } else { "pairsplit: resuming after pair {pairs}\n" }
 }
 
-// Runs on the long inputs, by whatever names they have now, and calls `act` at this operation.
+// A new run has about 400 of these, and a recovery may add a thousand.
+type LongOperation = Int where 1 <= it <= 1500
+
+// Runs with a buffer that suits the long inputs, by whatever names they have now, and calls `act`
+// at this operation.
 fn long_run(operation: Int, act: concurrent fn()) -> CommandResult {
   arguments = "samples {input_name(1)} {input_name(2)} out --buffer 180000"
-  (result, acted) =
-    sim.pause_at_file_operation(operation, 1m, () => run_command(arguments), _ => act())
-  if operation == max_operations { expect acted is none }  // So no operation is out of reach.
-  result
+  sim.pause_at_file_operation(operation, 1m, () => run_command(arguments), _ => act()).0
 }
 
 type Touches = List<Touch> where it.size <= 3
-data TouchedRun { before: Touches, operation: Operation, during: Touches, is_killed: Bool }
+data TouchedRun { before: Touches, operation: LongOperation, during: Touches, is_killed: Bool }
 type TouchedRuns = List<TouchedRun> where it.size <= 4
 
 fn expect_no_work_lost(runs: [TouchedRun]) {
   with_long_input(() => {
-    last = TouchedRun { before: [], operation: max_operations, during: [], is_killed: false }
+    last = TouchedRun { before: [], operation: 1, during: [], is_killed: false }
     for run in runs + [last] {
       greeting = expected_greeting()
       reached = pairs_reached()
@@ -633,6 +644,110 @@ test "nor does any one kind, of either input, early or late" with scenarios {
   expect_no_work_lost([
     TouchedRun { before: [], operation: each(70, 160, 240), during, is_killed: each(false, true) },
   ])
+}
+
+const input_changed = CommandResult {
+  exit_code: 1,
+  stderr: "pairsplit: an input changed while it was being read\n",
+}
+
+const long_midway = 240  // A new run has split pair 1000 by this operation, and not the last.
+
+test "a run fails if a base that it has split changes, in place or in a new file" with scenarios {
+  with_long_input(() => {
+    mate = each(1, 2)
+    (is_in_place, has_backup) = (each(false, true), each(false, true))
+    result = long_run(long_midway, () => {
+      expect 1000 <= pairs_reached() < long_pairs
+      if has_backup { touch(mate, :link) }
+      edited = with_other_base(long_inputs[mate - 1], 1000)
+      if is_in_place { change_base(mate, 1000) } else { replace_input("r{mate}", edited) }
+    })
+
+    expect result == input_changed
+    expect run_command(command).stderr == starting_again
+    expect_same_as_new_split()
+  })
+}
+
+test "another file with an input's name fails the run, unless the input was just renamed"
+    with scenarios {
+  with_long_input(() => {
+    is_renamed = each(false, true)
+    result = long_run(long_midway, () => {
+      if is_renamed { touch(1, :rename) }
+      replace_input("r1", model.input(mixed, 1))
+    })
+
+    expect if is_renamed { result.exit_code == 0 } else { result == input_changed }
+  })
+}
+
+test "inputs that are empty while `cp -p` rewrites them cost no work" with scenarios {
+  with_input(mixed, () => {
+    for mate in 1..=2 { write_with_fixed_time("./r{mate}", model.input(mixed, mate)) }
+    leave_unfinished("b_R1.fastq", 1)
+    touch(1, :protect)
+    _ = long_run(each(1..=600), () => {
+      for mate in 1..=2 { write_file("r{mate}", "") }
+    })
+
+    for mate in 1..=2 { write_with_fixed_time("./r{mate}", model.input(mixed, mate)) }
+    greeting = if read_file("out/summary.tsv") is not none {
+      finished_already
+    } else if read_file("out/b_R1.fastq") == model.outputs(mixed)[2].1 {
+      "pairsplit: resuming after pair 9\n"
+    } else {
+      "pairsplit: resuming after pair 7\n"
+    }
+
+    expect run_command(command).stderr == greeting
+    expect_finished(mixed)
+  })
+}
+
+// Puts the folder's records in the form that they had before the inputs were hashed.
+fn make_folder_old() {
+  var record = "pairsplit, in boot first", description = "pairsplit job, version 2\n"
+  for mate in 1..=2 {
+    metadata = main_host()
+      .edit_disk((edit disk) => with Fs, Disk, FileInfo, FileControl = edit disk {
+        file_details.metadata("./r{mate}", follow: true) else panic("the input is there")
+      })
+
+    record.add("R{mate} inode={metadata.inode} changed={metadata.changed}\n")
+    start = xxh.xxh64(long_inputs[mate - 1][..65536]).hex(16)
+    description.add("R{mate} size={metadata.size} modified=1000000000000000000 start={start}\n")
+  }
+
+  description.add("mismatches 1\nsample a AAAA\nsample b AACC\nsample c GGGG\nsample rare TTTT\n")
+  write_file("out/.boot-id", record)
+  write_file("out/job.txt", description)
+}
+
+fn kill_midway() {
+  expect long_run(long_midway, () => scenarios.kill()).exit_code == 137
+}
+
+test "a split that an earlier version began is resumed" with scenarios {
+  with_long_input(() => {
+    kill_midway()
+    make_folder_old()
+    greeting = expected_greeting()
+    expect greeting.contains("resuming") and run_command(command).stderr == greeting
+    expect_same_as_new_split()
+  })
+}
+
+test "but it starts again if the bytes that it split may have changed" with scenarios {
+  with_long_input(() => {
+    kill_midway()
+    make_folder_old()
+    if each(false, true) { leave_unfinished("a_R1.fastq", 1) }  // Now its later bytes are hashed.
+    change_base(each(1, 2), 1000)
+    expect run_command(command).stderr == starting_again
+    expect_same_as_new_split()
+  })
 }
 
 // Calls `act` just before this file operation of a run, and returns how the run ended.
@@ -743,6 +858,14 @@ test "a summary.tsv that the user makes during a run isn't overwritten" with sce
     result = interrupt_at(midway, () => write_file("out/summary.tsv", "mine"))
     expect read_file("out/summary.tsv") == "mine"
     expect result.exit_code == 1 and result.stderr.contains("out/summary.tsv")
+  })
+}
+
+test "nor is a .boot-id" with scenarios {
+  with_long_input(() => {
+    result = long_run(long_midway / 2, () => write_file("out/.boot-id", "mine"))
+    expect read_file("out/.boot-id") == "mine"
+    expect result.exit_code == 1 and result.stderr.contains("out/.boot-id")
   })
 }
 

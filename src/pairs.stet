@@ -134,6 +134,9 @@ pub fn Pairs.new(files: [io.File; 2], start: Position) -> Pairs {
   }
 }
 
+// Returns the sizes that the files had at the start, which is where the reading will end.
+pub fn Pairs.sizes(self) -> [Size?; 2] { [@first.reader.size(), @second.reader.size()] }
+
 // Returns what has been read of each file so far, which may go beyond the position.
 pub fn Pairs.spans(self) -> [Span; 2] { [@first.hasher.span(), @second.hasher.span()] }
 

@@ -3,7 +3,8 @@ part proofs/sorting
 
 import ./barcodes { Barcode, Matcher, is_owner }
 import ./batch { Batch }
-import ./job { Job }
+import ./boot { Recorder }
+import ./job { Job, Refusal }
 import ./outputs { Outputs }
 import ./pairs { Pair, Pairs, Source }
 import ./plan { Plan, text_grows }
@@ -33,10 +34,16 @@ spec fn is_for(source: Source, job: Job, point: Point) -> Bool {
 }
 
 // Returns how many pairs each bin has, once they're all on the disk.
-pub fn finish(job: Job, point: Point, batch_bytes: Size, take files: Outputs) -> List<Size> {
+pub fn finish(
+  job: Job,
+  point: Point,
+  batch_bytes: Size,
+  take files: Outputs,
+  edit recorder: Recorder,
+) -> List<Size> {
   require point.bins.size == job.samples.size + 1, files.bins.size == point.bins.size
   proved require every bin, ends in point.bins { files.sizes[bin] == [ends[0].size, ends[1].size] }
-  claim never uses files except [files.read, Outputs.write, Outputs.sync]
+  claim never uses files except [files.read, Recorder.record, Outputs.write, Outputs.sync]
 
   // Each buffer that's written is just what its file should have next.
   claim before Outputs.write(written, batch) {
@@ -62,6 +69,12 @@ pub fn finish(job: Job, point: Point, batch_bytes: Size, take files: Outputs) ->
   spec bins = files.bins
   spec names = (job.inputs[0].name, job.inputs[1].name)
   var sorter = Sorter(job, point, files), input = Pairs(job.inputs, point.position)
+
+  // An input that's being copied onto is shorter for a moment, and would seem to end too soon.
+  for mate, size in input.sizes() {
+    if size != job.fingerprints[mate].size { fail Refusal.input_changed }
+  }
+
   while input.fill() {
     invariant sorter.files.bins == bins and input.names() == names
     invariant every source: Source {
@@ -80,10 +93,14 @@ pub fn finish(job: Job, point: Point, batch_bytes: Size, take files: Outputs) ->
 
       sorter.add(pair)
       input.skip(pair.end)
-      if sorter.batch.bytes >= batch_bytes { sorter.write() }
+      if sorter.batch.bytes >= batch_bytes {
+        recorder.record(input.spans())
+        sorter.write()
+      }
     }
   }
 
+  recorder.record(input.spans())
   sorter.write()
   sorter.files.sync()
   sorter.batch.bins.map(bin => bin.pairs)

@@ -1,10 +1,11 @@
 // Runs a job in its output folder.
 import io
-import ./boot
+import ./boot { Recorder }
 import ./ends { Damaged }
+import ./history { Histories }
 import ./job { Job, Refusal, description_heading }
 import ./outputs { Outputs }
-import ./resume
+import ./resume { Point }
 import ./sorting
 
 // This is written first, and says which job the other files belong to. It holds no progress.
@@ -16,11 +17,13 @@ const summary_name = "summary.tsv"
 // A run that has just been killed may hold its lock for a moment longer.
 const lock_wait = 2s
 
+const input_doubted: LogLine = "pairsplit: starting again, since an input may have changed"
+
 // Does whatever is left of the job, and returns its summary.
 pub fn run(job: Job, folder: io.Folder, batch_bytes: Size) -> Text {
   // No output is trimmed or written until the folder is locked, and known to be this job's,
   // and the files that have the outputs' names have been examined.
-  claim before complete_outputs(_, _, _, _) {
+  claim before complete_outputs(_, _, _) {
     io.Folder.lock returned _
       and reserve returned _
       and any outputs.check_own(_, names, _) returned _ { names == job.bins() }
@@ -31,11 +34,9 @@ pub fn run(job: Job, folder: io.Folder, batch_bytes: Size) -> Text {
   claim before io.File.write_at(_, _, _) { Outputs.sync never called }
 
   // It's saved only if the inputs were found unchanged, when all their pairs had been written.
-  claim before Job.stamp(_) { not Job.stamp called or complete_outputs returned _ }
+  claim before history.check_whole(_, _) { complete_outputs returned _ }
   claim before io.Folder.save_new(_, name, _) {
-    name != summary_name
-      or (Job.stamp.calls.size == 2
-        and every Job.stamp returned seen { last Job.stamp returned latest and seen == latest })
+    name != summary_name or (last history.check_whole returned verdict and verdict.is_same)
   }
 
   // Nothing is changed but the outputs, and the three files that have fixed names. Of those, only
@@ -56,9 +57,7 @@ pub fn run(job: Job, folder: io.Folder, batch_bytes: Size) -> Text {
 
   _lock = folder.lock(wait: lock_wait) catch io.Error { reason: :busy, .. } { fail Refusal.in_use }
   bins = job.bins()
-  stamp = job.stamp()
-  description = job.description()
-  reserve(folder, description, bins)
+  reserve(folder, job.description(), bins)
   if folder.exists(summary_name) {
     saved = read_summary(folder, bins)
     Log.line("pairsplit: this split is finished already")
@@ -66,51 +65,68 @@ pub fn run(job: Job, folder: io.Folder, batch_bytes: Size) -> Text {
   }
 
   outputs.check_own(folder, bins, job.inputs)
-  counts = complete_outputs(job, stamp, folder, batch_bytes) catch outputs.LostWrites(lost) {
+  (counts, read_so_far) = complete_outputs(
+    job, folder, batch_bytes,
+  ) catch outputs.LostWrites(lost) {
     fail boot.distrust(folder, lost.cause)
   }
 
-  if job.description() != description or job.stamp() != stamp { fail Refusal.input_changed }
+  var histories = read_so_far
+  if not history.check_whole(edit histories, job).is_same { fail Refusal.input_changed }
   summary = summarize(bins, counts)
   folder.save_new(summary_name, summary)
   summary
 }
 
-// Returns how many pairs each bin has, once they're all on the disk.
-fn complete_outputs(job: Job, stamp: Str, folder: io.Folder, batch_bytes: Size) -> List<Size> {
-  // The run goes on from the point that recovery found in this job's files, if they can be trusted,
-  // and otherwise from the beginning. They're trimmed to that point first.
+// Returns how many pairs each bin has, once they're all on the disk, and what they were read from.
+fn complete_outputs(job: Job, folder: io.Folder, batch_bytes: Size) -> (List<Size>, Histories) {
+  // The run goes on from the point that recovery found in this job's files, if they and the inputs
+  // can be trusted, and otherwise from the beginning. They're trimmed to that point first.
   claim before resume.find(_, names) { names == job.bins() and Outputs.trim never called }
-  claim before sorting.finish(_, start, _, trimmed) {
+  claim before sorting.finish(_, start, _, trimmed, _) {
     trimmed.bins == job.bins()
       and (last Outputs.trim returned cut and cut.sizes == trimmed.sizes)
-      and if boot.trust returned :trusted {
-        resume.find returned start
-      } else {
-        resume.beginning returned start
-      }
+      and if boot.trust returned :this_boot(_)
+          and (history.check_up_to returned :untouched or history.check_up_to returned :touched) {
+            resume.find returned start
+          } else {
+            resume.beginning returned start
+          }
   }
 
   // Outputs that weren't trusted are emptied before the next run is told to trust them.
-  claim before boot.record(_, _) {
-    last Outputs.trim returned cut and every sizes in cut.sizes { sizes == [0, 0] }
-  }
+  claim before Recorder.record(_, _) { Outputs.trim returned _ }
 
   bins = job.bins()
-  trust = boot.trust(folder, stamp)
-  point = if trust is :trusted { resume.find(folder, bins) } else { resume.beginning(bins.size) }
-  if trust is :other_boot {
-    Log.line("pairsplit: starting again, since the machine has restarted or is another one")
-  } else if trust is :other_stamp {
-    Log.line("pairsplit: starting again, since an input may have changed")
-  } else if point.position.pairs > 0 {
-    Log.line("pairsplit: resuming after pair {point.position.pairs}")
+  (point, histories) =
+    find_resumption(job, folder) else (resume.beginning(bins.size), history.begin(job))
+  files = Outputs.trim(folder, bins, point.bins.map(bin => [bin[0].size, bin[1].size]))
+  var recorder = Recorder(folder, histories)
+  counts = sorting.finish(job, point, batch_bytes, files, edit recorder)
+  (counts, recorder.histories)
+}
+
+// Returns none if the split has to start from the first pair.
+fn find_resumption(job: Job, folder: io.Folder) -> (Point, Histories)? {
+  match boot.trust(folder) {
+    :this_boot(recorded) => {
+      point = resume.find(folder, job.bins())
+      var histories = recorded
+      if history.check_up_to(edit histories, job, point.position.offsets).is_same {
+        pairs = point.position.pairs
+        if pairs > 0 { Log.line("pairsplit: resuming after pair {pairs}") }
+        return (point, histories)
+      }
+
+      Log.line(input_doubted)
+    }
+    :unreadable => Log.line(input_doubted)
+    :other_boot =>
+      Log.line("pairsplit: starting again, since the machine has restarted or is another one")
+    :unrecorded => {}
   }
 
-  files = Outputs.trim(folder, bins, point.bins.map(bin => [bin[0].size, bin[1].size]))
-  if trust is not :trusted { boot.record(folder, stamp) }
-
-  sorting.finish(job, point, batch_bytes, files)
+  none
 }
 
 // Makes sure that the folder is this job's. A new job needs all of its names to be free.

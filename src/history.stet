@@ -1,0 +1,122 @@
+// Tells an input that was only touched, as by ln, mv, chmod or cp -p, from one that was edited and
+// kept its size and its modification time.
+import arrays
+import file_details
+import io
+import json { Json }
+import ./job { Job }
+import ./spans { Span }
+
+// What a split has read of one input. Each run adds a span, which begins where that run resumed, so
+// no run has to read from the start to carry on a hash. The spans may overlap, since a kill loses
+// some of what was read. While the input has this stamp, it's known to match them all.
+pub data History { stamp: Text, spans: List<Span> = [] }
+
+pub History is Json { is_saved = true }
+
+// R1's and R2's.
+pub type Histories = [History; 2]
+
+// This changes whenever a file is written or replaced, but also when it's only touched.
+fn stamp_of(file: io.File) -> Text {
+  metadata = file_details.metadata_of(file)
+  "inode={metadata.inode} changed={metadata.changed}"
+}
+
+// Call this before the inputs are read.
+pub fn begin(job: Job) -> Histories {
+  arrays.map(job.inputs, input => History { stamp: stamp_of(input) })
+}
+
+pub fn encode(histories: Histories) -> Text { "{json.encode(histories)}\n" }
+
+pub fn decode(saved: [u8]) -> Histories? {
+  text = try saved.utf8()
+
+  // Earlier versions saved only the stamps.
+  if text.lines() is [first, second] {
+    return [
+      History { stamp: try first.strip_prefix("R1 ") },
+      History { stamp: try second.strip_prefix("R2 ") },
+    ]
+  }
+
+  json.try_decode<Histories>(text)
+}
+
+// Forgets the spans that begin at this offset or later, once no output has anything from there.
+pub fn History.rewind(edit self, offset: Size) { @spans.retain(span => span.start < offset) }
+
+// Notes what the current run has read so far.
+pub fn History.add(edit self, span: Span) {
+  @rewind(span.start)
+  @spans.push(span)
+}
+
+// Whether each of the input's first `size` bytes is in a span.
+fn History.covers(self, size: Size) -> Bool {
+  var reached: Size = 0
+  for span in @spans {
+    if span.start <= reached { reached = max(reached, span.end) }
+  }
+
+  reached >= size
+}
+
+// What has happened to an input, from the best to the worst. It's `unknown` if something has, and
+// an earlier version split some of its bytes without hashing them.
+pub table Verdict | is_same: Bool {
+  untouched       | true
+  touched         | true
+  unknown         | false
+  edited          | false
+}
+
+fn worse(a: Verdict, b: Verdict) -> Verdict {
+  if Int(a) < Int(b) { b } else { a }
+}
+
+// Judges a file whose first `split_bytes` are in the outputs. It's read only if its stamp is new.
+fn History.check(edit self, file: io.File, split_bytes: Size) -> Verdict {
+  stamp = stamp_of(file)  // This comes first, so an edit during the reading outdates it.
+  if stamp == @stamp { return :untouched }
+  for span in @spans {
+    if not span.is_in(file) { return :edited }
+  }
+
+  if not @covers(split_bytes) { return :unknown }
+  @stamp = stamp
+  :touched
+}
+
+// Judges the inputs of a split that's about to resume from these offsets.
+pub fn check_up_to(edit histories: Histories, job: Job, offsets: [Size; 2]) -> Verdict {
+  var verdict = Verdict.untouched
+  for mate in 0..2 {
+    histories[mate].rewind(offsets[mate])
+    verdict = worse(verdict, histories[mate].check(job.inputs[mate], offsets[mate]))
+  }
+
+  verdict
+}
+
+// An input that's touched during a pass may have been edited behind it, so it gets another. But one
+// that's touched all the time mustn't keep a run from ending.
+const max_passes = 3
+
+// Judges the inputs of a split that has read them all, or the files that have replaced them since.
+pub fn check_whole(edit histories: Histories, job: Job) -> Verdict {
+  for _ in 0..max_passes {
+    var verdict = Verdict.untouched
+    for mate in 0..2 {
+      replacement = job.replacement(mate)
+      file = if replacement is some(other) { other } else { job.inputs[mate] }
+      job.check_fingerprint(mate, file)
+      verdict = worse(verdict, histories[mate].check(file, job.fingerprints[mate].size))
+    }
+
+    if verdict is not :touched { return verdict }
+  }
+
+  :touched
+}
