@@ -706,6 +706,18 @@ test "inputs that are empty while `cp -p` rewrites them cost no work" with scena
   })
 }
 
+test "a finished split refuses an input whose last two barcodes have changed" with scenarios {
+  with_long_input(() => {
+    expect run_command(command).exit_code == 0
+    edited = long_inputs[0]
+      .replace("@p1999 1:N:0:AAAA", "@p1999 1:N:0:GGGG")
+      .replace("@p2000 1:N:0:AACC", "@p2000 1:N:0:GGGG")
+    expect edited != long_inputs[0]
+    write_with_fixed_time("r1", edited)
+    expect_other_job(command)
+  })
+}
+
 // Puts the folder's records in the form that they had before the inputs were hashed.
 fn make_folder_old() {
   var record = "pairsplit, in boot first", description = "pairsplit job, version 2\n"
