@@ -408,12 +408,14 @@ const padding = "\n".repeat(70_000)
 
 fn write_first_input(kinds: [Kind]) { write_with_fixed_time("r1", padding + model.input(kinds, 1)) }
 
-fn expect_same_as_new_split() {
-  expect run_command("samples r1 r2 new").exit_code == 0
-  for name in model.outputs([]).map(file => file.0) + ["summary.tsv"] {
-    expect read_file("out/{name}") == read_file("new/{name}")
-  }
+fn is_same_as_new_split() -> Bool {
+  folder = "new-{Clock.now().ms()}"
+  expect run_command("samples {input_name(1)} {input_name(2)} {folder}").exit_code == 0
+  names = model.outputs([]).map(file => file.0) + ["summary.tsv"]
+  names.all(name => read_file("out/{name}") == read_file("{folder}/{name}"))
 }
+
+fn expect_same_as_new_split() { expect is_same_as_new_split() }
 
 test "a split isn't continued if an input was changed far from its start" with scenarios {
   with_input(original, () => {
@@ -469,8 +471,9 @@ fn with_other_base(input: Str, pair: Int) -> Text {
 
 // Changes a base in place, and keeps the input's size and time.
 fn change_base(mate: Int, pair: Int) {
-  input = read_file("r{mate}") else panic("the input is there")
-  write_with_fixed_time("./r{mate}", with_other_base(input, pair))
+  name = input_name(mate)
+  input = read_file(name) else panic("the input is there")
+  write_with_fixed_time("./{name}", with_other_base(input, pair))
 }
 
 const starting_again = "pairsplit: starting again, since an input may have changed\n"
@@ -630,7 +633,6 @@ fn expect_no_work_lost(runs: [TouchedRun]) {
       if not run.is_killed { expect result.exit_code == 0 and result.stderr == greeting }
     }
 
-    for mate in 1..=2 { write_file("r{mate}", long_inputs[mate - 1]) }
     expect_same_as_new_split()
   })
 }
@@ -716,6 +718,72 @@ test "a finished split refuses an input whose last two barcodes have changed" wi
     write_with_fixed_time("r1", edited)
     expect_other_job(command)
   })
+}
+
+// There are few places, so that a later edit often undoes an earlier one.
+table Place | pair: Int {
+  early     | 600
+  middle    | 1300
+  last      | 2000
+}
+
+type Change = touch(Touch) | base(Mate, Place) | new_boot
+
+fn Change.make(self) {
+  match self {
+    :touch(what) => touch(what.mate, what.handling)
+    :base(mate, place) => change_base(mate, place.pair)
+    :new_boot => write_file(boot_id, "boot-{Clock.now().ms()}")
+  }
+}
+
+type Step = change(Change) | run | kill(LongOperation) | edit_during_run(LongOperation, Mate, Place)
+type Steps = List<Step> where it.size <= 8
+
+// A finished split has to be refused just when a new one would differ, and any other to finish.
+fn expect_right_answer() {
+  (before, was_finished) = (folder_contents(), read_file("out/summary.tsv") is not none)
+  result = long_run(1, () => {})
+  if is_same_as_new_split() {
+    expect result.exit_code == 0 and result.stdout == read_file("out/summary.tsv")
+  } else {
+    expect was_finished
+      and result == CommandResult { exit_code: 1, stderr: "pairsplit: {other_job}\n" }
+  }
+
+  if was_finished { expect folder_contents() == before }
+}
+
+fn expect_right_answers(steps: [Step]) {
+  with_long_input(() => {
+    for step in steps {
+      match step {
+        :change(change) => change.make()
+        :run => expect_right_answer()
+        :kill(operation) => _ = long_run(operation, () => scenarios.kill())
+        :edit_during_run(operation, mate, place) =>
+          _ = long_run(operation, () => change_base(mate, place.pair))
+      }
+    }
+
+    expect_right_answer()
+  })
+}
+
+test "a run succeeds only with the files of a new split, whatever came before" (steps: Steps)
+    with scenarios {
+  expect_right_answers(steps)
+}
+
+test "a split that was finished in two runs tells each touch from each edit" with scenarios {
+  mate = each(1, 2)
+  change = if each(false, true) {
+    Change.touch(Touch { mate, handling: each(Handling.all) })
+  } else {
+    Change.base(mate, each(Place.all))
+  }
+
+  expect_right_answers([:kill(long_midway), :run, :change(:new_boot), :change(change)])
 }
 
 // Puts the folder's records in the form that they had before the inputs were hashed.
