@@ -6,7 +6,6 @@
 - **Does "killed" include a power cut?** It's taken to mean that the process ends. After the machine restarts, unfinished files may be damaged anywhere, and not just at their ends, so that split starts again from the first pair.
 - **What about a failing disk?** A failed sync makes the next run start again too. But if a second fault keeps the run from recording that failure, the next run can't tell, which is the one known exception to rule 6. A run that's still alive then asks the user to remove the outputs. Closing the gap would mean starting again after any kill during the last sync, against rule 4.
 - **Which file is the input, if another takes its name during a run?** The new one, if it has the same size and modification time, or if the old one has no name left. The run fails unless the new one is the same input. Otherwise the old one counts as renamed, and the run finishes with it. So `sed -i.bak` during a run gives a split of the `.bak` file, and the next run refuses the mended one.
-- **What if an input is edited after its split has finished?** If the edit keeps its size, its modification time and its first 64 KiB, running again says that the split is finished, and prints the old summary. The alternative is to refuse, but that would follow a `chmod` or a `cp -p` too.
 - **What if something else edits an output?** A run notices any change of size until its last sync, but not an edit that keeps the size. Between runs only a file's first line and its end are examined. So if a read is deleted from the middle, the split is finished with that sample's two files out of step, against rules 1 and 2. A fourth number in each mark, for its offset in the output, would catch that, and the rest would mean reading every output back.
 - **How is a stranger's file told from the split's own?** By its first line. One that begins with a marked header, as another split's output does, or with a zero byte, or with an `@` line that doesn't end within 4 KiB, is taken for an output and may be overwritten. Another split's summary of the same samples is taken for this one's. Telling those apart would mean naming the job in each file.
 - **May the inputs be compressed?** No, since a run resumes by going to a byte offset in each.
@@ -29,10 +28,10 @@
 - A new split refuses a folder that has a file with one of its names, unless that's an earlier split's `.boot-id`, or one that's empty or all zeros. No run replaces any other `.boot-id`. Other files there are left alone.
 - A folder is refused, finished or not, if its split was made by a version that sorts pairs differently.
 - An input counts as the same if its size, its modification time and its first 64 KiB are. So an input that was mended, or copied without its time, needs a new folder.
-- An input is read again only if its inode or its change time (ctime) is new. If the bytes that were read are as they were, it was only touched. Otherwise a run in progress fails at its end, and an unfinished split starts again from the first pair. An edit of bytes that no run has read yet just ends up in the outputs.
+- An input is read again only if its inode or its change time (ctime) is new. If the bytes that were read are as they were, it was only touched. Otherwise a run in progress fails at its end, an unfinished split starts again from the first pair, and a finished one is refused. An edit of bytes that no run has read yet just ends up in the outputs.
 - An input that's touched while it's read again at the end is read once more, up to three times in all.
 - A run may fail if an input is short or missing for a moment, as while `cp -p` writes onto it. The next one resumes.
-- If an earlier version split some bytes without hashing them, any touch of that input counts as an edit until the split is finished.
+- If an earlier version split some bytes without hashing them, any touch of that input counts as an edit until the split is finished, and after that no edit of those bytes is noticed.
 - Running a finished split again prints its summary and changes nothing. In an unfinished one, outputs that were removed or cut short are written again.
 - A `summary.tsv` that isn't a summary of the split's samples is refused. A run fails at its end if one has appeared meanwhile.
 - A run stops if something else removes an output or changes its size. The next one writes that file again if it was removed, and otherwise starts from the first pair, unless it refuses the file.

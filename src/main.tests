@@ -171,7 +171,7 @@ fn kill_at(operation: Int, arguments: Str) -> Bool {
   killed is not none
 }
 
-const max_operations = 360
+const max_operations = 400
 const opening = 10  // A run has opened its inputs by this operation.
 const midway = 130  // A new run has written some of `mixed` by this operation, and not all.
 
@@ -546,7 +546,14 @@ fn touch(mate: Int, handling: Handling) {
   name = input_name(mate)
   text = read_file(name) else panic("the input is there")
   scenarios.wait(1s)
-  backup = "backup-{Clock.now().ms()}"
+  backup = "backup{mate}"
+
+  // An earlier link has to go, since the fake disk lists a file under just one of its names.
+  if handling is :link | :rename {
+    replace_input(backup, "")
+    remove_file(backup)
+  }
+
   match handling {
     :rename => rename("./{name}", "./moved{mate}")
     :replace => replace_input(name, text)
@@ -786,6 +793,37 @@ test "a split that was finished in two runs tells each touch from each edit" wit
   expect_right_answers([:kill(long_midway), :run, :change(:new_boot), :change(change)])
 }
 
+test "an edit is noticed even if it comes while a touched input is being read again"
+    with scenarios {
+  with_long_input(() => {
+    expect run_command(command).exit_code == 0
+    for mate in 1..=2 { touch(mate, :protect) }
+
+    // Both inputs have been read again by the last of these operations.
+    expect long_run(each(1..=48), () => change_base(1, 600)).exit_code == 1
+  })
+}
+
+test "a finished split still knows its inputs after a power cut, or without its hidden file"
+    with scenarios {
+  with_long_input(() => {
+    expect run_command(command).exit_code == 0
+    if each(false, true) { power_loss() } else { remove_file("out/.boot-id") }
+    for mate in 1..=2 { touch(mate, :replace) }  // This also puts back times that the cut undid.
+    expect run_command(command).stderr == finished_already
+    change_base(2, long_pairs)
+    expect_other_job(command)
+  })
+}
+
+test "a sheet that lacks just its last samples is another job's" with scenarios {
+  with_input(mixed, () => {
+    expect kill_at(midway, "{command} --buffer 100")
+    write_file("samples", model.sheet().lines()[..each(1..4)].join("\n"))
+    expect_other_job(command)
+  })
+}
+
 // Puts the folder's records in the form that they had before the inputs were hashed.
 fn make_folder_old() {
   var record = "pairsplit, in boot first", description = "pairsplit job, version 2\n"
@@ -819,7 +857,17 @@ test "a split that an earlier version began is resumed" with scenarios {
   })
 }
 
-test "but it starts again if the bytes that it split may have changed" with scenarios {
+test "once it's finished, by either version, a touch doesn't make it another job" with scenarios {
+  with_long_input(() => {
+    if each(false, true) { kill_midway() } else { _ = run_command(command) }
+    make_folder_old()
+    expect run_command(command).exit_code == 0
+    touch(1, :protect)
+    expect run_command(command).stderr == finished_already
+  })
+}
+
+test "until then, it starts again if the bytes that it split may have changed" with scenarios {
   with_long_input(() => {
     kill_midway()
     make_folder_old()
@@ -941,11 +989,12 @@ test "a summary.tsv that the user makes during a run isn't overwritten" with sce
   })
 }
 
-test "nor is a .boot-id" with scenarios {
+test "nor is a .boot-id or a job.txt" with scenarios {
   with_long_input(() => {
-    result = long_run(long_midway / 2, () => write_file("out/.boot-id", "mine"))
-    expect read_file("out/.boot-id") == "mine"
-    expect result.exit_code == 1 and result.stderr.contains("out/.boot-id")
+    name = each(".boot-id", "job.txt")
+    result = long_run(long_midway / 2, () => write_file("out/{name}", "mine"))
+    expect read_file("out/{name}") == "mine"
+    expect result.exit_code == 1 and result.stderr.contains(name)
   })
 }
 
@@ -1020,7 +1069,7 @@ test "writes that a failed sync lost are made again" with scenarios {
   })
 }
 
-const summary_failure = "pairsplit: \"out/summary.tsv\": the system reported an error\n"
+fn save_failure(name: Str) -> Text { "pairsplit: \"out/{name}\": the system reported an error\n" }
 
 // Runs a new or a torn split under faults. If it's called finished then, it has to be.
 fn run_under_faults(except: [sim.FaultKind]) -> CommandResult {
@@ -1043,14 +1092,28 @@ test "after a kill or a failing disk, the next run finishes the split" with scen
 
     // If a sync failed, and a second fault kept the run from recording that, the next run can't
     // tell. A run that's still alive has to ask the user to remove the outputs, unless all that was
-    // lost is the summary's temporary file.
-    if result.stderr != summary_failure
+    // lost is the temporary file of the summary or of job.txt.
+    if not ["summary.tsv", "job.txt"].any(name => result.stderr == save_failure(name))
         and main_host()
           .edit_disk(disk => disk.has_lost_writes() and disk.files.has("out/.boot-id")) {
       expect result.exit_code == 137 or result.stderr.contains("remove them before you run this")
       for (name, _) in model.outputs(mixed) { remove_file("out/{name}") }
     }
 
+    expect_to_finish_durably()
+  })
+}
+
+test "a failed sync that can't be recorded is put to the user" with scenarios {
+  with_input(mixed, () => {
+    result = interrupt_at(midway, () => main_host().edit_disk((edit disk) => {
+      disk.failing_syncs = 1
+      disk.denied = ["out/.boot-id"]
+    }))
+
+    expect result.exit_code == 1 and result.stderr.contains("remove them before you run this")
+    main_host().edit_disk((edit disk) => disk.denied.clear())
+    for (name, _) in model.outputs(mixed) { remove_file("out/{name}") }
     expect_to_finish_durably()
   })
 }
@@ -1063,13 +1126,15 @@ test "after any failure and a new boot, the next run finishes the split" with sc
   })
 }
 
-test "a split is finished after its summary couldn't be synced or cleared away" with scenarios {
+test "a split is finished after one of its last files couldn't be synced or cleared away"
+    with scenarios {
   with_input(mixed, () => {
+    (name, sync) = each(("job.txt", 15), ("summary.tsv", 17))
     result = simulate(
-      replay: "error(Disk.sync_yielding, 15, failed(other)), error(Disk.unlink, 1, failed(other))",
+      replay: "error(Disk.sync_yielding, {sync}, failed(other)), error(Disk.unlink, 1, failed(other))",
       () => run_command("{command} --buffer 200"),
     )
-    expect result.stderr == summary_failure
+    expect result.stderr == save_failure(name)
     expect_to_finish_durably()
   })
 }

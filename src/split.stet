@@ -8,7 +8,8 @@ import ./outputs { Outputs }
 import ./resume { Point }
 import ./sorting
 
-// This is written first, and says which job the other files belong to. It holds no progress.
+// This is written first, and says which job the other files belong to. It holds no progress. When
+// the split is complete, the inputs' histories are added, which have to outlast the boot's record.
 const job_name = "job.txt"
 
 // This is written last, so the split is finished if and only if it's there.
@@ -34,13 +35,18 @@ pub fn run(job: Job, folder: io.Folder, batch_bytes: Size) -> Text {
   claim before io.File.write_at(_, _, _) { Outputs.sync never called }
 
   // It's saved only if the inputs were found unchanged, when all their pairs had been written.
-  claim before history.check_whole(_, _) { complete_outputs returned _ }
+  claim before complete_outputs(_, _, _) { history.check_whole never called }
   claim before io.Folder.save_new(_, name, _) {
     name != summary_name or (last history.check_whole returned verdict and verdict.is_same)
   }
 
+  // What they held is on the disk by then, for a later run to compare them with.
+  claim before io.Folder.save_new(_, name, _) {
+    name != summary_name or io.Folder.save(_, job_name, _, _, true) returned _
+  }
+
   // Nothing is changed but the outputs, and the three files that have fixed names. Of those, only
-  // the boot's record is ever replaced.
+  // the boot's record and this job's own description are ever replaced.
   claim never uses files except [
     files.read,
     io.Folder.lock,
@@ -52,14 +58,19 @@ pub fn run(job: Job, folder: io.Folder, batch_bytes: Size) -> Text {
     Outputs.write,
   ]
   claim before io.Folder.save_new(_, name, _) { name == job_name or name == summary_name }
-  claim before io.Folder.save(_, name, _) { name == boot.record_name }
+  claim before io.Folder.save(_, name, _) {
+    name == boot.record_name or (name == job_name and read_job returned _)
+  }
+
   claim before io.Folder.remove(_, name, _) { name == boot.record_name }
 
   _lock = folder.lock(wait: lock_wait) catch io.Error { reason: :busy, .. } { fail Refusal.in_use }
   bins = job.bins()
-  reserve(folder, job.description(), bins)
+  description = job.description()
+  reserve(folder, description, bins)
   if folder.exists(summary_name) {
     saved = read_summary(folder, bins)
+    check_finished(job, folder)
     Log.line("pairsplit: this split is finished already")
     return saved
   }
@@ -73,9 +84,17 @@ pub fn run(job: Job, folder: io.Folder, batch_bytes: Size) -> Text {
 
   var histories = read_so_far
   if not history.check_whole(edit histories, job).is_same { fail Refusal.input_changed }
+  _ = read_job(folder, description)  // Some other file may have taken its name since the start.
+  folder.save(job_name, description + history.encode(histories))
   summary = summarize(bins, counts)
   folder.save_new(summary_name, summary)
   summary
+}
+
+// Fails if the finished split was made from other bytes. Earlier versions didn't record which.
+fn check_finished(job: Job, folder: io.Folder) {
+  var histories = read_job(folder, job.description()) else return
+  if history.check_whole(edit histories, job) is :edited { fail Refusal.other_job }
 }
 
 // Returns how many pairs each bin has, once they're all on the disk, and what they were read from.
@@ -133,9 +152,7 @@ fn find_resumption(job: Job, folder: io.Folder) -> (Point, Histories)? {
 fn reserve(folder: io.Folder, description: Str, bins: [Text]) {
   if boot.is_name_taken(folder) { fail folder.error(boot.record_name, :exists) }
   if folder.exists(job_name) {
-    saved = folder.read(job_name)
-    if not saved.starts_with(description_heading) { fail Refusal.other_version }
-    if saved != description.bytes { fail Refusal.other_job }
+    _ = read_job(folder, description)
     folder.sync()  // The run that saved it may have been killed before its name was on the disk.
     return
   }
@@ -145,6 +162,15 @@ fn reserve(folder: io.Folder, description: Str, bins: [Text]) {
   }
 
   folder.save_new(job_name, description)
+}
+
+// Fails if job.txt isn't this job's. Returns the inputs' histories, if it has them.
+fn read_job(folder: io.Folder, description: Str) -> Histories? {
+  saved = folder.read(job_name) catch io.Error { reason: :missing, .. } { return none }
+  if not saved.starts_with(description_heading) { fail Refusal.other_version }
+  rest = saved.strip_prefix(description) else fail Refusal.other_job
+  if rest.is_empty() { return none }
+  history.decode(rest) else fail Refusal.other_job
 }
 
 fn summarize(bins: [Text], counts: [Size]) -> Text {
