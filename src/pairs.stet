@@ -2,7 +2,7 @@
 import io
 import ./fastq { Read }
 import ./plan { Plan }
-import ./spans { Hasher, Span }
+import ./spans { Span }
 
 // A place between two pairs: how many pairs come before it, and its offset in each file.
 pub data Position { pairs: Size = 0, offsets: [Size; 2] = [0, 0] }
@@ -56,9 +56,9 @@ pub spec fn Source.is_in(self, first: Str, second: Str) -> Bool {
 
 const min_fill_bytes = 1 << 16
 
-// One of the two files. `hasher` has been given all that the reader has read, and `is_all_buffered`
-// says that it has reached its end.
-type Input { reader: io.Reader, hasher: Hasher, is_all_buffered: Bool = false }
+// One of the two files. `span` is all that the reader has read, and `is_all_buffered` says that it
+// has reached its end.
+type Input { reader: io.Reader, span: Span, is_all_buffered: Bool = false }
 
 spec fn Input.is_at(self, text: [u8], offset: Int) -> Bool {
   0 <= offset <= text.size <= @reader.end
@@ -101,7 +101,7 @@ fn Input.fill(edit self) {
   had = @reader.buffered().size
   wanted = max(2 * had, min_fill_bytes)
   @is_all_buffered = @reader.fill(wanted) < wanted
-  @hasher.add(@reader.buffered()[had..])
+  @span.add(@reader.buffered()[had..])
 }
 
 fn Input.error(self, pair: Size, problem: Problem) -> BadInput {
@@ -128,8 +128,8 @@ pub fn Pairs.new(files: [io.File; 2], start: Position) -> Pairs {
 
   [first, second] = start.offsets
   Pairs {
-    first: Input { reader: files[0].reader(at: first), hasher: Hasher(first) },
-    second: Input { reader: files[1].reader(at: second), hasher: Hasher(second) },
+    first: Input { reader: files[0].reader(at: first), span: Span.empty_at(first) },
+    second: Input { reader: files[1].reader(at: second), span: Span.empty_at(second) },
     position: start,
   }
 }
@@ -138,7 +138,7 @@ pub fn Pairs.new(files: [io.File; 2], start: Position) -> Pairs {
 pub fn Pairs.sizes(self) -> [Size?; 2] { [@first.reader.size(), @second.reader.size()] }
 
 // Returns what has been read of each file so far, which may go beyond the position.
-pub fn Pairs.spans(self) -> [Span; 2] { [@first.hasher.span(), @second.hasher.span()] }
+pub fn Pairs.spans(self) -> [Span; 2] { [@first.span, @second.span] }
 
 // Reads until the next pair is buffered. Returns false if both files have ended.
 pub fn Pairs.fill(edit self) -> Bool {

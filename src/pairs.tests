@@ -1,5 +1,5 @@
+import crc
 import system { FakeDisk }
-import xxh
 
 with Fs, Disk, FileInfo, FileControl = FakeDisk.new()
 
@@ -26,7 +26,7 @@ fn positions(first: Str, second: Str, start: Position = Position {}) -> List<Pos
   for mate, text in [first, second] {
     from = start.offsets[mate]
     expect input.spans()[mate]
-      == Span { start: from, end: text.size, hash: xxh.xxh64(text[from..]) }
+      == Span { start: from, end: text.size, hash: crc.crc64(0, text[from..]) }
   }
 
   ends

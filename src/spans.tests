@@ -7,7 +7,7 @@ fn is_in(span: Span, text: Str) -> Bool {
   span.is_in(io.open("input"))
 }
 
-const middle = Span { start: 2, end: 5, hash: xxh.xxh64("cde") }
+const middle = Span { start: 2, end: 5, hash: crc.crc64(0, "cde") }
 
 test "a span notices a change of any of its own bytes, and of no others" {
   text = "abcdefg"
