@@ -25,7 +25,7 @@
 - Every sample gets its two files, even if they're empty.
 - The run stops at a malformed read, at mates whose names differ (apart from `/1` and `/2`), or if one input has more reads than the other. Bases and qualities have to be printable ASCII with no spaces.
 - Blank lines between reads, CR LF and a missing last line ending are accepted. The outputs always use LF.
-- A new split refuses a folder that has a file with one of its names, unless that's an earlier split's `.boot-id`, or one that's empty or all zeros. No run replaces any other `.boot-id`. Other files there are left alone.
+- A new split refuses a folder that has a file with one of its names, unless that's an earlier split's `.boot-id`, or what a power cut leaves of one, which is empty or has zeros in place of its heading. No run replaces any other `.boot-id`. Other files there are left alone.
 - A folder is refused, finished or not, if its split was made by a version that sorts pairs differently.
 - An input counts as the same if its size, its modification time and its first 64 KiB are. So an input that was mended, or copied without its time, needs a new folder.
 - An input is read again only if its inode or its change time (ctime) is new. If the bytes that were read are as they were, it was only touched. Otherwise a run in progress fails at its end, an unfinished split starts again from the first pair, and a finished one is refused. An edit of bytes that no run has read yet just ends up in the outputs.

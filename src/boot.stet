@@ -5,7 +5,7 @@
 // records which boot of the machine holds its writes. It also records the inputs' histories, since
 // the ends wouldn't show that earlier reads came from an input that has been changed either.
 import io
-import ./history { Histories }
+import ./history { Histories, History }
 import ./spans { Span }
 
 pub const record_name = ".boot-id"
@@ -21,31 +21,69 @@ pub type Trust = this_boot(Histories) | other_boot | unreadable | unrecorded
 pub fn trust(folder: io.Folder) -> Trust {
   recorded = folder.read(record_name) catch io.Error { reason: :missing, .. } { return :unrecorded }
   rest = recorded.strip_prefix(current_boot()) else return :other_boot
-  :this_boot(history.decode(rest) else return :unreadable)
+  :this_boot(latest_histories(rest) else return :unreadable)
+}
+
+// Each line has both histories, and a kill may have cut the last one short. Earlier versions wrote
+// just a line for each input's stamp.
+fn latest_histories(text: [u8]) -> Histories? {
+  lines = (try text.utf8()).cut_last('\n').0.lines()
+  if lines is [first, second] and first.strip_prefix("R1 ") is some(stamp) {
+    return [History { stamp }, History { stamp: try second.strip_prefix("R2 ") }]
+  }
+
+  history.decode(try lines.last())
 }
 
 // Whether some other file has the record's name. One of ours may be left over, since `rm *` misses
-// it, and a power cut may have left one empty or full of zeros.
+// it, and a power cut may have left one empty, or with zeros in place of its first sector.
 pub fn is_name_taken(folder: io.Folder) -> Bool {
   recorded = folder.read(record_name) catch io.Error { reason: :missing, .. } { return false }
-  not (recorded.starts_with(heading) or recorded.all(byte => byte == 0))
+  is_torn = recorded.first_items(heading.size).all(byte => byte == 0) and recorded.is_ascii()
+  not (recorded.starts_with(heading) or is_torn)
 }
 
-// Keeps the record up to date during a run.
-pub type Recorder { folder: read io.Folder, pub readonly histories: Histories, saved: [Span; 2]? }
+// Keeps the record up to date during a run. `saved` is what this run has put in it.
+pub type Recorder { folder: read io.Folder, pub readonly histories: Histories, saved: List<u8> }
 
 pub fn Recorder.new(folder: io.Folder, take histories: Histories) -> Recorder {
-  Recorder { folder, histories, saved: none }
+  Recorder { folder, histories, saved: [] }
 }
+
+// Adding a line is much quicker than saving the record anew, so that's done until it fills a block.
+const block_bytes = 4096
 
 // Call this once the outputs have been trimmed, and before they get anything from the spans. It
 // needn't be durable, since it no longer matches after a power cut, whatever is left of it.
 pub fn Recorder.record(edit self, spans: [Span; 2]) {
-  if @saved == spans { return }
   for mate in 0..2 { @histories[mate].add(spans[mate]) }
+  line = history.encode(@histories)
+  if @saved.ends_with(line) { return }
+
+  if 0 < @saved.size <= block_bytes - line.size and append(@folder, @saved, line) {
+    @saved.extend(line)
+    return
+  }
+
   if is_name_taken(@folder) { fail @folder.error(record_name, :exists) }
-  @folder.save(record_name, concat([current_boot(), history.encode(@histories)]), durable: false)
-  @saved = spans
+  fresh = concat([current_boot(), line])
+  @folder.save(record_name, fresh, durable: false)
+  @saved = fresh
+}
+
+// Returns false if the record no longer holds just what was saved.
+pub fn append(folder: io.Folder, saved: [u8], line: Str) -> Bool {
+  claim before io.Folder.open_to_write(_, name) { name == record_name }
+  claim before io.File.write_at(_, at, _) { at == saved.size }
+
+  file = folder.open_to_write(record_name, create: false) catch io.Error { reason: :missing, .. } {
+    return false
+  }
+
+  if file.read_all() != saved { return false }
+  file.write_at(saved.size, line)
+  file.close()
+  true
 }
 
 // Writes may have been lost. `is_known` says whether the next run will be able to tell.

@@ -30,19 +30,7 @@ pub fn begin(job: Job) -> Histories {
 
 pub fn encode(histories: Histories) -> Text { "{json.encode(histories)}\n" }
 
-pub fn decode(saved: [u8]) -> Histories? {
-  text = try saved.utf8()
-
-  // Earlier versions saved only the stamps.
-  if text.lines() is [first, second] {
-    return [
-      History { stamp: try first.strip_prefix("R1 ") },
-      History { stamp: try second.strip_prefix("R2 ") },
-    ]
-  }
-
-  json.try_decode<Histories>(text)
-}
+pub fn decode(line: [u8]) -> Histories? { json.try_decode<Histories>(try line.utf8()) }
 
 // Forgets the spans that begin at this offset or later, once no output has anything from there.
 pub fn History.rewind(edit self, offset: Size) { @spans.retain(span => span.start < offset) }

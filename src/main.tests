@@ -847,6 +847,30 @@ fn kill_midway() {
   expect long_run(long_midway, () => scenarios.kill()).exit_code == 137
 }
 
+test "a line of the record that a kill has cut short is passed over" with scenarios {
+  with_long_input(() => {
+    kill_midway()
+    record = read_file("out/.boot-id") else panic("the run has written reads")
+    expect record.lines().size > 1
+    line = record.lines()[1]
+    write_file("out/.boot-id", record + line[..each(1, 50, line.size)])
+    touch(1, :protect)
+    greeting = expected_greeting()
+    expect run_command(command).stderr == greeting
+    expect_same_as_new_split()
+  })
+}
+
+test "a long split starts again after a power cut, whatever is left of the record" with scenarios {
+  with_long_input(() => {
+    _ = long_run(each(1..=45) * 10, () => scenarios.kill())
+    main_host().edit_disk((edit disk) => disk.restart(each(0..10)))
+    write_file(boot_id, "second")
+    for mate in 1..=2 { touch(mate, :rewrite) }  // This puts back times that the cut undid.
+    expect_right_answer()
+  })
+}
+
 test "a split that an earlier version began is resumed" with scenarios {
   with_long_input(() => {
     kill_midway()

@@ -54,6 +54,7 @@ pub fn run(job: Job, folder: io.Folder, batch_bytes: Size) -> Text {
     io.Folder.save,
     io.Folder.save_new,
     io.Folder.remove,
+    boot.append,
     Outputs.trim,
     Outputs.write,
   ]
