@@ -41,10 +41,20 @@ pub fn History.add(edit self, span: Span) {
   @spans.push(span)
 }
 
-// Whether each of the input's first `size` bytes is in a span.
+// Whether each of an input's first `size` bytes is in a span.
+spec fn are_hashed(spans: [Span], size: Int) -> Bool {
+  every at in 0..size {
+    any span in spans { span.start <= at < span.end }
+  }
+}
+
 fn History.covers(self, size: Size) -> Bool {
+  claim if result { are_hashed(@spans, size) }
+
   var reached: Size = 0
   for span in @spans {
+    invariant are_hashed(@spans, reached)
+
     if span.start <= reached { reached = max(reached, span.end) }
   }
 
@@ -66,6 +76,22 @@ fn worse(a: Verdict, b: Verdict) -> Verdict {
 
 // Judges a file whose first `split_bytes` are in the outputs. It's read only if its stamp is new.
 fn History.check(edit self, file: io.File, split_bytes: Size) -> Verdict {
+  claim @spans == old @spans
+  claim if succeeds {
+    last stamp_of returned seen and (result is :untouched) == (seen == old @stamp)
+  }
+
+  claim if succeeds and result is :untouched { Span.is_in never called }
+
+  // A new stamp is accepted only if every byte that was split has been found as it was.
+  claim @stamp == old @stamp or (succeeds and result is :touched)
+  claim before stamp_of(_) { Span.is_in never called }
+  claim if succeeds and result is :touched {
+    are_hashed(@spans, split_bytes) and every span in @spans { Span.is_in(span, _) returned true }
+  }
+
+  claim if succeeds and result is :edited { Span.is_in returned false }
+
   stamp = stamp_of(file)  // This comes first, so an edit during the reading outdates it.
   if stamp == @stamp { return :untouched }
   for span in @spans {

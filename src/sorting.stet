@@ -52,6 +52,13 @@ pub fn finish(
     }
   }
 
+  // Each write has just had its input's hashes recorded.
+  claim before Outputs.write(_, _) {
+    Recorder.record.calls.size == Outputs.write.calls.size + 1
+      and last Pairs.spans returned spans
+      and Recorder.record(_, spans) returned _
+  }
+
   // Nothing is left out of the files that are synced, or out of the counts.
   claim before Outputs.sync(synced) {
     synced.bins == files.bins and every source: Source {
