@@ -73,8 +73,16 @@ pub fn Recorder.record(edit self, spans: [Span; 2]) {
 
 // Returns false if the record no longer holds just what was saved.
 pub fn append(folder: io.Folder, saved: [u8], line: Str) -> Bool {
+  claim never uses files except [
+    files.read,
+    io.Folder.open_to_write,
+    io.File.write_at,
+    io.File.close,
+  ]
   claim before io.Folder.open_to_write(_, name) { name == record_name }
-  claim before io.File.write_at(_, at, _) { at == saved.size }
+  claim before io.File.write_at(written, at, _) {
+    at == saved.size and any io.Folder.open_to_write returned opened { opened.name == written.name }
+  }
 
   file = folder.open_to_write(record_name, create: false) catch io.Error { reason: :missing, .. } {
     return false

@@ -33,7 +33,7 @@ pub fn encode(histories: Histories) -> Text { "{json.encode(histories)}\n" }
 pub fn decode(line: [u8]) -> Histories? { json.try_decode<Histories>(try line.utf8()) }
 
 // Forgets the spans that begin at this offset or later, once no output has anything from there.
-pub fn History.rewind(edit self, offset: Size) { @spans.retain(span => span.start < offset) }
+fn History.rewind(edit self, offset: Size) { @spans.retain(span => span.start < offset) }
 
 // Notes what the current run has read so far.
 pub fn History.add(edit self, span: Span) {
