@@ -1,16 +1,11 @@
 # Notes
 
 ## Open questions about the spec
-- **Where is the barcode?** The spec doesn't say. It's taken from the first read's header, where Illumina's software puts it. Barcodes among the bases, or in a third file, aren't supported.
-- **How far off may a barcode be?** One base, unless the user says otherwise.
-- **Does "killed" include a power cut?** It's taken to mean that the process ends. After the machine restarts, unfinished files may be damaged anywhere, and not just at their ends, so that split starts again from the first pair.
-- **What about a failing disk?** A failed sync makes the next run start again too. But if a second fault keeps the run from recording that failure, the next run can't tell, which is the one known exception to rule 6. A run that's still alive then asks the user to remove the outputs. Closing the gap would mean starting again after any kill during the last sync, against rule 4.
 - **Which file is the input, if another takes its name during a run?** The new one, if it has the same size and modification time, or if the old one has no name left. The run fails unless the new one is the same input. Otherwise the old one counts as renamed, and the run finishes with it. So `sed -i.bak` during a run gives a split of the `.bak` file, and the next run refuses the mended one.
-- **What if something else edits an output?** A run notices any change of size until its last sync, but not an edit that keeps the size. Between runs only a file's first line and its end are examined. So if a read is deleted from the middle, the split is finished with that sample's two files out of step, against rules 1 and 2. A fourth number in each mark, for its offset in the output, would catch that, and the rest would mean reading every output back.
-- **How is a stranger's file told from the split's own?** By its first line. One that begins with a marked header, as another split's output does, or with a zero byte, or with an `@` line that doesn't end within 4 KiB, is taken for an output and may be overwritten. Another split's summary of the same samples is taken for this one's. Telling those apart would mean naming the job in each file.
 - **May the inputs be compressed?** No, since a run resumes by going to a byte offset in each.
 
 ## Rules that must always hold
+The limits in README.md are their only exceptions.
 1. Every pair of my input comes out exactly once, however often the run is killed.
 2. A sample's two finished files hold the same pairs, in the same order.
 3. A pair goes only to the one sample that its barcode is closest to. If two are equally close, it goes to the unassigned files.
@@ -18,6 +13,7 @@
 5. Only a few files are open, however many samples I have.
 6. A split is never called finished unless all of it is on the disk.
 7. My other files are never overwritten, and two different splits are never mixed.
+8. When a run exits 0, its files are those of a fresh split of the inputs and sheet that I gave it.
 
 ## Other rules
 - Letter case doesn't matter in a barcode. An N is a mismatch, and so is each base by which an index is longer or shorter than the sample's. Two indexes are compared one by one, and share one allowance. A header with no barcode has an empty one, and R2's barcode is ignored.
@@ -27,13 +23,14 @@
 - Blank lines between reads, CR LF and a missing last line ending are accepted. The outputs always use LF.
 - A new split refuses a folder that has a file with one of its names, unless that's an earlier split's `.boot-id`, or what a power cut leaves of one, which is empty or has zeros in place of its heading. No run replaces any other `.boot-id`. Other files there are left alone.
 - A folder is refused, finished or not, if its split was made by a version that sorts pairs differently.
-- An input counts as the same if its size, its modification time and its first 64 KiB are. So an input that was mended, or copied without its time, needs a new folder.
-- An input is read again only if its inode or its change time (ctime) is new. If the bytes that were read are as they were, it was only touched. Otherwise a run in progress fails at its end, an unfinished split starts again from the first pair, and a finished one is refused. An edit of bytes that no run has read yet just ends up in the outputs.
-- An input that's touched while it's read again at the end is read once more, up to three times in all.
+- An input with another size, modification time or first 64 KiB is refused. So an input that was mended, or copied without its time, needs a new folder.
+- If an edit keeps those three, and is of bytes that no run has read yet, it just ends up in the outputs. A run reads a little ahead of what it has written, and an edit there counts as one of bytes that were split.
+- An input that's touched while it's read again at the end is read once more, up to three times in all. An edit behind the third reading is left for the next run to notice.
 - A run may fail if an input is short or missing for a moment, as while `cp -p` writes onto it. The next one resumes.
-- If an earlier version split some bytes without hashing them, any touch of that input counts as an edit until the split is finished, and after that no edit of those bytes is noticed.
 - Running a finished split again prints its summary and changes nothing. In an unfinished one, outputs that were removed or cut short are written again.
 - A `summary.tsv` that isn't a summary of the split's samples is refused. A run fails at its end if one has appeared meanwhile.
 - A run stops if something else removes an output or changes its size. The next one writes that file again if it was removed, and otherwise starts from the first pair, unless it refuses the file.
-- An unfinished split refuses an output that's also an input, or whose first line isn't a marked header or what a kill or a power cut leaves of one. Unless it's starting again, it also refuses one that ends in four or more lines that aren't a split's.
+- An unfinished split refuses an output that's also an input, or whose first line isn't a marked header or what a kill or a power cut leaves of one. Unless it's starting again after a restart or lost writes, it also refuses one that ends in four or more lines that aren't a split's.
+- A file with an output's name is taken for one, and may be overwritten, if it begins with a marked header, a zero byte, or an `@` line that doesn't end within 4 KiB.
+- A run fails if it finds that another file has taken the place of `job.txt` or `.boot-id`. It has to be able to write both.
 - A second run in the same folder waits for 2 seconds, and then gives up.

@@ -26,7 +26,22 @@ Each header that's written gains a last word, as in `@a 1:N:0:AAAT split=1042,7,
 
 The file that stops earliest may just be a rare sample's, so recovery counts. If the files' last reads from among the first n pairs have ranks that add up to n, in R1 and in R2, then none of those pairs is missing. It searches back from the ends for the largest such n, cuts every file there, and reads on from that pair's offsets. The finished files are the same, byte for byte, as those of a run that was never killed.
 
-No progress is saved anywhere else. `job.txt` says which inputs, samples and mismatches the folder is for. `.boot-id` shows whether the machine has restarted or an input may have changed, in which case an unfinished split starts again from the first pair.
+The point to resume from is saved nowhere else. `job.txt` says which inputs, samples and mismatches the folder is for, and `.boot-id` shows whether the machine has restarted.
+
+## If something happens to an input
+
+You may link an input, rename it, give it another owner or permissions, or replace it by a `cp -p` copy. A run in progress finishes, a killed one resumes from the same pair, and a finished split prints its summary. But if bytes that were split have changed, even with the size and time kept, a run in progress fails, an unfinished split starts again from the first pair, and a finished one is refused.
+
+To tell which it is, a run hashes the inputs as it reads them. The hashes are kept in `.boot-id`, and at the end in `job.txt`. An input is read a second time only if its inode or its change time (ctime) is new.
+
+## Limits
+
+- The barcode comes from R1's header, and not from the bases or a third file. One mismatch is the default.
+- A restart of the machine starts an unfinished split again, since a power cut may have damaged its files anywhere.
+- A failed sync also starts it again, but can go unnoticed if a second fault keeps it from being recorded. A run that's still alive then asks you to remove the outputs. The system may also forget a write error before the last sync.
+- Another program's edit in the middle of an output isn't noticed, nor is another split's file that's copied into the folder.
+- An input's edit is missed if it keeps the size and time and the disk doesn't date it, or if it was made to keep the hash, which is a CRC-64.
+- Earlier versions kept no hashes. For the bytes that one of them split, a touch still starts an unfinished split again, and a finished one misses an edit that keeps the size, the time and the first 64 KiB.
 
 ## What's proved, and what's tested
 
@@ -37,9 +52,10 @@ Proved, of one run:
 - **Reading.** If the inputs stay as they are, their pairs are read once each and in order, from the start or from after any pair. Reading ends only when both have nothing left but blank lines. That valid FASTQ is accepted is only tested.
 - **Writing.** From such a point, each write puts in a file just what the finished file has at that offset. By the time of the syncs, nothing is left out, and the counts are right. Formatting them as the summary is only tested.
 - **Recovery.** Suppose that each output is missing, or has any number of the first bytes of its finished file, and stays so while it's examined. Then unless a file can't be read, recovery returns the last point that all outputs have reached, with the right size and count for each file and the right offset in each input. A mark reads back even after an older one, and no other line of an accepted read is taken for a header.
-- **Resuming.** A run trims each file to that point and writes on from there, or from the first pair if it doesn't trust the outputs. When it trusts them is only tested.
-- **Finishing.** The summary is saved only after the syncs of every output and of the folder have succeeded. Telling a summary that's there already from some other file is only tested.
-- **Other files.** A run makes the folder, and changes nothing else but its outputs, `job.txt`, `summary.tsv` and `.boot-id`. Those three are saved by way of hidden temporary files, the first two only if their names are free. It doesn't start on the outputs until it has locked the folder and checked whose they are. What that check refuses is only tested.
+- **Resuming.** A run trims each file to that point and writes on from there, or from the first pair if it doesn't trust the outputs or the inputs. When it trusts the outputs is only tested.
+- **Touched inputs.** Each write follows a recording of the inputs' hashes. The check of an input passes it unread just when its inode and ctime are as recorded, and otherwise only if the hashes cover what was split and all match. That the hashes are of the right bytes, that they read back, and that each input is checked against its own, are only tested.
+- **Finishing.** The summary is saved only after the syncs of every output and of the folder have succeeded, the inputs have passed a last check, and `job.txt` has been saved again. Telling a summary that's there already from some other file, or from that of other inputs, is only tested.
+- **Other files.** A run makes the folder, and changes nothing else but its outputs, `job.txt`, `summary.tsv` and `.boot-id`. Those three are saved by way of hidden temporary files, though lines are also added to `.boot-id` in place. The summary is saved only if its name is free, and `job.txt` is replaced only after it has been checked. It doesn't start on the outputs until it has locked the folder and checked whose they are. What those checks refuse is only tested.
 
 The proofs are about the calls that the program makes. They don't say what the system does with those, or that a run ends.
 
@@ -48,8 +64,9 @@ Checked at run time:
 - That the inputs' sizes, times and first 64 KiB are the same at the end of a run as at its start.
 
 Only tested:
-- That a kill leaves the outputs as recovery supposes, and so that every pair comes out exactly once however often the run is killed. On a simulated machine, the files are compared with a plain model's after a kill at each file operation, repeated kills, full and failing disks, and power cuts. The kills also meet CR LF, blank lines, two indexes and headers that have a mark already. NOTES.md names one double fault of the disk that isn't survived.
-- That two splits aren't mixed when an input is edited, even if it keeps its size and its modification time.
+- That a kill leaves the outputs as recovery supposes, and so that every pair comes out exactly once however often the run is killed. On a simulated machine, the files are compared with a plain model's after a kill at each file operation, repeated kills, full and failing disks, and power cuts. The kills also meet CR LF, blank lines, two indexes and headers that have a mark already. The limits above name the faults of the disk that aren't survived.
+- That a touch of either input costs no work, and that a run succeeds only with the files of a fresh split, after drawn series of touches, edits, kills and restarts. A sheet with any name or barcode changed is refused.
+- That an untouched input is read once, and isn't read from its start to resume: test/touches.py counts the bytes that the built program reads.
 - That an output is written again if something else removes it, cuts it or adds to it while a run is writing, or is refused if it then holds someone else's lines. An edit that keeps its size isn't noticed, nor is one in the middle of a file between two runs.
 - That an input or another file of the user's is left alone if it takes an output's name between two runs. NOTES.md says which files can't be told from an output.
 - That two runs at once don't disturb each other.
