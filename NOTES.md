@@ -5,7 +5,6 @@
 - **May the inputs be compressed?** No, since a run resumes by going to a byte offset in each.
 
 ## Rules that must always hold
-The limits in README.md are their only exceptions.
 1. Every pair of my input comes out exactly once, however often the run is killed.
 2. A sample's two finished files hold the same pairs, in the same order.
 3. A pair goes only to the one sample that its barcode is closest to. If two are equally close, it goes to the unassigned files.
@@ -13,7 +12,7 @@ The limits in README.md are their only exceptions.
 5. Only a few files are open, however many samples I have.
 6. A split is never called finished unless all of it is on the disk.
 7. My other files are never overwritten, and two different splits are never mixed.
-8. When a run exits 0, its files are those of a fresh split of the inputs and sheet that I gave it.
+8. When a run exits 0, its files are those of a fresh split of the inputs and sheet that I gave it, apart from the limits in README.md.
 
 ## Other rules
 - Letter case doesn't matter in a barcode. An N is a mismatch, and so is each base by which an index is longer or shorter than the sample's. Two indexes are compared one by one, and share one allowance. A header with no barcode has an empty one, and R2's barcode is ignored.
@@ -26,7 +25,7 @@ The limits in README.md are their only exceptions.
 - An input with another size, modification time or first 64 KiB is refused. So an input that was mended, or copied without its time, needs a new folder.
 - If an edit keeps those three, and is of bytes that no run has read yet, it just ends up in the outputs. A run reads a little ahead of what it has written, and an edit there counts as one of bytes that were split.
 - An input that's touched while it's read again at the end is read once more, up to three times in all. An edit behind the third reading is left for the next run to notice.
-- A run may fail if an input is short or missing for a moment, as while `cp -p` writes onto it. The next one resumes.
+- A run may fail if an input is short for a moment, as while `cp -p` writes onto it. The next one resumes.
 - Running a finished split again prints its summary and changes nothing. In an unfinished one, outputs that were removed or cut short are written again.
 - A `summary.tsv` that isn't a summary of the split's samples is refused. A run fails at its end if one has appeared meanwhile.
 - A run stops if something else removes an output or changes its size. The next one writes that file again if it was removed, and otherwise starts from the first pair, unless it refuses the file.

@@ -53,7 +53,7 @@ Proved, of one run:
 - **Writing.** From such a point, each write puts in a file just what the finished file has at that offset. By the time of the syncs, nothing is left out, and the counts are right. Formatting them as the summary is only tested.
 - **Recovery.** Suppose that each output is missing, or has any number of the first bytes of its finished file, and stays so while it's examined. Then unless a file can't be read, recovery returns the last point that all outputs have reached, with the right size and count for each file and the right offset in each input. A mark reads back even after an older one, and no other line of an accepted read is taken for a header.
 - **Resuming.** A run trims each file to that point and writes on from there, or from the first pair if it doesn't trust the outputs or the inputs. When it trusts the outputs is only tested.
-- **Touched inputs.** Each write follows a recording of the inputs' hashes. The check of an input passes it unread just when its inode and ctime are as recorded, and otherwise only if the hashes cover what was split and all match. That the hashes are of the right bytes, that they read back, and that each input is checked against its own, are only tested.
+- **Touched inputs.** Each write follows a recording of the inputs' hashes. If an input's stamp is as recorded, it passes without being hashed again. Otherwise it passes only if the hashes cover what was split, and all match. That the stamp changes with each edit, that the hashes are of the right bytes and read back, and that each input is checked against its own, are only tested.
 - **Finishing.** The summary is saved only after the syncs of every output and of the folder have succeeded, the inputs have passed a last check, and `job.txt` has been saved again. Telling a summary that's there already from some other file, or from that of other inputs, is only tested.
 - **Other files.** A run makes the folder, and changes nothing else but its outputs, `job.txt`, `summary.tsv` and `.boot-id`. Those three are saved by way of hidden temporary files, though lines are also added to `.boot-id` in place. The summary is saved only if its name is free, and `job.txt` is replaced only after it has been checked. It doesn't start on the outputs until it has locked the folder and checked whose they are. What those checks refuse is only tested.
 
