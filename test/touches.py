@@ -9,7 +9,12 @@ import signal
 import subprocess
 
 PAIRS = 200_000
-SLACK = 2_000_000  # for the inputs' first 64 KiB, the outputs' ends and the program itself
+
+# Linux counts the reads of every file. Besides the inputs' first 64 KiB, a run reads up to 1.5 MB
+# from .boot-id, and a recovery 1 MB or so from the outputs. Reading either input from its start to
+# resume would add 13 MB.
+FINGERPRINTS = 500_000
+SLACK = 4_000_000
 
 
 def shell(line):
@@ -93,7 +98,7 @@ make_inputs()
 code, _, bytes_read = finish(start("fresh"))
 assert code == 0 and 2 * SIZE <= bytes_read < 2 * SIZE + SLACK, bytes_read
 code, _, bytes_read = finish(start("fresh"))
-assert code == 0 and bytes_read < SLACK, bytes_read
+assert code == 0 and bytes_read < FINGERPRINTS, bytes_read
 
 # A run resumes without reading it from the start. A touched one is read as far as it was split.
 for touch in ("true", "chmod 444 r1"):
