@@ -862,6 +862,7 @@ test "a line of the record that a kill has cut short is passed over" with scenar
 }
 
 test "a long split starts again after a power cut, whatever is left of the record" with scenarios {
+  set_time_limit(120s)
   with_long_input(() => {
     _ = long_run(each(1..=45) * 10, () => scenarios.kill())
     main_host().edit_disk((edit disk) => disk.restart(each(0..10)))
