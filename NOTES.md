@@ -1,24 +1,27 @@
 # Notes
 
 ## Open questions about the spec
-- **Which file is the input, if another takes its name during a run?** The new one, if it has the same size and modification time, or if the old one has no name left. The run fails unless the new one is the same input. Otherwise the old one counts as renamed, and the run finishes with it. So `sed -i.bak` during a run gives a split of the `.bak` file, and the next run refuses the mended one.
-- **May the inputs be compressed?** No, since a run resumes by going to a byte offset in each.
+- **May zeros come between two members of a gzip input?** No, that counts as damage. gzip itself reads nothing after such zeros, and they may be all that's left of a member. So lanes that were padded with zeros can't be joined by `cat`.
 
 ## Rules that must always hold
 1. Every pair of my input comes out exactly once, however often the run is killed.
 2. A sample's two finished files hold the same pairs, in the same order.
 3. A pair goes only to the one sample that its barcode is closest to. If two are equally close, it goes to the unassigned files.
-4. A run that follows a kill carries on from the last point that all outputs reached, and finds it from the outputs themselves. Touching an input never costs me work that's already done.
+4. A run that follows a kill carries on from the last point that all outputs reached, and finds it from the outputs themselves. With `--gzip` it may do again the one buffer that was being written, but nothing earlier. Touching an input never costs me work that's already done.
 5. Only a few files are open, however many samples I have.
 6. A split is never called finished unless all of it is on the disk.
 7. My other files are never overwritten, and two different splits are never mixed.
 8. When a run exits 0, its files are those of a fresh split of the inputs and sheet that I gave it, apart from the limits in README.md.
+9. Compression never changes my reads. However often the run is killed, the finished files, once unpacked, are byte for byte those of a plain split of the unpacked inputs.
+10. A damaged gzip input never gives a finished split.
+11. No unpacked copy of a gzip input or output is ever put on the disk, and memory doesn't grow with the inputs' size.
 
 ## Other rules
 - Letter case doesn't matter in a barcode. An N is a mismatch, and so is each base by which an index is longer or shorter than the sample's. Two indexes are compared one by one, and share one allowance. A header with no barcode has an empty one, and R2's barcode is ignored.
 - A sample's name has letters, digits, `_`, `-` and `.`, doesn't begin with `.`, and isn't `unassigned`. A sheet is refused if it's empty, has an empty index or more than two in a barcode, or repeats a barcode or a name, in either letter case.
 - Every sample gets its two files, even if they're empty.
 - The run stops at a malformed read, at mates whose names differ (apart from `/1` and `/2`), or if one input has more reads than the other. Bases and qualities have to be printable ASCII with no spaces.
+- Damage to a gzip input may first show as a bad read, in either input. So before a run reports a bad read, it unpacks each gzip input to its end, and reports any damage instead.
 - Blank lines between reads, CR LF and a missing last line ending are accepted. The outputs always use LF.
 - A new split refuses a folder that has a file with one of its names, unless that's an earlier split's `.boot-id`, or what a power cut leaves of one, which is empty or has zeros in place of its heading. No run replaces any other `.boot-id`. Other files there are left alone.
 - A folder is refused, finished or not, if its split was made by a version that sorts pairs differently.
@@ -31,5 +34,6 @@
 - A run stops if something else removes an output or changes its size. The next one writes that file again if it was removed, and otherwise starts from the first pair, unless it refuses the file.
 - An unfinished split refuses an output that's also an input, or whose first line isn't a marked header or what a kill or a power cut leaves of one. Unless it's starting again after a restart or lost writes, it also refuses one that ends in four or more lines that aren't a split's.
 - A file with an output's name is taken for one, and may be overwritten, if it begins with a marked header, a zero byte, or an `@` line that doesn't end within 4 KiB.
+- With `--gzip`, those two rules are about members. An output has to begin with the header that pairsplit writes, which is gzip's with the text flag set and no name or time, or with what a kill or a power cut leaves of it. So a file that gzip or bgzip made is refused, whatever it holds. Unless the split is starting again, so is one that ends in anything but a member of marked reads, whole or cut short.
 - A run fails if it finds that another file has taken the place of `job.txt` or `.boot-id`. It has to be able to write both.
 - A second run in the same folder waits for 2 seconds, and then gives up.
