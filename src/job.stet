@@ -3,7 +3,11 @@ import file_details
 import io
 import system { FileTime }
 import xxh
+import ./gzip/decoder
 import ./sheet { Sample }
+
+// How a FASTQ file is stored.
+pub type Format = plain | gzip
 
 // The fingerprints are those that the inputs had when they were opened.
 pub data Job {
@@ -16,7 +20,7 @@ pub data Job {
 
 // R1 and R2 often have the same size and time, so it takes a hash of their first bytes to notice
 // that they're swapped.
-pub data Fingerprint { size: Size, modified: FileTime, start: u64 }
+pub data Fingerprint { size: Size, modified: FileTime, start: u64, format: Format }
 
 pub table Refusal | message: LogLine {
   no_samples      | "the sample sheet lists no samples"
@@ -77,8 +81,11 @@ pub fn Job.description(self) -> Text {
 fn fingerprint(input: io.File) -> Fingerprint {
   stat = input.stat()
   start = input.read_exact(0, min(stat.size, hashed_bytes)) else fail input.error(:changed)
-  Fingerprint { size: Size(stat.size), modified: stat.modified, start: xxh.xxh64(start) }
+  format = if start.starts_with(decoder.magic) { Format.gzip } else { Format.plain }
+  Fingerprint { size: Size(stat.size), modified: stat.modified, start: xxh.xxh64(start), format }
 }
+
+pub fn Job.input_formats(self) -> [Format; 2] { [@fingerprints[0].format, @fingerprints[1].format] }
 
 pub fn Job.check_fingerprint(self, mate: Size, file: io.File) {
   if fingerprint(file) != @fingerprints[mate] { fail Refusal.input_changed }

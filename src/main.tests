@@ -7,6 +7,7 @@ import server/scenarios {
   CommandResult, check_concurrent, main_host, power_loss, set_disk_fault, read_file, remove_file,
   run_command, start_command, write_file,
 }
+import ./gzip/stored
 import ./model { Indexes, Kind, Kinds, Style, awkward, mixed }
 
 const command = "samples r1 r2 out"
@@ -1161,5 +1162,53 @@ test "a split is finished after one of its last files couldn't be synced or clea
     )
     expect result.stderr == save_failure(name)
     expect_to_finish_durably()
+  })
+}
+
+// How an input is stored: plain, or as gzip with members of these sizes and zeros after them.
+type Packing = plain | gzip(sizes: List<u8>, zeros: u8)
+
+fn Packing.of(self, text: Str) -> List<u8> {
+  :gzip(sizes, zeros) = self else return copy text.bytes
+  stored.members(text, sizes.map(size => Size(size))) + List.filled(zeros, u8(0))
+}
+
+fn pack_inputs(kinds: [Kind], style: Style, packings: [Packing; 2]) {
+  for index, packing in packings {
+    write_file("r{index + 1}", packing.of(model.input(kinds, index + 1, style)))
+  }
+}
+
+test "gzip inputs give the files that their texts would, however often the run is killed" (
+  kinds: Kinds,
+  style: Style,
+  packings: [Packing; 2],
+  runs: Runs,
+) with scenarios {
+  with_styled_input(kinds, style, () => {
+    pack_inputs(kinds, style, packings)
+    for run in runs {
+      _ = kill_at(run.operation, "{command} --buffer {run.buffer}")
+    }
+
+    expect run_command(command).stdout == model.summary(kinds)
+    expect_finished(kinds, style)
+  })
+}
+
+test "a split of gzip inputs resumes" with scenarios {
+  with_input(mixed, () => {
+    pack_inputs(mixed, Style {}, [:gzip([7, 0, 100], 3), each(Packing.plain, :gzip([], 0))])
+    leave_unfinished("b_R1.fastq", 1)
+    expect run_command(command).stderr == "pairsplit: resuming after pair 7\n"
+    expect_finished(mixed)
+  })
+}
+
+test "a gzip input and its unpacked copy are different inputs" with scenarios {
+  with_input(mixed, () => {
+    write_file("r1.gz", stored.member(model.input(mixed, 1)))
+    if each(false, true) { leave_unfinished("b_R1.fastq", 1) } else { _ = run_command(command) }
+    expect_other_job("samples r1.gz r2 out")
   })
 }

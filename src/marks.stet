@@ -3,7 +3,7 @@ import ./fastq { Read }
 
 // - `pair`: which pair of the input this read belongs to, counting from 1.
 // - `rank`: how many reads its output file has, up to and including this one.
-// - `input_offset`: where it ends in its input file.
+// - `input_offset`: where it ends in its input file, once that's unpacked.
 pub data Mark { pair: Size, rank: Size, input_offset: Size }
 
 const label = "split="

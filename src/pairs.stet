@@ -1,10 +1,12 @@
 // Reads the two input files in step.
 import io
 import ./fastq { Read }
+import ./job { Format }
 import ./plan { Plan }
 import ./spans { Span }
+import ./unpacker { Unpacker }
 
-// A place between two pairs: how many pairs come before it, and its offset in each file.
+// A place between two pairs: how many pairs come before it, and its offset in each file's text.
 pub data Position { pairs: Size = 0, offsets: [Size; 2] = [0, 0] }
 
 // The two reads of a pair, and the position just after them.
@@ -57,8 +59,23 @@ pub spec fn Source.is_in(self, first: Str, second: Str) -> Bool {
 const min_fill_bytes = 1 << 16
 
 // One of the two files. `span` is all that the reader has read, and `is_all_buffered` says that it
-// has reached its end.
-type Input { reader: io.Reader, span: Span, is_all_buffered: Bool = false }
+// has reached its end. A gzip file's text is in its unpacker, and a plain one's in its reader.
+type Input { reader: io.Reader, unpacker: Unpacker?, span: Span, is_all_buffered: Bool = false }
+
+fn Input.new(file: io.File, format: Format, offset: Size) -> Input {
+  match format {
+    :plain => Input { reader: file.reader(at: offset), unpacker: none, span: Span.empty_at(offset) }
+    :gzip => Input { reader: file.reader(), unpacker: Unpacker(offset), span: Span.empty_at(0) }
+  }
+}
+
+inline fn Input.buffered(self) -> [u8] {
+  if @unpacker is some(unpacker) { unpacker.text.buffered() } else { @reader.buffered() }
+}
+
+inline fn Input.skip(edit self, size: Int) {
+  if edit @unpacker is some(unpacker) { unpacker.text.skip(size) } else { @reader.skip(size) }
+}
 
 spec fn Input.is_at(self, text: [u8], offset: Int) -> Bool {
   0 <= offset <= text.size <= @reader.end
@@ -82,7 +99,7 @@ inline fn Input.buffered_read(self, pair: Size) -> (Read, Size)? {
     }
   }
 
-  fastq.parse(@reader.buffered(), @is_all_buffered) catch problem {
+  fastq.parse(@buffered(), @is_all_buffered) catch problem {
     fail @error(pair, :malformed(problem))
   }
 }
@@ -98,10 +115,16 @@ fn Input.fill(edit self) {
     }
   }
 
-  had = @reader.buffered().size
+  had = @buffered().size
   wanted = max(2 * had, min_fill_bytes)
-  @is_all_buffered = @reader.fill(wanted) < wanted
-  @span.add(@reader.buffered()[had..])
+  if edit @unpacker is some(unpacker) {
+    unpacker.fill(edit @reader, edit @span, wanted)
+  } else {
+    _ = @reader.fill(wanted)
+    @span.add(@reader.buffered()[had..])
+  }
+
+  @is_all_buffered = @buffered().size < wanted
 }
 
 fn Input.error(self, pair: Size, problem: Problem) -> BadInput {
@@ -120,16 +143,15 @@ pub spec fn Pairs.is_in(self, source: Source) -> Bool {
 
 pub spec fn Pairs.names(self) -> (Text, Text) { (@first.reader.name, @second.reader.name) }
 
-pub fn Pairs.new(files: [io.File; 2], start: Position) -> Pairs {
+pub fn Pairs.new(files: [io.File; 2], formats: [Format; 2], start: Position) -> Pairs {
   claim result.position == start and result.names() == (files[0].name, files[1].name)
   claim every source: Source {
     if source.is_planned() and source.plan.has_position(start) { result.is_in(source) }
   }
 
-  [first, second] = start.offsets
   Pairs {
-    first: Input { reader: files[0].reader(at: first), span: Span.empty_at(first) },
-    second: Input { reader: files[1].reader(at: second), span: Span.empty_at(second) },
+    first: Input(files[0], formats[0], start.offsets[0]),
+    second: Input(files[1], formats[1], start.offsets[1]),
     position: start,
   }
 }
@@ -198,7 +220,7 @@ pub fn Pairs.skip(edit self, end: Position) {
     if (old self).is_in(source) and source.plan.has_position(end) { @is_in(source) }
   }
 
-  @first.reader.skip(end.offsets[0] - @position.offsets[0])
-  @second.reader.skip(end.offsets[1] - @position.offsets[1])
+  @first.skip(end.offsets[0] - @position.offsets[0])
+  @second.skip(end.offsets[1] - @position.offsets[1])
   @position = end
 }

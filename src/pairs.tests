@@ -1,5 +1,6 @@
 import crc
 import system { FakeDisk }
+import ./gzip/stored
 
 with Fs, Disk, FileInfo, FileControl = FakeDisk.new()
 
@@ -8,13 +9,13 @@ fn record(name: Str, length: Size = 1) -> Text {
 }
 
 // Returns the position after each pair. It also checks that every byte was hashed, once, by the
-// time that its pair was given out.
+// time that its pair was given out, and that gzip files of the texts give the same positions.
 fn positions(first: Str, second: Str, start: Position = Position {}) -> List<Position> {
   Fs.files["r1"] = copy first.bytes
   Fs.files["r2"] = copy second.bytes
   var ends = List<Position>()
   files = [io.open("r1"), io.open("r2")]
-  var input = Pairs(files, start)
+  var input = Pairs(files, [:plain, :plain], start)
   while input.fill() {
     while input.peek() is some(pair) {
       for mate, span in input.spans() { expect span.end >= pair.end.offsets[mate] }
@@ -29,7 +30,34 @@ fn positions(first: Str, second: Str, start: Position = Position {}) -> List<Pos
       == Span { start: from, end: text.size, hash: crc.crc64(0, text[from..]) }
   }
 
+  expect gzip_positions(first, second, start) == ends
   ends
+}
+
+// The files are hashed from their starts, wherever the reading begins.
+fn gzip_positions(first: Str, second: Str, start: Position) -> List<Position> {
+  packed = [stored.members(first, [5, 0, 9]), stored.member(second) + [0, 0]]
+  (Fs.files["r1.gz"], Fs.files["r2.gz"]) = (packed[0], packed[1])
+  var ends = List<Position>()
+  files = [io.open("r1.gz"), io.open("r2.gz")]
+  var input = Pairs(files, [:gzip, :gzip], start)
+  while input.fill() {
+    while input.peek() is some(pair) {
+      ends.push(pair.end)
+      input.skip(pair.end)
+    }
+  }
+
+  for mate, file in packed {
+    expect input.spans()[mate] == Span { start: 0, end: file.size, hash: crc.crc64(0, file) }
+  }
+
+  ends
+}
+
+test "a gzip file that ends before the starting point isn't taken to have no more reads" {
+  start = Position { pairs: 2, offsets: [18, 18] }
+  expect gzip_positions(record("a"), record("a"), start) fails io.Error { reason: :changed, .. }
 }
 
 test "reading can begin after any pair" {

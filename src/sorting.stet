@@ -75,7 +75,8 @@ pub fn finish(
 
   spec bins = files.bins
   spec names = (job.inputs[0].name, job.inputs[1].name)
-  var sorter = Sorter(job, point, files), input = Pairs(job.inputs, point.position)
+  var sorter = Sorter(job, point, files)
+  var input = Pairs(job.inputs, job.input_formats(), point.position)
 
   // An input that's being copied onto is shorter for a moment, and would seem to end too soon.
   for mate, size in input.sizes() {
