@@ -43,11 +43,17 @@ pub fn is_name_taken(folder: io.Folder) -> Bool {
   not (recorded.starts_with(heading) or is_torn)
 }
 
-// Keeps the record up to date during a run. `saved` is what this run has put in it.
-pub type Recorder { folder: read io.Folder, pub readonly histories: Histories, saved: List<u8> }
+// Keeps the record up to date during a run. `earlier` is what the runs before it read, and `saved`
+// is what this one has put in the record.
+pub type Recorder {
+  folder: read io.Folder,
+  earlier: Histories,
+  pub readonly histories: Histories,
+  saved: List<u8>,
+}
 
 pub fn Recorder.new(folder: io.Folder, take histories: Histories) -> Recorder {
-  Recorder { folder, histories, saved: [] }
+  Recorder { folder, earlier: histories, histories, saved: [] }
 }
 
 // Adding a line is much quicker than saving the record anew, so that's done until it fills a block.
@@ -56,7 +62,7 @@ const block_bytes = 4096
 // Call this once the outputs have been trimmed, and before they get anything from the spans. It
 // needn't be durable, since it no longer matches after a power cut, whatever is left of it.
 pub fn Recorder.record(edit self, spans: [Span; 2]) {
-  for mate in 0..2 { @histories[mate].add(spans[mate]) }
+  for mate in 0..2 { @histories[mate] = @earlier[mate].followed_by(spans[mate]) }
   line = history.encode(@histories)
   if @saved.ends_with(line) { return }
 

@@ -3,12 +3,15 @@
 import file_details
 import io
 import json { Json }
-import ./job { Job }
+import ./job { Format, Job }
 import ./spans { Span }
 
 // What a split has read of one input. Each run adds a span, which begins where that run resumed, so
 // no run has to read from the start to carry on a hash. The spans may overlap, since a kill loses
 // some of what was read. While the input has this stamp, it's known to match them all.
+//
+// A gzip input's spans are of its compressed bytes. Each run reads it from its start, so they all
+// begin there. A new one mustn't replace the old, which is what the earlier outputs came from.
 pub data History { stamp: Text, spans: List<Span> = [] }
 
 pub History is Json { is_saved = true }
@@ -34,10 +37,9 @@ pub fn decode(line: [u8]) -> Histories? { json.try_decode<Histories>(try line.ut
 // Forgets the spans that begin at this offset or later, once no output has anything from there.
 fn History.rewind(edit self, offset: Size) { @spans.retain(span => span.start < offset) }
 
-// Notes what the current run has read so far.
-pub fn History.add(edit self, span: Span) {
-  @rewind(span.start)
-  @spans.push(span)
+// Adds what the current run has read so far.
+pub fn History.followed_by(self, span: Span) -> History {
+  History { stamp: @stamp, spans: @spans + [span] }
 }
 
 // Whether each of an input's first `size` bytes is in a span.
@@ -106,11 +108,24 @@ fn History.check(edit self, file: io.File, split_bytes: Size) -> Verdict {
 pub fn check_up_to(edit histories: Histories, job: Job, offsets: [Size; 2]) -> Verdict {
   var verdict = Verdict.untouched
   for mate in 0..2 {
-    histories[mate].rewind(offsets[mate])
-    verdict = worse(verdict, histories[mate].check(job.inputs[mate], offsets[mate]))
+    found = histories[mate].resume(job.inputs[mate], job.input_formats()[mate], offsets[mate])
+    verdict = worse(verdict, found)
   }
 
   verdict
+}
+
+fn History.resume(edit self, file: io.File, format: Format, offset: Size) -> Verdict {
+  @rewind(offset)
+  if format is :gzip and @spans.max_by(span => span.end) is some(longest) {
+    // The offset counts unpacked bytes, which all came from this span. Once the file has matched
+    // the others too, they add nothing.
+    verdict = @check(file, longest.end)
+    @spans = [longest]
+    return verdict
+  }
+
+  @check(file, offset)
 }
 
 // An input that's touched during a pass may have been edited behind it, so it gets another. But one

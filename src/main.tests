@@ -4,10 +4,12 @@ import sim
 import system { FileTime }
 import xxh
 import server/scenarios {
-  CommandResult, check_concurrent, main_host, power_loss, set_disk_fault, read_file, remove_file,
-  run_command, start_command, write_file,
+  CommandResult, check_concurrent, main_host, power_loss, set_disk_fault, read_file,
+  read_file_bytes, remove_file, run_command, start_command, write_file,
 }
+import ./gzip/decoder
 import ./gzip/stored
+import ./job { Format }
 import ./model { Indexes, Kind, Kinds, Style, awkward, mixed }
 
 const command = "samples r1 r2 out"
@@ -394,7 +396,7 @@ test "a split isn't called finished if its inputs grew meanwhile" with scenarios
 const fixed_time = FileTime.from_seconds(1_000_000_000)
 
 // Writes a file and gives it the same time as always, as `cp -p` or an archive might.
-fn write_with_fixed_time(path: Path, text: Str) {
+fn write_with_fixed_time(path: Path, text: [u8]) {
   scenarios.wait(1s)
   write_file(path.display(), text)
   main_host().edit_disk((edit disk) => with Fs, Disk, FileInfo, FileControl = edit disk {
@@ -456,9 +458,18 @@ fn long_input(mate: Int) -> Text {
 
 const long_inputs: List<Text> = [long_input(1), long_input(2)]
 
-fn with_long_input(scene: fn()) {
+fn stored_as(format: Format, text: Str) -> List<u8> {
+  if format is :gzip { stored.members(text, [100_000]) } else { copy text.bytes }
+}
+
+fn with_long_input(scene: fn()) { with_long_input_as(:plain, scene) }
+
+fn with_long_input_as(format: Format, scene: fn()) {
   with_input([], () => {
-    for mate in 1..=2 { write_with_fixed_time("./r{mate}", long_inputs[mate - 1]) }
+    for mate in 1..=2 {
+      write_with_fixed_time("./r{mate}", stored_as(format, long_inputs[mate - 1]))
+    }
+
     scene()
   })
 }
@@ -473,8 +484,14 @@ fn with_other_base(input: Str, pair: Int) -> Text {
 // Changes a base in place, and keeps the input's size and time.
 fn change_base(mate: Int, pair: Int) {
   name = input_name(mate)
-  input = read_file(name) else panic("the input is there")
-  write_with_fixed_time("./{name}", with_other_base(input, pair))
+  file = read_file_bytes(name) else panic("the input is there")
+  (format, input) = if file[0] == '@' {
+    (Format.plain, file)
+  } else {
+    (Format.gzip, decoder.unpack(file))
+  }
+
+  write_with_fixed_time("./{name}", stored_as(format, with_other_base(input.utf8_lossy(), pair)))
 }
 
 const starting_again = "pairsplit: starting again, since an input may have changed\n"
@@ -527,7 +544,7 @@ type Mate = Int where 1 <= it <= 2
 data Touch { mate: Mate, handling: Handling }
 
 fn input_name(mate: Int) -> Text {
-  if read_file("r{mate}") is none { "moved{mate}" } else { "r{mate}" }
+  if read_file_bytes("r{mate}") is none { "moved{mate}" } else { "r{mate}" }
 }
 
 fn rename(from: Path, to: Path) {
@@ -537,7 +554,7 @@ fn rename(from: Path, to: Path) {
 }
 
 // Gives the file's name to a new one, which has the fixed time.
-fn replace_input(name: Str, text: Str) {
+fn replace_input(name: Str, text: [u8]) {
   write_with_fixed_time("./copy", text)
   rename("./copy", "./{name}")
 }
@@ -545,7 +562,7 @@ fn replace_input(name: Str, text: Str) {
 // The input has to have the fixed time if it's to be replaced or rewritten.
 fn touch(mate: Int, handling: Handling) {
   name = input_name(mate)
-  text = read_file(name) else panic("the input is there")
+  text = read_file_bytes(name) else panic("the input is there")
   scenarios.wait(1s)
   backup = "backup{mate}"
 
@@ -620,8 +637,8 @@ type Touches = List<Touch> where it.size <= 3
 data TouchedRun { before: Touches, operation: LongOperation, during: Touches, is_killed: Bool }
 type TouchedRuns = List<TouchedRun> where it.size <= 4
 
-fn expect_no_work_lost(runs: [TouchedRun]) {
-  with_long_input(() => {
+fn expect_no_work_lost(runs: [TouchedRun], inputs: Format = :plain) {
+  with_long_input_as(inputs, () => {
     last = TouchedRun { before: [], operation: 1, during: [], is_killed: false }
     for run in runs + [last] {
       greeting = expected_greeting()
@@ -762,8 +779,8 @@ fn expect_right_answer() {
   if was_finished { expect folder_contents() == before }
 }
 
-fn expect_right_answers(steps: [Step]) {
-  with_long_input(() => {
+fn expect_right_answers(steps: [Step], inputs: Format = :plain) {
+  with_long_input_as(inputs, () => {
     for step in steps {
       match step {
         :change(change) => change.make()
@@ -1057,7 +1074,7 @@ test "whatever happened after a kill, a user's file with one of the split's name
     path = "out/{names[Int(choice) % names.size]}"
     write_file(path, file.contents())
     expect run_command(command).exit_code == 1
-    expect scenarios.read_file_bytes(path) == file.contents()
+    expect read_file_bytes(path) == file.contents()
 
     if path == "out/job.txt" { return }  // Nothing says whose the outputs are any more.
     remove_file(path)
@@ -1211,4 +1228,25 @@ test "a gzip input and its unpacked copy are different inputs" with scenarios {
     if each(false, true) { leave_unfinished("b_R1.fastq", 1) } else { _ = run_command(command) }
     expect_other_job("samples r1.gz r2 out")
   })
+}
+
+test "no touch of a gzip input costs any work" (runs: TouchedRuns) with scenarios {
+  expect_no_work_lost(runs, :gzip)
+}
+
+test "nor does one after each of several kills" with scenarios {
+  before = [Touch { mate: each(1, 2), handling: each(Handling.protect, :replace) }]
+  runs =
+    [160, 700, 700].map(operation => TouchedRun { before, operation, during: [], is_killed: true })
+  expect_no_work_lost(runs, :gzip)
+}
+
+test "a run on gzip inputs succeeds only with the files of a new split" (steps: Steps)
+    with scenarios {
+  expect_right_answers(steps, :gzip)
+}
+
+test "a gzip input's edit is noticed even if the run that resumes unpacks only the new bytes"
+    with scenarios {
+  expect_right_answers([:kill(long_midway), :edit_during_run(each(1..=40) * 25, 1, :early)], :gzip)
 }
