@@ -1250,3 +1250,55 @@ test "a gzip input's edit is noticed even if the run that resumes unpacks only t
     with scenarios {
   expect_right_answers([:kill(long_midway), :edit_during_run(each(1..=40) * 25, 1, :early)], :gzip)
 }
+
+// Each of these is in the second of two members, so reads are written before a run meets it.
+type Harm = cut_short | bad_block | other_name | other_base | other_length | trailing_text
+
+fn damaged_input(mate: Int, harm: Harm) -> List<u8> {
+  var file = stored_as(:gzip, long_inputs[mate - 1])
+  read_at = file.find_bytes("@p1000 ") else panic("the input has that pair")
+  match harm {
+    :cut_short => file.truncate(file.size - 1)
+    :bad_block => file[file.size - 13] = 7
+    :other_name => file[read_at + 1] = 'q'
+    :other_base => file[read_at + 30] = 'C'
+    :other_length => file[file.size - 1] = 1
+    :trailing_text => file.extend("\u{0}more")
+  }
+
+  file
+}
+
+fn expect_damage_reported(mate: Int) {
+  result = long_run(1, () => {})
+  expect result.exit_code == 1 and result.stdout == "" and read_file("out/summary.tsv") is none
+  expect result.stderr.contains("pairsplit: \"r{mate}\": it's a damaged gzip file")
+}
+
+test "each run on a damaged gzip input names it, wherever an earlier one was killed"
+    with scenarios {
+  with_long_input_as(each(Format.all), () => {
+    mate = each(1, 2)
+    write_file("r{mate}", damaged_input(mate, each(Harm.all)))
+    _ = long_run(each(1, 160, 240), () => scenarios.kill())
+    for _ in 0..2 { expect_damage_reported(mate) }
+  })
+}
+
+test "so does a run that finds every pair in the outputs already" with scenarios {
+  with_long_input(() => {
+    // With enough blank lines, the last pair is written before the damage is met.
+    var file = stored.member(long_inputs[0] + "\n".repeat(300_000))
+    file[file.size - 5] ^= 1
+    write_file("r1", file)
+    expect run_command("{command} --buffer 1").exit_code == 1 and pairs_reached() == long_pairs
+    expect_damage_reported(1)
+  })
+}
+
+test "a bad read in a whole gzip input is reported as one" with scenarios {
+  with_input(mixed, () => {
+    write_file("r2", stored.member(model.input(mixed[..5], 2)))
+    expect_refusal(command, `"r2": read 6: the file has ended, but the other has more reads`)
+  })
+}

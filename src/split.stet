@@ -5,8 +5,10 @@ import ./ends { Damaged }
 import ./history { Histories }
 import ./job { Job, Refusal, description_heading }
 import ./outputs { Outputs }
+import ./pairs { BadInput }
 import ./resume { Point }
 import ./sorting
+import ./unpacker
 
 // This is written first, and says which job the other files belong to. It holds no progress. When
 // the split is complete, the inputs' histories are added, which have to outlast the boot's record.
@@ -77,10 +79,14 @@ pub fn run(job: Job, folder: io.Folder, batch_bytes: Size) -> Text {
   }
 
   outputs.check_own(folder, bins, job.inputs)
-  (counts, read_so_far) = complete_outputs(
-    job, folder, batch_bytes,
-  ) catch outputs.LostWrites(lost) {
-    fail boot.distrust(folder, lost.cause)
+  (counts, read_so_far) = complete_outputs(job, folder, batch_bytes) catch e {
+    match e {
+      outputs.LostWrites(lost) => fail boot.distrust(folder, lost.cause)
+      BadInput(_) => check_gzip_inputs(job)
+      else => {}
+    }
+
+    fail e
   }
 
   var histories = read_so_far
@@ -90,6 +96,14 @@ pub fn run(job: Job, folder: io.Folder, batch_bytes: Size) -> Text {
   summary = summarize(bins, counts)
   folder.save_new(summary_name, summary)
   summary
+}
+
+// Damage garbles the text long before a checksum shows it, and that may look like a bad read in the
+// other input. So this fails if a gzip input is damaged anywhere.
+fn check_gzip_inputs(job: Job) {
+  for mate, format in job.input_formats() {
+    if format is :gzip { unpacker.check(job.inputs[mate]) }
+  }
 }
 
 // Fails if the finished split was made from other bytes. Earlier versions didn't record which.

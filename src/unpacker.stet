@@ -42,3 +42,13 @@ pub fn Unpacker.fill(edit self, edit file: io.Reader, edit span: Span, wanted: S
     @text.push(piece[dropped..])
   }
 }
+
+// Fails if the file is damaged.
+pub fn check(file: io.File) {
+  var unpacker = Unpacker(0), reader = file.reader(), span = Span.empty_at(0)
+  loop {
+    unpacker.fill(edit reader, edit span, 1)
+    if unpacker.text.is_empty() { return }
+    unpacker.text.clear()
+  }
+}
