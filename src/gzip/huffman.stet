@@ -57,3 +57,54 @@ pub inline fn Table.find(self, bits: u64) -> (Int, Int) {
   if entry % 16 > short_length { entry = @entries[Int(bits & u64(@entries.size - 1))] }
   (Int(entry / 16), Int(entry % 16))
 }
+
+// Returns the lengths of a complete code that suits symbols with these counts, none above `limit`.
+pub fn lengths_for(counts: [Int], limit: Int) -> List<u8> {
+  require 1 <= limit <= max_length, 2 <= counts.size <= 1 << limit
+
+  // A complete code has at least two symbols.
+  var weights = copy counts
+  while weights.count(weight => weight > 0) < 2 {
+    weights[weights.find(0) else panic("it has two")] = 1
+  }
+
+  loop {
+    lengths = depths(weights)
+    if lengths.all(length => length <= limit) { return lengths.map(length => u8(length)) }
+    for edit weight in weights { weight = weight.ceil_div(2) }  // This makes the tree flatter.
+  }
+}
+
+data Node { weight: Int, parent: Size = 0, depth: Size = 0 }
+
+// Returns each symbol's depth in Huffman's tree, or 0 if it has no weight.
+fn depths(weights: [Int]) -> List<Size> {
+  var leaves = List<Size>()
+  for symbol, weight in weights {
+    if weight > 0 { leaves.push(symbol) }
+  }
+
+  leaves.sort_by_int(symbol => weights[symbol])
+
+  // The joined nodes are added after the leaves, and are in order of weight too.
+  var nodes = leaves.map(symbol => Node { weight: weights[symbol] })
+  var leaf = 0, joined: Int = leaves.size
+  for _ in 1..leaves.size {
+    var weight = 0
+    for _ in 0..2 {
+      is_leaf =
+        leaf < leaves.size and (joined == nodes.size or nodes[leaf].weight <= nodes[joined].weight)
+      edit lightest = if is_leaf { leaf } else { joined }
+      weight += nodes[lightest].weight
+      nodes[lightest].parent = nodes.size
+      lightest += 1
+    }
+
+    nodes.push(Node { weight })
+  }
+
+  for at in reverse 0..nodes.size - 1 { nodes[at].depth = nodes[nodes[at].parent].depth + 1 }
+  var found = List.filled(weights.size, Size(0))
+  for at, symbol in leaves { found[symbol] = nodes[at].depth }
+  found
+}
