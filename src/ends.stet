@@ -65,7 +65,7 @@ pub spec fn Output.can_rewind(self, end: End, pair: Int) -> Bool {
   end == @last_end(@size, max(end.mark.pair, pair))
 }
 
-const lines_per_read = 4
+pub const lines_per_read = 4
 const first_window_bytes = 1024
 
 // Returns the end of the last whole read in the file's first `limit` bytes.

@@ -1,0 +1,129 @@
+// A gzip output is a series of members, each of which holds whole reads. So it can be cut back to
+// the end of any member, and one member can be unpacked without those before it.
+import crc
+import io
+import parallel
+import ./ends { Damaged, End }
+import ./fastq
+import ./gzip/decoder { Decoder, lookahead }
+import ./gzip/deflate
+import ./marks { Mark }
+
+// Every member begins with this. It has the flag that says "probably text", which gzip and bgzip
+// never set, so it also tells an output from a gzip file of the user's.
+const header: [u8] = [0x1f, 0x8b, 8, 1, 0, 0, 0, 0, 0, 3]
+
+// A large buffer is divided, so that all cores can work on it and a recovery needn't unpack it all.
+const member_bytes = 1 << 20
+
+// Returns members that unpack to these reads. If there are none, that's one empty member.
+pub fn pack(reads: [u8], piece_bytes: Size = member_bytes) -> List<u8> {
+  packed = parallel.map(pieces(reads, piece_bytes), piece => member(piece)).join([])
+  unpacked = decoder.unpack(packed) catch _ { panic("what was compressed can't be unpacked") }
+  if unpacked != reads { panic("what was compressed unpacks to other reads") }
+  packed
+}
+
+// Each piece but the last ends with the read that takes it over `piece_bytes`.
+fn pieces(reads: [u8], piece_bytes: Size) -> List<[u8]> {
+  var found = List<[u8]>(), rest = reads
+  while rest.size > piece_bytes {
+    var size = piece_bytes
+    for _ in rest[..size].count(byte => byte == '\n') % ends.lines_per_read..ends.lines_per_read {
+      size += 1 + (rest[size..].find('\n') else panic("the reads are whole"))
+    }
+
+    if size == rest.size { break }
+    found.push(rest[..size])
+    rest = rest[size..]
+  }
+
+  found + [rest]
+}
+
+fn member(text: [u8]) -> List<u8> {
+  concat([
+    header,
+    deflate.deflate(text),
+    crc.crc32(0, text).le_bytes(),
+    u32.wrap(text.size).le_bytes(),
+  ])
+}
+
+// Returns the end of the last whole member in the file's first `limit` bytes, with the mark of its
+// last read. Fails unless what follows it is the start of another.
+pub fn last_whole(file: io.File, limit: Size) -> End {
+  end = last_up_to(file, limit, Size.largest())
+  if end.size < limit and examine(file, end.size, limit) is not :torn {
+    fail Damaged { file: file.name }
+  }
+
+  if end.mark == ends.empty.mark { ends.empty } else { end }
+}
+
+// Returns the end of the last member before the one at `end` whose reads all belong to pair number
+// `pair` or earlier ones.
+pub fn rewind(file: io.File, end: End, pair: Size) -> End {
+  last_up_to(file, header_before(file, end.size) else 0, pair)
+}
+
+// Compressed bytes may happen to look like a header, but what follows then isn't a whole member.
+fn last_up_to(file: io.File, limit: Size, pair: Size) -> End {
+  var before = limit
+  while header_before(file, before) is some(start) {
+    if examine(file, start, limit) is :whole(end) and end.mark.pair <= pair { return end }
+    before = start
+  }
+
+  ends.empty
+}
+
+const min_window_bytes = 1 << 10
+const max_window_bytes = 1 << 16
+
+// Returns the offset of the last header in the file's first `limit` bytes.
+fn header_before(file: io.File, limit: Size) -> Size? {
+  var end = limit, window = min_window_bytes
+  loop {
+    start = max(end - window, 0)
+    bytes = file.read_exact(start, end - start) else fail file.error(:changed)
+    if bytes.find_last_bytes(header) is some(at) { return start + at }
+    if start == 0 { return none }
+    (end, window) = (start + header.size - 1, min(2 * window, max_window_bytes))
+  }
+}
+
+type Member = whole(End) | torn | foreign
+
+// Unpacks the member at `start`, in a file that's taken to end at `limit`.
+fn examine(file: io.File, start: Size, limit: Size) -> Member {
+  var reader = file.reader(at: start, max_bytes: limit - start)
+  _ = reader.fill(header.size)
+  if not header.starts_with(reader.buffered().first_items(header.size)) { return :foreign }
+
+  var unpacker = Decoder(), text = List<u8>()
+  loop {
+    _ = reader.fill(lookahead)
+    used = unpacker.step(reader.buffered(), edit text) catch damage {
+      return if damage is :cut_short and last_read(text) is not none { :torn } else { :foreign }
+    }
+
+    reader.skip(used)
+    if unpacker.may_end() { break }
+  }
+
+  (mark, size) = last_read(text) else return :foreign
+  if size < text.size or (size == 0 and start > 0) { return :foreign }
+  :whole(End { size: reader.position(), mark })
+}
+
+// Returns the last whole read's mark and where it ends, or none unless each whole read has a mark.
+fn last_read(text: [u8]) -> (Mark, Size)? {
+  var mark = ends.empty.mark, at: Size = 0
+  while (fastq.parse(text[at..], false) catch _ { return none }) is some((found, size)) {
+    mark = try marks.parse(found.header)
+    at += size
+  }
+
+  (mark, at)
+}
