@@ -6,8 +6,11 @@ import xxh
 import ./gzip/decoder
 import ./sheet { Sample }
 
-// How a FASTQ file is stored.
-pub type Format = plain | gzip
+// How a FASTQ file is stored, and what that adds to an output's name.
+pub table Format | extension: Str {
+  plain          | ""
+  gzip           | ".gz"
+}
 
 // The fingerprints are those that the inputs had when they were opened.
 pub data Job {
@@ -16,6 +19,7 @@ pub data Job {
   fingerprints: [Fingerprint; 2],
   samples: List<Sample>,
   max_mismatches: Size,
+  output_format: Format,
 }
 
 // R1 and R2 often have the same size and time, so it takes a hash of their first bytes to notice
@@ -27,6 +31,8 @@ pub table Refusal | message: LogLine {
   same_input      | "R1 and R2 are the same file"
   other_job       | "the folder holds a split of other inputs, samples or mismatches"
   other_version   | "the folder has a job.txt that this version of pairsplit didn't write"
+  begun_with_gzip | "the folder holds a split of other inputs or settings: it was begun with --gzip"
+  begun_plain     | "the folder holds a split of other inputs or settings: it was begun without --gzip"
   in_use          | "another run is using the folder"
   input_changed   | "an input changed while it was being read"
 }
@@ -35,13 +41,19 @@ Refusal is Shown {
   fn text(self) -> LogLine { @message }
 }
 
-pub fn Job.open(sheet_path: Path, first: Path, second: Path, max_mismatches: Size) -> Job {
+pub fn Job.open(
+  sheet_path: Path,
+  first: Path,
+  second: Path,
+  max_mismatches: Size,
+  output_format: Format,
+) -> Job {
   samples = sheet.parse(io.read_text(sheet_path))
   if samples.is_empty() { fail Refusal.no_samples }
   inputs = [open_input(first), open_input(second)]
   if inputs[0].stat().is_same_file(inputs[1].stat()) { fail Refusal.same_input }
   fingerprints = [fingerprint(inputs[0]), fingerprint(inputs[1])]
-  Job { paths: [first, second], inputs, fingerprints, samples, max_mismatches }
+  Job { paths: [first, second], inputs, fingerprints, samples, max_mismatches, output_format }
 }
 
 // A pipe won't do, since a run has to be able to begin in the middle.
@@ -62,11 +74,15 @@ pub fn Job.bins(self) -> List<Text> {
 const hashed_bytes = 1 << 16
 
 // Change the version if the same job would come to write other files.
-pub const description_heading = "pairsplit job, version 2\n"
+const description_heading = "pairsplit job, version 2\n"
+
+// A plain split's description has no such line, so it's the same as in earlier versions.
+const gzip_line = "outputs gzip\n"
 
 // Returns a text that tells this job from others.
 pub fn Job.description(self) -> Text {
   var text: Text = description_heading
+  if @output_format is :gzip { text.add(gzip_line) }
   for mate, input in @fingerprints {
     text.add(
       "R{mate + 1} size={input.size} modified={input.modified} start={input.start.hex(16)}\n"
@@ -76,6 +92,16 @@ pub fn Job.description(self) -> Text {
   text.add("mismatches {@max_mismatches}\n")
   for sample in @samples { text.add("sample {sample.name} {sample.barcode}\n") }
   text
+}
+
+// Says why a folder isn't this job's, given the other description that it has.
+pub fn Job.refusal_of(self, other: [u8]) -> Refusal {
+  rest = other.strip_prefix(description_heading) else return :other_version
+  match (rest.starts_with(gzip_line), @output_format) {
+    (true, :plain) => :begun_with_gzip
+    (false, :gzip) => :begun_plain
+    else => :other_job
+  }
 }
 
 fn fingerprint(input: io.File) -> Fingerprint {

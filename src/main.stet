@@ -1,6 +1,6 @@
 import cli
 import io
-import ./job { Job }
+import ./job { Format, Job }
 import ./split
 
 // Sorts paired FASTQ reads into two files for each sample. If it's stopped, run it again.
@@ -11,6 +11,7 @@ data Options {
   folder: cli.File,
   mismatches: Size = 1,     // let a barcode differ from its sample's in up to N places
   buffer: Size = 32 << 20,  // collect N bytes of reads between writes
+  gzip: Bool,               // compress the outputs, as NAME_R1.fastq.gz and NAME_R2.fastq.gz
 }
 
 Options is cli.Cli {
@@ -29,6 +30,7 @@ fn run(options: Options) {
     options.first.path(),
     options.second.path(),
     options.mismatches,
+    if options.gzip { Format.gzip } else { Format.plain },
   )
   folder = io.Folder.open_or_create(options.folder.path())
   io.write_stdout(split.run(job, folder, options.buffer))

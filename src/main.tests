@@ -26,8 +26,20 @@ fn with_styled_input(kinds: [Kind], style: Style, scene: fn()) {
   scenarios.run(main, autostart: false, files: files, scene)
 }
 
-fn expect_finished(kinds: [Kind], style: Style = Style {}) {
-  for (name, text) in model.outputs(kinds, style) { expect read_file("out/{name}") == text }
+fn command_for(format: Format) -> Text {
+  if format is :gzip { "{command} --gzip" } else { command }
+}
+
+// Returns what an output holds, given its plain name. An empty file isn't valid gzip.
+fn output_text(name: Str, format: Format) -> Text? {
+  if format is :plain { return read_file("out/{name}") }
+  file = try read_file_bytes("out/{name}.gz")
+  if file.is_empty() { return none }
+  (decoder.unpack(file) catch _ { return none }).into_text()
+}
+
+fn expect_finished(kinds: [Kind], style: Style = Style {}, format: Format = :plain) {
+  for (name, text) in model.outputs(kinds, style) { expect output_text(name, format) == text }
   expect read_file("out/summary.tsv") == model.summary(kinds)
 }
 
@@ -1300,5 +1312,38 @@ test "a bad read in a whole gzip input is reported as one" with scenarios {
   with_input(mixed, () => {
     write_file("r2", stored.member(model.input(mixed[..5], 2)))
     expect_refusal(command, `"r2": read 6: the file has ended, but the other has more reads`)
+  })
+}
+
+const gzip_command = "{command} --gzip"
+
+test "gzip outputs unpack to the model's files, however often the run is killed" (
+  kinds: Kinds,
+  style: Style,
+  packings: [Packing; 2],
+  runs: Runs,
+  buffer: u16,
+) with scenarios {
+  with_styled_input(kinds, style, () => {
+    pack_inputs(kinds, style, packings)
+    for run in runs {
+      _ = kill_at(run.operation, "{gzip_command} --buffer {run.buffer}")
+    }
+
+    expect run_command("{gzip_command} --buffer {buffer}").stdout == model.summary(kinds)
+    expect_finished(kinds, style, :gzip)
+  })
+}
+
+test "a folder is refused with the other choice of --gzip, finished or not" with scenarios {
+  with_input(mixed, () => {
+    (first, second, how) = each((gzip_command, command, "with"), (command, gzip_command, "without"))
+    _ = kill_at(each(midway, 2 * max_operations), "{first} --buffer 100")
+    before = folder_contents()
+    expect_refusal(
+      second,
+      "the folder holds a split of other inputs or settings: it was begun {how} --gzip",
+    )
+    expect folder_contents() == before
   })
 }

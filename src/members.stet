@@ -3,6 +3,7 @@
 import crc
 import io
 import parallel
+import streams
 import ./ends { Damaged, End }
 import ./fastq
 import ./gzip/decoder { Decoder, lookahead }
@@ -48,6 +49,16 @@ fn member(text: [u8]) -> List<u8> {
     crc.crc32(0, text).le_bytes(),
     u32.wrap(text.size).le_bytes(),
   ])
+}
+
+// A real member has more than zeros in these first bytes, wherever its header differs from ours.
+const telling_bytes = 16
+
+// Whether a file that begins so may be an output. A kill may have cut its header short, and a power
+// cut may have left zeros from any place.
+pub fn may_begin_output(bytes: [u8]) -> Bool {
+  kept = header.common_prefix(bytes).size
+  kept == header.size or bytes.first_items(telling_bytes)[kept..].all(byte => byte == 0)
 }
 
 // Returns the end of the last whole member in the file's first `limit` bytes, with the mark of its
@@ -97,24 +108,31 @@ type Member = whole(End) | torn | foreign
 
 // Unpacks the member at `start`, in a file that's taken to end at `limit`.
 fn examine(file: io.File, start: Size, limit: Size) -> Member {
-  var reader = file.reader(at: start, max_bytes: limit - start)
-  _ = reader.fill(header.size)
-  if not header.starts_with(reader.buffered().first_items(header.size)) { return :foreign }
+  var input = streams.Buffer.starting_at(start)
+  fill(edit input, file, limit)
+  if not header.starts_with(input.buffered().first_items(header.size)) { return :foreign }
 
   var unpacker = Decoder(), text = List<u8>()
   loop {
-    _ = reader.fill(lookahead)
-    used = unpacker.step(reader.buffered(), edit text) catch damage {
+    used = unpacker.step(input.buffered(), edit text) catch damage {
       return if damage is :cut_short and last_read(text) is not none { :torn } else { :foreign }
     }
 
-    reader.skip(used)
+    input.skip(used)
     if unpacker.may_end() { break }
+    fill(edit input, file, limit)
   }
 
   (mark, size) = last_read(text) else return :foreign
   if size < text.size or (size == 0 and start > 0) { return :foreign }
-  :whole(End { size: reader.position(), mark })
+  :whole(End { size: input.position(), mark })
+}
+
+// Buffers enough for a step of the decoder, and nothing beyond `limit`.
+fn fill(edit input: streams.Buffer, file: io.File, limit: Size) {
+  at = input.end_position()
+  if input.size() >= lookahead or at == limit { return }
+  input.push(file.read_exact(at, min(limit - at, max_window_bytes)) else fail file.error(:changed))
 }
 
 // Returns the last whole read's mark and where it ends, or none unless each whole read has a mark.

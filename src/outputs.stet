@@ -1,26 +1,31 @@
 // The two files of each bin. At most one of them is open at a time, and they only grow at their
 // ends, so a kill leaves each with the beginning of what it will hold when it's finished.
 import io
+import parallel
 import ./batch { Batch }
-import ./ends { Damaged }
+import ./ends { Damaged, End }
+import ./gzip/decoder
+import ./job { Format }
 import ./marks
+import ./members
 
-pub spec fn name_for(bin: [u8], mate: Int) -> [u8] {
-  bin + if mate == 0 { "_R1.fastq".bytes } else { "_R2.fastq".bytes }
+pub spec fn name_for(bin: [u8], mate: Int, format: Format) -> [u8] {
+  plain = bin + if mate == 0 { "_R1.fastq".bytes } else { "_R2.fastq".bytes }
+  if format is :gzip { plain + ".gz".bytes } else { plain }
 }
 
-pub fn file_name(bin: Str, mate: Size) -> Text {
-  claim if mate < 2 { result == name_for(bin, mate) }
+pub fn file_name(bin: Str, mate: Size, format: Format) -> Text {
+  claim if mate < 2 { result == name_for(bin, mate, format) }
 
-  "{bin}_R{mate + 1}.fastq"
+  "{bin}_R{mate + 1}.fastq{format.extension}"
 }
 
-pub fn file_names(bins: [Text]) -> List<Text> {
+pub fn file_names(bins: [Text], format: Format) -> List<Text> {
   claim every bin in bins {
-    result.has(file_name(bin, 0)) and result.has(file_name(bin, 1))
+    result.has(file_name(bin, 0, format)) and result.has(file_name(bin, 1, format))
   }
 
-  bins.flat_map(bin => [file_name(bin, 0), file_name(bin, 1)])
+  bins.flat_map(bin => [file_name(bin, 0, format), file_name(bin, 1, format)])
 }
 
 pub data IsInput { file: Text }
@@ -34,13 +39,15 @@ IsInput is Shown {
 const examined_bytes = 4096
 
 // Fails if a file that has an output's name is an input, or doesn't begin as an output does.
-pub fn check_own(folder: io.Folder, bins: [Text], inputs: [io.File; 2]) uses files.read {
-  for name in file_names(bins) {
+pub fn check_own(folder: io.Folder, bins: [Text], format: Format, inputs: [io.File; 2])
+    uses files.read {
+  for name in file_names(bins, format) {
     file = folder.open(name) catch io.Error { reason: :missing, .. } { continue }
     stat = file.stat()
     if inputs.any(input => input.stat().is_same_file(stat)) { fail IsInput { file: file.name } }
     start = file.read_exact(0, min(stat.size, examined_bytes)) else fail file.error(:changed)
-    if not may_begin_output(start) { fail Damaged { file: file.name } }
+    is_own = if format is :gzip { members.may_begin_output(start) } else { may_begin_output(start) }
+    if not is_own { fail Damaged { file: file.name } }
   }
 }
 
@@ -54,56 +61,70 @@ fn may_begin_output(bytes: [u8]) -> Bool {
   }
 }
 
+// Returns the last place in the file's first `limit` bytes that it could be cut back to.
+pub fn last_whole(file: io.File, limit: Size, format: Format) -> End {
+  if format is :gzip { members.last_whole(file, limit) } else { ends.last_whole(file, limit) }
+}
+
 // The system accepted some writes, and it or another program may have undone them since.
 pub data LostWrites { cause: io.Error }
 
 pub type Outputs {
   folder: read io.Folder,
   pub readonly bins: [Text],
+  pub readonly format: Format,
   pub readonly sizes: List<[Size; 2]>,
 }
   claim @sizes.size == @bins.size
 
 // Creates the files that are missing, and cuts each to its size in `sizes`.
-pub fn Outputs.trim(folder: io.Folder, bins: [Text], take sizes: List<[Size; 2]>) -> Outputs {
+pub fn Outputs.trim(
+  folder: io.Folder,
+  bins: [Text],
+  format: Format,
+  take sizes: List<[Size; 2]>,
+) -> Outputs {
   require sizes.size == bins.size
   claim never uses files except [cut]
-  claim if succeeds { result.bins == bins and result.sizes == sizes }
+  claim if succeeds {
+    result.bins == bins and result.format == format and result.sizes == sizes
+  }
 
   // Each file is cut to its own size, and no other file is.
   claim before cut(_, name, size) {
     any bin in 0..bins.size {
       any mate in 0..2 {
-        name == name_for(bins[bin], mate) and size == sizes[bin][mate]
+        name == name_for(bins[bin], mate, format) and size == sizes[bin][mate]
       }
     }
   }
 
   claim if succeeds {
     every bin in 0..bins.size {
-      every mate in 0..2 { was_cut(bins[bin], mate, sizes[bin][mate]) }
+      every mate in 0..2 { was_cut(name_for(bins[bin], mate, format), sizes[bin][mate]) }
     }
   }
 
   for index, bin in bins {
-    cut(folder, file_name(bin, 0), sizes[index][0])
-    cut(folder, file_name(bin, 1), sizes[index][1])
+    cut(folder, file_name(bin, 0, format), sizes[index][0], format)
+    cut(folder, file_name(bin, 1, format), sizes[index][1], format)
   }
 
-  Outputs { folder, bins, sizes }
+  Outputs { folder, bins, format, sizes }
 }
 
-spec fn was_cut(bin: [u8], mate: Int, size: Int) -> Bool {
-  any cut(_, name, to) returned _ { name == name_for(bin, mate) and to == size }
+spec fn was_cut(file: [u8], size: Int) -> Bool {
+  any cut(_, name, to) returned _ { name == file and to == size }
 }
 
-fn cut(folder: io.Folder, name: Str, size: Size) {
+fn cut(folder: io.Folder, name: Str, size: Size, format: Format) {
   claim before io.File.resize(resized, to) { is_opened_as(resized, name) and to == size }
   claim if succeeds { io.File.resize returned _ }
 
   file = folder.open_to_write(name, durable: false)
+  ending = ending_at(file, size, format)
   file.resize(size)
-  check_no_hole(file, size)
+  check_no_hole(file, size, ending)
   close(file)
 }
 
@@ -114,17 +135,18 @@ spec fn is_opened_as(file: io.File, name: Str) -> Bool {
 // Adds the batch's reads to the files, and empties it.
 pub fn Outputs.write(edit self, edit batch: Batch) {
   spec bins = old @bins
+  spec format = old @format
   spec sizes = old @sizes
   spec buffers = old batch.bins
   require batch.bins.size == @bins.size
   claim never uses files except [append]
-  claim @bins == bins and batch.bins.size == bins.size
+  claim @bins == bins and @format == format and batch.bins.size == bins.size
 
   // Each buffer goes to the end of its own file, and nothing else is written.
   claim before append(_, name, at, reads) {
     any bin in 0..bins.size {
       any mate in 0..2 {
-        name == name_for(bins[bin], mate)
+        name == name_for(bins[bin], mate, format)
           and at == sizes[bin][mate]
           and reads == buffers[bin].unwritten[mate]
       }
@@ -134,7 +156,11 @@ pub fn Outputs.write(edit self, edit batch: Batch) {
   claim if succeeds {
     every bin in 0..bins.size {
       every mate in 0..2 {
-        was_appended(bins[bin], mate, sizes[bin][mate], buffers[bin].unwritten[mate])
+        was_appended(
+          name_for(bins[bin], mate, format),
+          sizes[bin][mate],
+          buffers[bin].unwritten[mate],
+        )
       }
     }
   }
@@ -149,6 +175,7 @@ pub fn Outputs.write(edit self, edit batch: Batch) {
     }
   }
 
+  packed = if @format is :gzip { pack_all(batch) } else { [] }
   for index, bin in batch.bins {
     invariant every other in 0..bins.size {
       every mate in 0..2 {
@@ -161,22 +188,45 @@ pub fn Outputs.write(edit self, edit batch: Batch) {
     for mate in 0..2 {
       reads = bin.unwritten[mate]
       if reads.is_empty() { continue }
-      append(@folder, file_name(@bins[index], mate), @sizes[index][mate], reads)
-      @sizes[index][mate] += reads.size
+      data = if @format is :gzip { packed[2 * index + mate] } else { reads }
+      append(@folder, file_name(@bins[index], mate, @format), @sizes[index][mate], data, @format)
+      @sizes[index][mate] += data.size
     }
   }
 
   batch.clear()
 }
 
-spec fn was_appended(bin: [u8], mate: Int, size: Int, buffer: [u8]) -> Bool {
-  buffer.is_empty() or any append(_, name, at, reads) returned _ {
-    name == name_for(bin, mate) and at == size and reads == buffer
+// Compresses each bin's two buffers, on all cores.
+fn pack_all(batch: Batch) -> List<List<u8>> {
+  parallel.filled_by(2 * batch.bins.size, at => {
+    reads = batch.bins[at / 2].unwritten[at % 2]
+    if reads.is_empty() { [] } else { members.pack(reads) }
+  })
+}
+
+// Call this after the last write. A gzip file needs a member, even if it has no reads.
+pub fn Outputs.fill_empty(edit self) {
+  claim never uses files except [append]
+
+  if @format is :plain { return }
+  nothing = members.pack([])
+  for index, bin in @bins {
+    for mate in 0..2 {
+      if @sizes[index][mate] > 0 { continue }
+      append(@folder, file_name(bin, mate, @format), 0, nothing, @format)
+      @sizes[index][mate] = nothing.size
+    }
   }
 }
 
+spec fn was_appended(file: [u8], size: Int, buffer: [u8]) -> Bool {
+  buffer.is_empty()
+    or any append(_, name, at, reads) returned _ { name == file and at == size and reads == buffer }
+}
+
 // `size` is where the file should end so far.
-fn append(folder: io.Folder, name: Str, size: Size, reads: [u8]) {
+fn append(folder: io.Folder, name: Str, size: Size, reads: [u8], format: Format) {
   claim before io.File.write_at(written, at, data) {
     is_opened_as(written, name) and at == size and data == reads
   }
@@ -184,15 +234,16 @@ fn append(folder: io.Folder, name: Str, size: Size, reads: [u8]) {
   claim if succeeds { io.File.write_at returned _ }
 
   file = folder.open_to_write(name, create: false)
-  check_size(file, size)
+  check_size(file, size, format)
+  ending = ending_at(file, size, format)
   file.write_at(size, reads)
-  check_no_hole(file, size)
+  check_no_hole(file, size, ending)
   close(file)
 }
 
 pub fn Outputs.sync(self) {
   claim if succeeds {
-    every name in file_names(@bins) { io.Folder.sync(_, name) returned _ }
+    every name in file_names(@bins, @format) { io.Folder.sync(_, name) returned _ }
   }
 
   // The files' names are on the disk too, or a power cut could keep the summary and lose them.
@@ -201,13 +252,15 @@ pub fn Outputs.sync(self) {
   // Each file had the size that it should, when it was last looked at.
   claim if succeeds {
     every bin in 0..@bins.size {
-      every mate in 0..2 { was_checked(@bins[bin], mate, @sizes[bin][mate]) }
+      every mate in 0..2 {
+        was_checked(name_for(@bins[bin], mate, @format), @sizes[bin][mate])
+      }
     }
   }
 
   claim before io.Folder.sync(_, _) { check_file never called }
 
-  for name in file_names(@bins) {
+  for name in file_names(@bins, @format) {
     @folder.sync(name) catch cause { fail LostWrites { cause } }
   }
 
@@ -216,25 +269,25 @@ pub fn Outputs.sync(self) {
   // This comes last, since the syncs can take minutes.
   for index, bin in @bins {
     for mate in 0..2 {
-      check_file(@folder, file_name(bin, mate), @sizes[index][mate])
+      check_file(@folder, file_name(bin, mate, @format), @sizes[index][mate], @format)
     }
   }
 }
 
-spec fn was_checked(bin: [u8], mate: Int, size: Int) -> Bool {
-  any check_file(_, name, wanted) returned _ { name == name_for(bin, mate) and wanted == size }
+spec fn was_checked(file: [u8], size: Int) -> Bool {
+  any check_file(_, name, wanted) returned _ { name == file and wanted == size }
 }
 
-fn check_file(folder: io.Folder, name: Str, size: Size) {
+fn check_file(folder: io.Folder, name: Str, size: Size, format: Format) {
   claim if succeeds {
     io.Folder.open(_, name) returned _ and io.File.size returned size
   }
 
-  check_size(folder.open(name), size)
+  check_size(folder.open(name), size, format)
 }
 
 // Fails if something else has cut the file or added to it.
-fn check_size(file: io.File, size: Size) {
+fn check_size(file: io.File, size: Size, format: Format) {
   claim if succeeds { io.File.size returned size }
 
   actual = file.size()
@@ -242,14 +295,22 @@ fn check_size(file: io.File, size: Size) {
 
   // If it holds someone else's lines, this fails, and so does each run until it's removed.
   // Otherwise its end may look right to the next run, which mustn't go on from there.
-  _ = ends.last_whole(file, actual)
+  _ = last_whole(file, actual, format)
   fail LostWrites { cause: file.error(:changed) }
+}
+
+// Returns the last bytes that a file of this size should have. A member's vary, so they're read.
+fn ending_at(file: io.File, size: Size, format: Format) -> List<u8> {
+  if size == 0 { return [] }
+  if format is :plain { return ['\n'] }
+  trailer = file.read_exact(size - decoder.trailer_bytes, decoder.trailer_bytes)
+  trailer else fail LostWrites { cause: file.error(:changed) }
 }
 
 // If something else cut the file just before it was resized or written at `size`, the system has
 // filled the gap with zeros.
-fn check_no_hole(file: io.File, size: Size) {
-  if size > 0 and file.read_exact(size - 1, 1) is not some(['\n']) {
+fn check_no_hole(file: io.File, size: Size, ending: [u8]) {
+  if size > 0 and file.read_exact(size - ending.size, ending.size) != ending {
     fail LostWrites { cause: file.error(:changed) }
   }
 }

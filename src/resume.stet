@@ -7,6 +7,8 @@ part proofs/resume
 
 import io
 import ./ends { End, Output }
+import ./job { Format }
+import ./members
 import ./outputs
 import ./pairs { Position }
 import ./plan { Plan, text_grows }
@@ -43,10 +45,12 @@ spec fn Remains.has_bins(self, count: Int) -> Bool {
   @sizes.size == count and every bin in @plan.bin_of { bin < count }
 }
 
-// Whether that's what the folder has held whenever it was read.
-spec fn Remains.are_in(self, names: [Text]) -> Bool {
-  @has_bins(names.size) and every bin, name in names {
-    every mate in 0..2 { is_in(@output(bin, mate), outputs.name_for(name, mate)) }
+// Whether that's what the folder has held whenever it was read, in plain files.
+spec fn Remains.are_in(self, names: [Text], format: Format) -> Bool {
+  format is :plain and @has_bins(names.size) and every bin, name in names {
+    every mate in 0..2 {
+      is_in(@output(bin, mate), outputs.name_for(name, mate, format))
+    }
   }
 }
 
@@ -76,12 +80,12 @@ pub fn beginning(bin_count: Size) -> Point {
   Point { position: Position {}, bins: List.filled(bin_count, [ends.empty, ends.empty]) }
 }
 
-pub fn find(folder: io.Folder, names: [Text]) -> Point uses files.read {
+pub fn find(folder: io.Folder, names: [Text], format: Format) -> Point uses files.read {
   claim if succeeds { result.bins.size == names.size }
 
   // Every pair before the point is in the files, and the next one isn't.
   claim every remains: Remains {
-    if remains.are_in(names) {
+    if remains.are_in(names, format) {
       fails io.Error
         or (succeeds
           and result.fits(remains.plan)
@@ -90,10 +94,12 @@ pub fn find(folder: io.Folder, names: [Text]) -> Point uses files.read {
     }
   }
 
-  var latest = ragged_ends(folder, names)
+  var latest = ragged_ends(folder, names, format)
+  if format is :gzip { return last_between_members(folder, names, latest) }
+
   var search = Search(latest.map(bin => bin[0].mark.pair).max() else 0)
   prove every remains: Remains {
-    if remains.are_in(names) { remains.end_between(search.low, search.high, latest) }
+    if remains.are_in(names, format) { remains.end_between(search.low, search.high, latest) }
   } by {
     furthest_is_bound(remains, latest, search.high)
   }
@@ -101,13 +107,13 @@ pub fn find(folder: io.Folder, names: [Text]) -> Point uses files.read {
   while search.guess() is some(pairs) {
     invariant latest.size == names.size
     invariant every remains: Remains {
-      if remains.are_in(names) { remains.end_between(search.low, search.high, latest) }
+      if remains.are_in(names, format) { remains.end_between(search.low, search.high, latest) }
     }
 
-    rewound = rewind(folder, names, latest, pairs)
+    rewound = rewind(folder, names, format, latest, pairs)
     passed = hold_all(rewound, pairs)
     prove every remains: Remains {
-      if remains.are_in(names) {
+      if remains.are_in(names, format) {
         if passed {
           remains.end_between(pairs, search.high, latest)
         } else {
@@ -123,7 +129,29 @@ pub fn find(folder: io.Folder, names: [Text]) -> Point uses files.read {
     search.narrow(passed)
   }
 
-  point_after(search.low, rewind(folder, names, latest, search.low))
+  point_after(search.low, rewind(folder, names, format, latest, search.low))
+}
+
+// A gzip file can only be cut between members, so a point will do only if no member has pairs from
+// both sides of it. The end of each buffer is such a point. The numbers between them fail the
+// count, which rules out a search by halves. But if the members up to a number hold just n pairs,
+// no point lies between n and that number. So this steps down, and unpacks little but what's to be
+// cut off.
+fn last_between_members(folder: io.Folder, names: [Text], take bins: List<Ends>) -> Point {
+  var pairs = bins.map(bin => bin[0].mark.pair).max() else 0
+  while pairs > 0 {
+    bins = rewind(folder, names, :gzip, bins, pairs)
+    if hold_all(bins, pairs) { return point_after(pairs, bins) }
+    pairs = next_guess(bins, pairs)
+  }
+
+  beginning(names.size)
+}
+
+fn next_guess(bins: [Ends], failed: Size) -> Size {
+  require failed > 0
+
+  Size(min(bins.sum(bin => i128(min(bin[0].mark.rank, bin[1].mark.rank))), failed - 1))
 }
 
 // `bins` have been rewound to the first `pairs` pairs, and hold them all.
@@ -148,10 +176,10 @@ fn point_after(pairs: Size, take bins: List<Ends>) -> Point {
   Point { position: Position { pairs, offsets }, bins }
 }
 
-fn ragged_ends(folder: io.Folder, names: [Text]) -> List<Ends> {
+fn ragged_ends(folder: io.Folder, names: [Text], format: Format) -> List<Ends> {
   claim if succeeds { result.size == names.size }
   claim every remains: Remains {
-    if remains.are_in(names) {
+    if remains.are_in(names, format) {
       fails io.Error or (succeeds and remains.end_at(result, remains.plan.pairs.size))
     }
   }
@@ -160,37 +188,48 @@ fn ragged_ends(folder: io.Folder, names: [Text]) -> List<Ends> {
   for index in 0..names.size {
     invariant bins.size == index
     invariant every remains: Remains {
-      if remains.are_in(names) { remains.end_at(bins, remains.plan.pairs.size) }
+      if remains.are_in(names, format) { remains.end_at(bins, remains.plan.pairs.size) }
     }
 
-    bins.push([ragged_end(folder, names, index, 0), ragged_end(folder, names, index, 1)])
+    bins.push([
+      ragged_end(folder, names, format, index, 0),
+      ragged_end(folder, names, format, index, 1),
+    ])
   }
 
   bins
 }
 
-fn ragged_end(folder: io.Folder, names: [Text], bin: Size, mate: Size) -> End {
+fn ragged_end(folder: io.Folder, names: [Text], format: Format, bin: Size, mate: Size) -> End {
   require bin < names.size, mate < 2
   claim every remains: Remains {
-    if remains.are_in(names) {
+    if remains.are_in(names, format) {
       fails io.Error
         or (succeeds and result == remains.last_end(bin, mate, remains.plan.pairs.size))
     }
   }
 
-  file = folder.open(outputs.file_name(names[bin], mate)) catch io.Error { reason: :missing, .. } {
+  file = folder.open(
+    outputs.file_name(names[bin], mate, format)
+  ) catch io.Error { reason: :missing, .. } {
     return ends.empty
   }
 
-  ends.last_whole(file, file.size())
+  outputs.last_whole(file, file.size(), format)
 }
 
 // Returns where the files would end without the reads that come after the first `pairs` pairs.
-fn rewind(folder: io.Folder, names: [Text], bins: [Ends], pairs: Size) -> List<Ends> {
+fn rewind(
+  folder: io.Folder,
+  names: [Text],
+  format: Format,
+  bins: [Ends],
+  pairs: Size,
+) -> List<Ends> {
   require bins.size == names.size
   claim if succeeds { result.size == names.size }
   claim every remains: Remains {
-    if remains.are_in(names) and remains.can_rewind(bins, pairs) {
+    if remains.are_in(names, format) and remains.can_rewind(bins, pairs) {
       fails io.Error or (succeeds and remains.end_at(result, pairs))
     }
   }
@@ -199,15 +238,15 @@ fn rewind(folder: io.Folder, names: [Text], bins: [Ends], pairs: Size) -> List<E
   for index in 0..names.size {
     invariant rewound.size == index
     invariant every remains: Remains {
-      if remains.are_in(names) and remains.can_rewind(bins, pairs) {
+      if remains.are_in(names, format) and remains.can_rewind(bins, pairs) {
         remains.end_at(rewound, pairs)
       }
     }
 
     [first, second] = bins[index]
     rewound.push([
-      rewind_file(folder, names, index, 0, first, pairs),
-      rewind_file(folder, names, index, 1, second, pairs),
+      rewind_file(folder, names, format, index, 0, first, pairs),
+      rewind_file(folder, names, format, index, 1, second, pairs),
     ])
   }
 
@@ -217,6 +256,7 @@ fn rewind(folder: io.Folder, names: [Text], bins: [Ends], pairs: Size) -> List<E
 fn rewind_file(
   folder: io.Folder,
   names: [Text],
+  format: Format,
   bin: Size,
   mate: Size,
   end: End,
@@ -224,13 +264,14 @@ fn rewind_file(
 ) -> End {
   require bin < names.size, mate < 2
   claim every remains: Remains {
-    if remains.are_in(names) and remains.output(bin, mate).can_rewind(end, pairs) {
+    if remains.are_in(names, format) and remains.output(bin, mate).can_rewind(end, pairs) {
       fails io.Error or (succeeds and result == remains.last_end(bin, mate, pairs))
     }
   }
 
   if end.mark.pair <= pairs { return end }
-  ends.rewind(folder.open(outputs.file_name(names[bin], mate)), end, pairs)
+  file = folder.open(outputs.file_name(names[bin], mate, format))
+  if format is :gzip { members.rewind(file, end, pairs) } else { ends.rewind(file, end, pairs) }
 }
 
 // Whether files that were rewound to the first `pairs` pairs hold both reads of each of them.

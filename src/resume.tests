@@ -23,7 +23,7 @@ fn write_outputs(kinds: [Kind], style: Style = Style {}) {
 }
 
 fn expect_point(kinds: [Kind], pairs: Int, style: Style = Style {}) {
-  point = find(io.Folder.open_to_read("out"), model.bins)
+  point = find(io.Folder.open_to_read("out"), model.bins, :plain)
   (first, second) =
     (model.input_up_to(pairs, kinds, 1, style), model.input_up_to(pairs, kinds, 2, style))
   expect point.position == Position { pairs, offsets: [first.size, second.size] }
@@ -37,7 +37,7 @@ test "however the files are cut, the point is just before the first missing read
   cuts: List<Cut>,
 ) {
   write_outputs(kinds, style)
-  names = outputs.file_names(model.bins)
+  names = outputs.file_names(model.bins, :plain)
   for cut in cuts {
     edit bytes = Fs.files["out/{names[Int(cut.file) % names.size]}"]
     bytes.truncate(max(bytes.size - cut.bytes, 0))

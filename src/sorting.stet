@@ -43,7 +43,13 @@ pub fn finish(
 ) -> List<Size> {
   require point.bins.size == job.samples.size + 1, files.bins.size == point.bins.size
   proved require every bin, ends in point.bins { files.sizes[bin] == [ends[0].size, ends[1].size] }
-  claim never uses files except [files.read, Recorder.record, Outputs.write, Outputs.sync]
+  claim never uses files except [
+    files.read,
+    Recorder.record,
+    Outputs.write,
+    Outputs.fill_empty,
+    Outputs.sync,
+  ]
 
   // Each buffer that's written is just what its file should have next.
   claim before Outputs.write(written, batch) {
@@ -110,6 +116,7 @@ pub fn finish(
 
   recorder.record(input.spans())
   sorter.write()
+  sorter.files.fill_empty()
   sorter.files.sync()
   sorter.batch.bins.map(bin => bin.pairs)
 }

@@ -3,7 +3,7 @@ import io
 import ./boot { Recorder }
 import ./ends { Damaged }
 import ./history { Histories }
-import ./job { Job, Refusal, description_heading }
+import ./job { Job, Refusal }
 import ./outputs { Outputs }
 import ./pairs { BadInput }
 import ./resume { Point }
@@ -29,7 +29,9 @@ pub fn run(job: Job, folder: io.Folder, batch_bytes: Size) -> Text {
   claim before complete_outputs(_, _, _) {
     io.Folder.lock returned _
       and reserve returned _
-      and any outputs.check_own(_, names, _) returned _ { names == job.bins() }
+      and any outputs.check_own(_, names, format, _) returned _ {
+        names == job.bins() and format == job.output_format
+      }
   }
 
   // The summary is saved only after the outputs are synced, and they aren't written after that.
@@ -59,6 +61,7 @@ pub fn run(job: Job, folder: io.Folder, batch_bytes: Size) -> Text {
     boot.append,
     Outputs.trim,
     Outputs.write,
+    Outputs.fill_empty,
   ]
   claim before io.Folder.save_new(_, name, _) { name == job_name or name == summary_name }
   claim before io.Folder.save(_, name, _) {
@@ -69,8 +72,7 @@ pub fn run(job: Job, folder: io.Folder, batch_bytes: Size) -> Text {
 
   _lock = folder.lock(wait: lock_wait) catch io.Error { reason: :busy, .. } { fail Refusal.in_use }
   bins = job.bins()
-  description = job.description()
-  reserve(folder, description, bins)
+  reserve(job, folder)
   if folder.exists(summary_name) {
     saved = read_summary(folder, bins)
     check_finished(job, folder)
@@ -78,7 +80,7 @@ pub fn run(job: Job, folder: io.Folder, batch_bytes: Size) -> Text {
     return saved
   }
 
-  outputs.check_own(folder, bins, job.inputs)
+  outputs.check_own(folder, bins, job.output_format, job.inputs)
   (counts, read_so_far) = complete_outputs(job, folder, batch_bytes) catch e {
     match e {
       outputs.LostWrites(lost) => fail boot.distrust(folder, lost.cause)
@@ -91,8 +93,8 @@ pub fn run(job: Job, folder: io.Folder, batch_bytes: Size) -> Text {
 
   var histories = read_so_far
   if not history.check_whole(edit histories, job).is_same { fail Refusal.input_changed }
-  _ = read_job(folder, description)  // Some other file may have taken its name since the start.
-  folder.save(job_name, description + history.encode(histories))
+  _ = read_job(job, folder)  // Some other file may have taken its name since the start.
+  folder.save(job_name, job.description() + history.encode(histories))
   summary = summarize(bins, counts)
   folder.save_new(summary_name, summary)
   summary
@@ -108,7 +110,7 @@ fn check_gzip_inputs(job: Job) {
 
 // Fails if the finished split was made from other bytes. Earlier versions didn't record which.
 fn check_finished(job: Job, folder: io.Folder) {
-  var histories = read_job(folder, job.description()) else return
+  var histories = read_job(job, folder) else return
   if history.check_whole(edit histories, job) is :edited { fail Refusal.other_job }
 }
 
@@ -116,9 +118,13 @@ fn check_finished(job: Job, folder: io.Folder) {
 fn complete_outputs(job: Job, folder: io.Folder, batch_bytes: Size) -> (List<Size>, Histories) {
   // The run goes on from the point that recovery found in this job's files, if they and the inputs
   // can be trusted, and otherwise from the beginning. They're trimmed to that point first.
-  claim before resume.find(_, names) { names == job.bins() and Outputs.trim never called }
+  claim before resume.find(_, names, format) {
+    names == job.bins() and format == job.output_format and Outputs.trim never called
+  }
+
   claim before sorting.finish(_, start, _, trimmed, _) {
     trimmed.bins == job.bins()
+      and trimmed.format == job.output_format
       and (last Outputs.trim returned cut and cut.sizes == trimmed.sizes)
       and if boot.trust returned :this_boot(_)
           and (history.check_up_to returned :untouched or history.check_up_to returned :touched) {
@@ -134,7 +140,8 @@ fn complete_outputs(job: Job, folder: io.Folder, batch_bytes: Size) -> (List<Siz
   bins = job.bins()
   (point, histories) =
     find_resumption(job, folder) else (resume.beginning(bins.size), history.begin(job))
-  files = Outputs.trim(folder, bins, point.bins.map(bin => [bin[0].size, bin[1].size]))
+  sizes = point.bins.map(bin => [bin[0].size, bin[1].size])
+  files = Outputs.trim(folder, bins, job.output_format, sizes)
   var recorder = Recorder(folder, histories)
   counts = sorting.finish(job, point, batch_bytes, files, edit recorder)
   (counts, recorder.histories)
@@ -144,7 +151,7 @@ fn complete_outputs(job: Job, folder: io.Folder, batch_bytes: Size) -> (List<Siz
 fn find_resumption(job: Job, folder: io.Folder) -> (Point, Histories)? {
   match boot.trust(folder) {
     :this_boot(recorded) => {
-      point = resume.find(folder, job.bins())
+      point = resume.find(folder, job.bins(), job.output_format)
       var histories = recorded
       if history.check_up_to(edit histories, job, point.position.offsets).is_same {
         pairs = point.position.pairs
@@ -164,26 +171,25 @@ fn find_resumption(job: Job, folder: io.Folder) -> (Point, Histories)? {
 }
 
 // Makes sure that the folder is this job's. A new job needs all of its names to be free.
-fn reserve(folder: io.Folder, description: Str, bins: [Text]) {
+fn reserve(job: Job, folder: io.Folder) {
   if boot.is_name_taken(folder) { fail folder.error(boot.record_name, :exists) }
   if folder.exists(job_name) {
-    _ = read_job(folder, description)
+    _ = read_job(job, folder)
     folder.sync()  // The run that saved it may have been killed before its name was on the disk.
     return
   }
 
-  for name in outputs.file_names(bins) + [summary_name] {
+  for name in outputs.file_names(job.bins(), job.output_format) + [summary_name] {
     if folder.exists(name) { fail folder.error(name, :exists) }
   }
 
-  folder.save_new(job_name, description)
+  folder.save_new(job_name, job.description())
 }
 
 // Fails if job.txt isn't this job's. Returns the inputs' histories, if it has them.
-fn read_job(folder: io.Folder, description: Str) -> Histories? {
+fn read_job(job: Job, folder: io.Folder) -> Histories? {
   saved = folder.read(job_name) catch io.Error { reason: :missing, .. } { return none }
-  if not saved.starts_with(description_heading) { fail Refusal.other_version }
-  rest = saved.strip_prefix(description) else fail Refusal.other_job
+  rest = saved.strip_prefix(job.description()) else fail job.refusal_of(saved)
   if rest.is_empty() { return none }
   history.decode(rest) else fail Refusal.other_job
 }

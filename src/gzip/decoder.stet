@@ -17,7 +17,7 @@ pub table Damage | message: LogLine {
 
 const deflate_method = 8
 const fixed_header_bytes = 10
-const trailer_bytes = 8
+pub const trailer_bytes = 8
 
 // The fields that a header may have after its fixed part, in their order.
 table Field | flag: u8 {
