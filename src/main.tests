@@ -159,11 +159,12 @@ test "so can one whose .boot-id lost its contents in a power cut" with scenarios
 }
 
 // Leaves the folder as a kill might: finished, but for the summary and the end of one file.
-fn leave_unfinished(name: Str, lost_bytes: Size) {
-  expect run_command(command).exit_code == 0
+fn leave_unfinished(name: Str, lost_bytes: Size, format: Format = :plain) {
+  expect run_command(command_for(format)).exit_code == 0
   remove_file("out/summary.tsv")
-  text = read_file("out/{name}") else panic("the run wrote every file")
-  write_file("out/{name}", text[..text.size - lost_bytes])
+  path = "out/{name}{format.extension}"
+  text = read_file_bytes(path) else panic("the run wrote every file")
+  write_file(path, text[..text.size - lost_bytes])
 }
 
 test "a run goes on from just before the first torn read" with scenarios {
@@ -187,8 +188,13 @@ fn kill_at(operation: Int, arguments: Str) -> Bool {
 }
 
 const max_operations = 400
+const max_gzip_operations = 520
 const opening = 10  // A run has opened its inputs by this operation.
 const midway = 130  // A new run has written some of `mixed` by this operation, and not all.
+
+fn last_operation(format: Format) -> Int {
+  if format is :gzip { max_gzip_operations } else { max_operations }
+}
 
 type Operation = Int where 1 <= it <= max_operations
 data KilledRun { operation: Operation, buffer: u8 }
@@ -935,39 +941,45 @@ test "until then, it starts again if the bytes that it split may have changed" w
 
 // Calls `act` just before this file operation of a run, and returns how the run ended.
 fn interrupt_at(operation: Int, act: concurrent fn()) -> CommandResult {
+  interrupt_as(:plain, operation, act)
+}
+
+fn interrupt_as(format: Format, operation: Int, act: concurrent fn()) -> CommandResult {
   (result, acted) = sim.pause_at_file_operation(
     operation,
     1m,
-    () => run_command("{command} --buffer 100"),
+    () => run_command("{command_for(format)} --buffer 100"),
     _ => act(),
   )
-  if operation == max_operations { expect acted is none }  // So no operation was left out.
+  if operation == last_operation(format) { expect acted is none }  // So no operation was left out.
   result
 }
 
 type Meddling = remove | empty | shorten | repeat
 
 // Changes an output's size, as another program might, unless all the writing is done.
-fn meddle(path: Str, meddling: Meddling) {
-  if model.outputs(mixed).all(((name, text)) => read_file("out/{name}") == text) { return }
-  text = read_file(path) else return
+fn meddle(path: Str, meddling: Meddling, format: Format) {
+  if model.outputs(mixed).all(((name, text)) => output_text(name, format) == text) { return }
+  text = read_file_bytes(path) else return
   match meddling {
     :remove => remove_file(path)
     :empty => write_file(path, "")
-    :shorten => write_file(path, text[..max(text.size - 1, 0)])
+    // A member's last few bytes are zeros, so a hole there would do no harm.
+    :shorten => write_file(path, text[..max(text.size - if format is :gzip { 5 } else { 1 }, 0)])
     :repeat => write_file(path, text + text)
   }
 }
 
-fn expect_to_survive_meddling(path: Str, meddling: Meddling) {
-  result = interrupt_at(each(1..=max_operations), () => meddle(path, meddling))
+fn expect_to_survive_meddling(path: Str, meddling: Meddling, format: Format = :plain) {
+  result =
+    interrupt_as(format, each(1..=last_operation(format)), () => meddle(path, meddling, format))
   if result.exit_code != 0 {
     expect result.exit_code == 1 and result.stderr.contains(path)
     expect read_file("out/summary.tsv") is none
-    expect run_command(command).exit_code == 0
+    expect run_command(command_for(format)).exit_code == 0
   }
 
-  expect_finished(mixed)
+  expect_finished(mixed, format: format)
 }
 
 test "an output that's changed between its writes is written again" with scenarios {
@@ -1346,4 +1358,69 @@ test "a folder is refused with the other choice of --gzip, finished or not" with
     )
     expect folder_contents() == before
   })
+}
+
+// With `--buffer 100`, the buffers of `mixed` end after these pairs.
+const buffer_ends: List<Int> = [0, 2, 4, 6, 8, 9]
+
+// Returns the end of the last buffer that's whole in the gzip outputs.
+fn last_whole_buffer() -> Int {
+  found = buffer_ends.last_where(
+    pairs => model.outputs_up_to(pairs, mixed, Style {})
+      .all(((name, text)) => (output_text(name, :gzip) else "").starts_with(text))
+  )
+  found else panic("every file has the first 0 pairs")
+}
+
+fn resumed_pairs(result: CommandResult) -> Int {
+  if result.stderr.is_empty() { return 0 }
+  result.stderr.trim().trim_prefix("pairsplit: resuming after pair ").to_int()
+    else panic("it says: {result.stderr}")
+}
+
+test "a kill before any one file operation costs a gzip split only the buffer being written"
+    with scenarios {
+  with_input(mixed, () => {
+    others = ["out/a_R1.fastq", "out/rare_R2.fastq", "out/z_R1.fastq.gz"]
+    for path in others { write_file(path, "mine") }
+    operation = each(1..=max_gzip_operations)
+    was_killed = kill_at(operation, "{gzip_command} --buffer 100")
+    if operation == max_gzip_operations { expect not was_killed }  // So no operation was left out.
+    (reached, was_finished) = (last_whole_buffer(), read_file("out/summary.tsv") is not none)
+    result = run_command("{gzip_command} --buffer 300")
+    expect result.stdout == model.summary(mixed)
+      and (was_finished or resumed_pairs(result) >= reached)
+    expect_finished(mixed, format: :gzip)
+    expect others.all(path => read_file(path) == "mine")
+  })
+}
+
+test "a gzip output that's removed, or cut at any byte, is written again" with scenarios {
+  with_input(mixed, () => {
+    expect run_command("{gzip_command} --buffer 100").exit_code == 0
+    remove_file("out/summary.tsv")
+    path = each("out/b_R2.fastq.gz", "out/rare_R1.fastq.gz")
+    file = read_file_bytes(path) else panic("the run wrote every file")
+    kept = each(-1..file.size)
+    if kept < 0 { remove_file(path) } else { write_file(path, file[..kept]) }
+
+    // Sample b's last pair is the 8th, and its first is the 3rd.
+    wanted = if path.contains("rare") {
+      9
+    } else if file[1..max(kept, 1)].contains(file[..3]) {
+      7
+    } else {
+      2
+    }
+
+    expect resumed_pairs(run_command(gzip_command)) >= wanted
+    expect_finished(mixed, format: :gzip)
+  })
+}
+
+test "so is one that's changed between its writes" with scenarios {
+  with_input(
+    mixed,
+    () => expect_to_survive_meddling("out/a_R1.fastq.gz", each(Meddling.all), :gzip),
+  )
 }
