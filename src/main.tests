@@ -188,13 +188,8 @@ fn kill_at(operation: Int, arguments: Str) -> Bool {
 }
 
 const max_operations = 400
-const max_gzip_operations = 520
 const opening = 10  // A run has opened its inputs by this operation.
 const midway = 130  // A new run has written some of `mixed` by this operation, and not all.
-
-fn last_operation(format: Format) -> Int {
-  if format is :gzip { max_gzip_operations } else { max_operations }
-}
 
 type Operation = Int where 1 <= it <= max_operations
 data KilledRun { operation: Operation, buffer: u8 }
@@ -951,7 +946,7 @@ fn interrupt_as(format: Format, operation: Int, act: concurrent fn()) -> Command
     () => run_command("{command_for(format)} --buffer 100"),
     _ => act(),
   )
-  if operation == last_operation(format) { expect acted is none }  // So no operation was left out.
+  if operation == max_operations { expect acted is none }  // So no operation was left out.
   result
 }
 
@@ -971,8 +966,7 @@ fn meddle(path: Str, meddling: Meddling, format: Format) {
 }
 
 fn expect_to_survive_meddling(path: Str, meddling: Meddling, format: Format = :plain) {
-  result =
-    interrupt_as(format, each(1..=last_operation(format)), () => meddle(path, meddling, format))
+  result = interrupt_as(format, each(1..=max_operations), () => meddle(path, meddling, format))
   if result.exit_code != 0 {
     expect result.exit_code == 1 and result.stderr.contains(path)
     expect read_file("out/summary.tsv") is none
@@ -1139,23 +1133,26 @@ test "writes that a failed sync lost are made again" with scenarios {
 fn save_failure(name: Str) -> Text { "pairsplit: \"out/{name}\": the system reported an error\n" }
 
 // Runs a new or a torn split under faults. If it's called finished then, it has to be.
-fn run_under_faults(except: [sim.FaultKind]) -> CommandResult {
-  if each(false, true) { leave_unfinished("c_R2.fastq", 1) }
-  result = simulate(except: except, () => run_command("{command} --buffer 200"))
-  if result.exit_code == 0 or read_file("out/summary.tsv") is not none { expect_finished(mixed) }
+fn run_under_faults(except: [sim.FaultKind], format: Format) -> CommandResult {
+  if each(false, true) { leave_unfinished("c_R2.fastq", 1, format) }
+  result = simulate(except: except, () => run_command("{command_for(format)} --buffer 200"))
+  if result.exit_code == 0 or read_file("out/summary.tsv") is not none {
+    expect_finished(mixed, format: format)
+  }
+
   result
 }
 
-fn expect_to_finish_durably() {
-  expect run_command(command).stdout == model.summary(mixed)
+fn expect_to_finish_durably(format: Format = :plain) {
+  expect run_command(command_for(format)).stdout == model.summary(mixed)
   power_loss()
-  expect_finished(mixed)
+  expect_finished(mixed, format: format)
 }
 
-test "after a kill or a failing disk, the next run finishes the split" with scenarios {
+fn expect_to_finish_in_this_boot(format: Format) {
   with_input(mixed, () => {
-    // A power loss brings a new boot id, as in the next test.
-    result = run_under_faults(except: [:power_loss])
+    // A power loss brings a new boot id, as in a later test.
+    result = run_under_faults(except: [:power_loss], format: format)
 
     // If a sync failed, and a second fault kept the run from recording that, the next run can't
     // tell. A run that's still alive has to ask the user to remove the outputs, unless all that was
@@ -1164,12 +1161,18 @@ test "after a kill or a failing disk, the next run finishes the split" with scen
         and main_host()
           .edit_disk(disk => disk.has_lost_writes() and disk.files.has("out/.boot-id")) {
       expect result.exit_code == 137 or result.stderr.contains("remove them before you run this")
-      for (name, _) in model.outputs(mixed) { remove_file("out/{name}") }
+      for (name, _) in model.outputs(mixed) { remove_file("out/{name}{format.extension}") }
     }
 
-    expect_to_finish_durably()
+    expect_to_finish_durably(format)
   })
 }
+
+test "after a kill or a failing disk, the next run finishes the split" with scenarios {
+  expect_to_finish_in_this_boot(:plain)
+}
+
+test "it finishes a gzip split too" with scenarios { expect_to_finish_in_this_boot(:gzip) }
 
 test "a failed sync that can't be recorded is put to the user" with scenarios {
   with_input(mixed, () => {
@@ -1185,13 +1188,19 @@ test "a failed sync that can't be recorded is put to the user" with scenarios {
   })
 }
 
-test "after any failure and a new boot, the next run finishes the split" with scenarios {
+fn expect_to_finish_in_new_boot(format: Format) {
   with_input(mixed, () => {
-    _ = run_under_faults(except: [])
+    _ = run_under_faults(except: [], format: format)
     write_file(boot_id, "second")
-    expect_to_finish_durably()
+    expect_to_finish_durably(format)
   })
 }
+
+test "after any failure and a new boot, the next run finishes the split" with scenarios {
+  expect_to_finish_in_new_boot(:plain)
+}
+
+test "so it does with --gzip" with scenarios { expect_to_finish_in_new_boot(:gzip) }
 
 test "a split is finished after one of its last files couldn't be synced or cleared away"
     with scenarios {
@@ -1350,7 +1359,7 @@ test "gzip outputs unpack to the model's files, however often the run is killed"
 test "a folder is refused with the other choice of --gzip, finished or not" with scenarios {
   with_input(mixed, () => {
     (first, second, how) = each((gzip_command, command, "with"), (command, gzip_command, "without"))
-    _ = kill_at(each(midway, 2 * max_operations), "{first} --buffer 100")
+    _ = kill_at(each(midway, max_operations), "{first} --buffer 100")
     before = folder_contents()
     expect_refusal(
       second,
@@ -1383,9 +1392,9 @@ test "a kill before any one file operation costs a gzip split only the buffer be
   with_input(mixed, () => {
     others = ["out/a_R1.fastq", "out/rare_R2.fastq", "out/z_R1.fastq.gz"]
     for path in others { write_file(path, "mine") }
-    operation = each(1..=max_gzip_operations)
+    operation = each(1..=max_operations)
     was_killed = kill_at(operation, "{gzip_command} --buffer 100")
-    if operation == max_gzip_operations { expect not was_killed }  // So no operation was left out.
+    if operation == max_operations { expect not was_killed }  // So no operation was left out.
     (reached, was_finished) = (last_whole_buffer(), read_file("out/summary.tsv") is not none)
     result = run_command("{gzip_command} --buffer 300")
     expect result.stdout == model.summary(mixed)
@@ -1423,4 +1432,128 @@ test "so is one that's changed between its writes" with scenarios {
     mixed,
     () => expect_to_survive_meddling("out/a_R1.fastq.gz", each(Meddling.all), :gzip),
   )
+}
+
+test "a gzip split starts again after a power cut, whatever is left of its outputs" with scenarios {
+  with_input(mixed, () => {
+    _ = kill_at(each(1..=30) * 10, "{gzip_command} --buffer 100")
+    main_host().edit_disk((edit disk) => disk.restart(each(0..10)))
+    write_file(boot_id, "second")
+    expect_to_finish_durably(:gzip)
+  })
+}
+
+// The last is an output of a plain split, which the user has compressed.
+const users_files: List<List<u8>> = [
+  concat(["my own file\n"]),
+  concat(["@a"]),
+  stored.member(""),
+  stored.member(model.input(mixed, 1)),
+  stored.member(model.outputs(mixed)[0].1),
+]
+
+test "a user's file that takes a gzip output's name is left alone" with scenarios {
+  with_input(mixed, () => {
+    expect kill_at(each(1, midway, 200), "{gzip_command} --buffer 100")
+    if each(false, true) { write_file(boot_id, "second") }
+    path = each("out/a_R1.fastq.gz", "out/rare_R2.fastq.gz")
+    mine = users_files[each(0..users_files.size)]
+    write_file(path, mine)
+    result = run_command(gzip_command)
+    expect result.exit_code == 1 and result.stderr.contains(path) and read_file_bytes(path) == mine
+
+    remove_file(path)
+    expect run_command(gzip_command).exit_code == 0
+    expect_finished(mixed, format: :gzip)
+  })
+}
+
+test "so is one that's added to an output, or takes its place during a run" with scenarios {
+  with_input(mixed, () => {
+    path = "out/a_R1.fastq.gz"
+    mine = users_files[each(0..users_files.size)]
+    is_added = each(false, true)
+    result = interrupt_as(:gzip, midway, () => {
+      output = read_file_bytes(path) else panic("the run has made it")
+      write_file(path, if is_added { output + mine } else { mine })
+    })
+
+    expect result.exit_code == 1
+    expect_refusal(gzip_command, changed_message(path))
+    expect read_file_bytes(path) is some(left) and left.ends_with(mine)
+  })
+}
+
+test "an earlier split's gzip output isn't emptied if it's an input with an output's name"
+    with scenarios {
+  with_input(mixed, () => {
+    expect run_command(gzip_command).exit_code == 0
+    first = read_file_bytes("out/a_R1.fastq.gz") else panic("the run wrote every file")
+    write_with_fixed_time("./r1", first)
+    expect run_command("samples r1 out/a_R2.fastq.gz again --gzip").exit_code == 0
+    remove_file("again/summary.tsv")
+    rename("./r1", "again/a_R1.fastq.gz")
+    expect run_command("samples again/a_R1.fastq.gz out/a_R2.fastq.gz again --gzip").stderr
+      .contains("it's an input")
+    expect read_file_bytes("again/a_R1.fastq.gz") == first
+  })
+}
+
+test "a plain run and a gzip one in one folder act as if one ran after the other" with scenarios {
+  with_input(mixed, () => {
+    check_concurrent(gzip_command, each(gzip_command, command), busy: ["another run is using"])
+  })
+}
+
+fn with_three_samples(scene: fn()) {
+  with_input([], () => {
+    write_file("samples", "liver AAAA\nlung CCCC\nskin GGTT\n")
+    for mate, bases in ["ACGT", "TTGA"] {
+      var reads = ""
+      for index, barcode in ["AAAA", "CCCC", "AAAT", "TTTT", "AAAT", "AACC"] {
+        reads.add("@p{index + 1} {mate + 1}:N:0:{barcode}\n{bases}\n+\nIIII\n")
+      }
+
+      write_file("r{mate + 1}", reads)
+    }
+
+    scene()
+  })
+}
+
+const three_counts = "sample\tpairs\nliver\t3\nlung\t1\nskin\t0\nunassigned\t2\n"
+
+test "gzip outputs can be split again, and an input's name doesn't say what kind it is"
+    with scenarios {
+  with_three_samples(() => {
+    expect run_command(gzip_command) == CommandResult { stdout: three_counts }
+    write_file("finer", "exact AAAA\nnear AAAT\n")
+    livers = [(1, "AAAA"), (3, "AAAT"), (5, "AAAT")]
+    write_file(
+      "really-plain.fastq.gz",
+      livers.map(((pair, barcode)) => "@p{pair} 2:N:0:{barcode}\nTTGA\n+\nIIII\n").join(""),
+    )
+
+    finer = CommandResult { stdout: "sample\tpairs\nexact\t1\nnear\t2\nunassigned\t0\n" }
+    expect run_command("finer out/liver_R1.fastq.gz out/liver_R2.fastq.gz again") == finer
+    expect run_command("finer out/liver_R1.fastq.gz really-plain.fastq.gz mixed --gzip --buffer 1")
+      == finer
+    expect run_command("finer out/skin_R1.fastq.gz out/skin_R2.fastq.gz empty")
+      == CommandResult { stdout: "sample\tpairs\nexact\t0\nnear\t0\nunassigned\t0\n" }
+    expect_refusal(
+      command,
+      "the folder holds a split of other inputs or settings: it was begun with --gzip",
+    )
+    expect run_command(gzip_command)
+      == CommandResult { stdout: three_counts, stderr: finished_already }
+  })
+}
+
+test "a file with a gzip output's name stops a new gzip split, and not a plain one" with scenarios {
+  with_three_samples(() => {
+    write_file("out/lung_R2.fastq.gz", "my own file\n")
+    expect_refusal(gzip_command, `"out/lung_R2.fastq.gz": it already exists`)
+    expect run_command(command) == CommandResult { stdout: three_counts }
+    expect read_file("out/lung_R2.fastq.gz") == "my own file\n"
+  })
 }
