@@ -19,10 +19,17 @@ const member_bytes = 1 << 20
 
 // Returns members that unpack to these reads. If there are none, that's one empty member.
 pub fn pack(reads: [u8], piece_bytes: Size = member_bytes) -> List<u8> {
+  claim unpacks_to(result, reads)
+
   packed = parallel.map(pieces(reads, piece_bytes), piece => member(piece)).join([])
-  unpacked = decoder.unpack(packed) catch _ { panic("what was compressed can't be unpacked") }
-  if unpacked != reads { panic("what was compressed unpacks to other reads") }
+
+  // The user may delete the inputs after this, so a slip of the encoder mustn't reach the disk.
+  if not unpacks_to(packed, reads) { panic("compression has changed the reads") }
   packed
+}
+
+pub fn unpacks_to(packed: [u8], reads: [u8]) -> Bool {
+  (decoder.unpack(packed) catch _ { return false }) == reads
 }
 
 // Each piece but the last ends with the read that takes it over `piece_bytes`.
@@ -75,11 +82,15 @@ pub fn last_whole(file: io.File, limit: Size) -> End {
 // Returns the end of the last member before the one at `end` whose reads all belong to pair number
 // `pair` or earlier ones.
 pub fn rewind(file: io.File, end: End, pair: Size) -> End {
+  claim if succeeds { result.mark.pair <= pair }
+
   last_up_to(file, header_before(file, end.size) else 0, pair)
 }
 
 // Compressed bytes may happen to look like a header, but what follows then isn't a whole member.
 fn last_up_to(file: io.File, limit: Size, pair: Size) -> End {
+  claim if succeeds { result.mark.pair <= pair }
+
   var before = limit
   while header_before(file, before) is some(start) {
     if examine(file, start, limit) is :whole(end) and end.mark.pair <= pair { return end }

@@ -69,11 +69,13 @@ pub fn last_whole(file: io.File, limit: Size, format: Format) -> End {
 // The system accepted some writes, and it or another program may have undone them since.
 pub data LostWrites { cause: io.Error }
 
+// `sizes` are in bytes on the disk. The files have the reads of the input's first `pairs` pairs.
 pub type Outputs {
   folder: read io.Folder,
   pub readonly bins: [Text],
   pub readonly format: Format,
   pub readonly sizes: List<[Size; 2]>,
+  pub readonly pairs: Size,
 }
   claim @sizes.size == @bins.size
 
@@ -83,11 +85,15 @@ pub fn Outputs.trim(
   bins: [Text],
   format: Format,
   take sizes: List<[Size; 2]>,
+  pairs: Size,
 ) -> Outputs {
   require sizes.size == bins.size
   claim never uses files except [cut]
   claim if succeeds {
-    result.bins == bins and result.format == format and result.sizes == sizes
+    result.bins == bins
+      and result.format == format
+      and result.sizes == sizes
+      and result.pairs == pairs
   }
 
   // Each file is cut to its own size, and no other file is.
@@ -110,7 +116,7 @@ pub fn Outputs.trim(
     cut(folder, file_name(bin, 1, format), sizes[index][1], format)
   }
 
-  Outputs { folder, bins, format, sizes }
+  Outputs { folder, bins, format, sizes, pairs }
 }
 
 spec fn was_cut(file: [u8], size: Int) -> Bool {
@@ -132,8 +138,13 @@ spec fn is_opened_as(file: io.File, name: Str) -> Bool {
   any io.Folder.open_to_write(_, path) returned opened { path == name and opened.name == file.name }
 }
 
-// Adds the batch's reads to the files, and empties it.
-pub fn Outputs.write(edit self, edit batch: Batch) {
+// What a buffer adds to its file.
+spec fn stored(buffer: List<u8>, format: Format) -> List<u8> {
+  if format is :gzip and not buffer.is_empty() { members.pack(buffer) } else { buffer }
+}
+
+// Adds the batch's reads to the files, and empties it. They go up to pair number `pairs`.
+pub fn Outputs.write(edit self, edit batch: Batch, pairs: Size) {
   spec bins = old @bins
   spec format = old @format
   spec sizes = old @sizes
@@ -148,7 +159,7 @@ pub fn Outputs.write(edit self, edit batch: Batch) {
       any mate in 0..2 {
         name == name_for(bins[bin], mate, format)
           and at == sizes[bin][mate]
-          and reads == buffers[bin].unwritten[mate]
+          and reads == stored(buffers[bin].unwritten[mate], format)
       }
     }
   }
@@ -159,17 +170,18 @@ pub fn Outputs.write(edit self, edit batch: Batch) {
         was_appended(
           name_for(bins[bin], mate, format),
           sizes[bin][mate],
-          buffers[bin].unwritten[mate],
+          stored(buffers[bin].unwritten[mate], format),
         )
       }
     }
   }
 
   // So the next batch goes just after this one.
+  claim if succeeds { @pairs == pairs }
   claim if succeeds {
     every bin in 0..bins.size {
       batch.bins[bin].pairs == buffers[bin].pairs and every mate in 0..2 {
-        @sizes[bin][mate] == sizes[bin][mate] + buffers[bin].unwritten[mate].size
+        @sizes[bin][mate] == sizes[bin][mate] + stored(buffers[bin].unwritten[mate], format).size
           and batch.bins[bin].unwritten[mate].is_empty()
       }
     }
@@ -181,7 +193,7 @@ pub fn Outputs.write(edit self, edit batch: Batch) {
       every mate in 0..2 {
         @sizes[other][mate]
           == sizes[other][mate]
-            + if other < index { buffers[other].unwritten[mate].size } else { 0 }
+            + if other < index { stored(buffers[other].unwritten[mate], format).size } else { 0 }
       }
     }
 
@@ -195,10 +207,18 @@ pub fn Outputs.write(edit self, edit batch: Batch) {
   }
 
   batch.clear()
+  @pairs = pairs
 }
 
 // Compresses each bin's two buffers, on all cores.
 fn pack_all(batch: Batch) -> List<List<u8>> {
+  claim result.size == 2 * batch.bins.size
+  claim every index, bin in batch.bins {
+    every mate in 0..2 {
+      result[2 * index + mate] == stored(bin.unwritten[mate], :gzip)
+    }
+  }
+
   parallel.filled_by(2 * batch.bins.size, at => {
     reads = batch.bins[at / 2].unwritten[at % 2]
     if reads.is_empty() { [] } else { members.pack(reads) }
@@ -208,6 +228,17 @@ fn pack_all(batch: Batch) -> List<List<u8>> {
 // Call this after the last write. A gzip file needs a member, even if it has no reads.
 pub fn Outputs.fill_empty(edit self) {
   claim never uses files except [append]
+  claim @bins == old @bins and @format == old @format and @pairs == old @pairs
+  claim if @format is :plain { @sizes == old @sizes and append never called }
+
+  // It adds no reads, and only to files that have nothing.
+  claim before append(_, name, at, data) {
+    at == 0 and data == members.pack([]) and any bin in 0..(old @bins).size {
+      any mate in 0..2 {
+        name == name_for((old @bins)[bin], mate, :gzip) and (old @sizes)[bin][mate] == 0
+      }
+    }
+  }
 
   if @format is :plain { return }
   nothing = members.pack([])

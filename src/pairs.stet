@@ -28,8 +28,9 @@ BadInput is Shown {
   }
 }
 
-// For claims: what the two files hold, and a plan of all the pairs in them.
-pub spec data Source { texts: [List<u8>; 2], plan: Plan }
+// For claims: how the two files are stored, the texts that they hold, and a plan of all the pairs
+// in them.
+pub spec data Source { formats: [Format; 2], texts: [List<u8>; 2], plan: Plan }
 
 // Whether the plan has just the files' reads, each of which begins where the one before it ends.
 pub spec fn Source.is_planned(self) -> Bool {
@@ -53,7 +54,11 @@ spec fn is_planned(text: [u8], plan: Plan, mate: Int) -> Bool {
 
 // Whether the files with these names have held the texts whenever they were read.
 pub spec fn Source.is_in(self, first: Str, second: Str) -> Bool {
-  @is_planned() and io.holds(first, @texts[0]) and io.holds(second, @texts[1])
+  @is_planned() and holds(first, @formats[0], @texts[0]) and holds(second, @formats[1], @texts[1])
+}
+
+spec fn holds(name: Str, format: Format, text: [u8]) -> Bool {
+  if format is :gzip { unpacker.has_given(name, text) } else { io.holds(name, text) }
 }
 
 const min_fill_bytes = 1 << 16
@@ -77,20 +82,28 @@ inline fn Input.skip(edit self, size: Int) {
   if edit @unpacker is some(unpacker) { unpacker.text.skip(size) } else { @reader.skip(size) }
 }
 
-spec fn Input.is_at(self, text: [u8], offset: Int) -> Bool {
-  0 <= offset <= text.size <= @reader.end
-    and @reader.position() == offset
-    and fastq.is_start_of(text[offset..], @reader.buffered(), @is_all_buffered)
+spec fn Input.format(self) -> Format {
+  if @unpacker is none { :plain } else { :gzip }
 }
 
-spec fn Input.has_ended(self) -> Bool { @is_all_buffered and fastq.is_blank(@reader.buffered()) }
+spec fn Input.offset(self) -> Int {
+  if @unpacker is some(unpacker) { unpacker.text.position() } else { @reader.position() }
+}
+
+spec fn Input.is_at(self, text: [u8], offset: Int) -> Bool {
+  0 <= offset <= text.size <= @reader.end
+    and @offset() == offset
+    and fastq.is_start_of(text[offset..], @buffered(), @is_all_buffered)
+}
+
+spec fn Input.has_ended(self) -> Bool { @is_all_buffered and fastq.is_blank(@buffered()) }
 
 inline fn Input.buffered_read(self, pair: Size) -> (Read, Size)? {
   claim if succeeds and result is some((found, size)) { found.is_well_formed() and size > 0 }
   claim if succeeds and result is none and @is_all_buffered { @has_ended() }
   claim every text: List<u8> {
-    if succeeds and @is_at(text, @reader.position()) {
-      rest = text[@reader.position()..]
+    if succeeds and @is_at(text, @offset()) {
+      rest = text[@offset()..]
       if result is some((found, size)) {
         fastq.is_first_read(found, size, rest)
       } else {
@@ -106,12 +119,12 @@ inline fn Input.buffered_read(self, pair: Size) -> (Read, Size)? {
 
 // Doubling the buffer keeps a very long read from being parsed many times.
 fn Input.fill(edit self) {
-  claim @reader.name == old @reader.name
+  claim @reader.name == old @reader.name and @format() == (old self).format()
   claim every text: List<u8> {
     if succeeds
-        and io.holds(@reader.name, text)
-        and (old self).is_at(text, (old self).reader.position()) {
-      @is_at(text, (old self).reader.position())
+        and holds(@reader.name, @format(), text)
+        and (old self).is_at(text, (old self).offset()) {
+      @is_at(text, (old self).offset())
     }
   }
 
@@ -137,6 +150,7 @@ pub type Pairs { first: Input, second: Input, pub readonly position: Position }
 // Whether the position is between two of the source's pairs, and what's buffered comes next.
 pub spec fn Pairs.is_in(self, source: Source) -> Bool {
   source.plan.has_position(@position)
+    and source.formats == [@first.format(), @second.format()]
     and @first.is_at(source.texts[0], @position.offsets[0])
     and @second.is_at(source.texts[1], @position.offsets[1])
 }
@@ -146,7 +160,9 @@ pub spec fn Pairs.names(self) -> (Text, Text) { (@first.reader.name, @second.rea
 pub fn Pairs.new(files: [io.File; 2], formats: [Format; 2], start: Position) -> Pairs {
   claim result.position == start and result.names() == (files[0].name, files[1].name)
   claim every source: Source {
-    if source.is_planned() and source.plan.has_position(start) { result.is_in(source) }
+    if source.formats == formats and source.is_planned() and source.plan.has_position(start) {
+      result.is_in(source)
+    }
   }
 
   Pairs {

@@ -21,12 +21,13 @@ pub type Ends = [End; 2]
 pub data Point { position: Position, bins: List<Ends> }
 
 // Whether this is the place just after some of the plan's pairs, in the inputs and in every output.
-pub spec fn Point.fits(self, plan: Plan) -> Bool {
+// The plan doesn't say how large a gzip output is.
+pub spec fn Point.fits(self, plan: Plan, format: Format) -> Bool {
   n = @position.pairs
   n <= plan.pairs.size and every mate in 0..2 {
     @position.offsets[mate] == (if n == 0 { 0 } else { plan.pairs[n - 1].end.offsets[mate] })
       and every bin, ends in @bins {
-        ends[mate].size == plan.text(bin, mate, n).size
+        (format is :gzip or ends[mate].size == plan.text(bin, mate, n).size)
           and ends[mate].mark.rank == plan.share(bin, n)
       }
   }
@@ -72,10 +73,22 @@ spec fn Remains.have(self, n: Int) -> Bool {
   }
 }
 
+spec fn Remains.reach_just(self, point: Point) -> Bool {
+  point.fits(@plan, :plain) and @have(point.position.pairs) and not @have(point.position.pairs + 1)
+}
+
+spec fn are_up_to(bins: [Ends], pairs: Int) -> Bool {
+  every bin in bins { bin[0].mark.pair <= pairs and bin[1].mark.pair <= pairs }
+}
+
+spec fn Point.adds_up(self) -> Bool {
+  are_up_to(@bins, @position.pairs) and (@position.pairs == 0 or hold_all(@bins, @position.pairs))
+}
+
 pub fn beginning(bin_count: Size) -> Point {
   claim result.bins.size == bin_count and result.position.pairs == 0
   claim every bin in result.bins { bin == [ends.empty, ends.empty] }
-  claim every plan: Plan { result.fits(plan) }
+  claim every plan: Plan { result.fits(plan, :plain) and result.fits(plan, :gzip) }
 
   Point { position: Position {}, bins: List.filled(bin_count, [ends.empty, ends.empty]) }
 }
@@ -85,18 +98,27 @@ pub fn find(folder: io.Folder, names: [Text], format: Format) -> Point uses file
 
   // Every pair before the point is in the files, and the next one isn't.
   claim every remains: Remains {
-    if remains.are_in(names, format) {
-      fails io.Error
-        or (succeeds
-          and result.fits(remains.plan)
-          and remains.have(result.position.pairs)
-          and not remains.have(result.position.pairs + 1))
-    }
+    if remains.are_in(names, format) { fails io.Error or (succeeds and remains.reach_just(result)) }
   }
 
-  var latest = ragged_ends(folder, names, format)
-  if format is :gzip { return last_between_members(folder, names, latest) }
+  // Gzip files are cut back to where their marks show just the first pairs, with none missing.
+  claim if succeeds and format is :gzip { result.adds_up() }
 
+  if format is :gzip {
+    last_between_members(folder, names)
+  } else {
+    last_between_reads(folder, names)
+  }
+}
+
+fn last_between_reads(folder: io.Folder, names: [Text]) -> Point {
+  claim if succeeds { result.bins.size == names.size }
+  claim every remains: Remains {
+    if remains.are_in(names, :plain) { fails io.Error or (succeeds and remains.reach_just(result)) }
+  }
+
+  format = Format.plain
+  var latest = ragged_ends(folder, names, format)
   var search = Search(latest.map(bin => bin[0].mark.pair).max() else 0)
   prove every remains: Remains {
     if remains.are_in(names, format) { remains.end_between(search.low, search.high, latest) }
@@ -137,7 +159,10 @@ pub fn find(folder: io.Folder, names: [Text], format: Format) -> Point uses file
 // count, which rules out a search by halves. But if the members up to a number hold just n pairs,
 // no point lies between n and that number. So this steps down, and unpacks little but what's to be
 // cut off.
-fn last_between_members(folder: io.Folder, names: [Text], take bins: List<Ends>) -> Point {
+fn last_between_members(folder: io.Folder, names: [Text]) -> Point {
+  claim if succeeds { result.bins.size == names.size and result.adds_up() }
+
+  var bins = ragged_ends(folder, names, :gzip)
   var pairs = bins.map(bin => bin[0].mark.pair).max() else 0
   while pairs > 0 {
     bins = rewind(folder, names, :gzip, bins, pairs)
@@ -148,18 +173,32 @@ fn last_between_members(folder: io.Folder, names: [Text], take bins: List<Ends>)
   beginning(names.size)
 }
 
+spec fn have_no_more(shorter: [Ends], bins: [Ends]) -> Bool {
+  shorter.size == bins.size and every bin, ends in shorter {
+    ends[0].mark.rank <= bins[bin][0].mark.rank and ends[1].mark.rank <= bins[bin][1].mark.rank
+  }
+}
+
 fn next_guess(bins: [Ends], failed: Size) -> Size {
   require failed > 0
+  claim result < failed
+
+  // However far back each file is cut, no point is passed over.
+  claim every shorter: List<Ends> {
+    every pairs in 0..failed {
+      if have_no_more(shorter, bins) and hold_all(shorter, pairs) { pairs <= result }
+    }
+  }
 
   Size(min(bins.sum(bin => i128(min(bin[0].mark.rank, bin[1].mark.rank))), failed - 1))
 }
 
 // `bins` have been rewound to the first `pairs` pairs, and hold them all.
 fn point_after(pairs: Size, take bins: List<Ends>) -> Point {
-  claim result.bins.size == bins.size
+  claim result.bins == bins and (bins.is_empty() or result.position.pairs == pairs)
   claim every remains: Remains {
     if remains.has_bins(bins.size) and remains.end_at(bins, pairs) and remains.have(pairs) {
-      result.fits(remains.plan) and result.position.pairs == pairs
+      result.fits(remains.plan, :plain) and result.position.pairs == pairs
     }
   }
 
@@ -167,7 +206,7 @@ fn point_after(pairs: Size, take bins: List<Ends>) -> Point {
   offsets = [last[0].mark.input_offset, last[1].mark.input_offset]
   prove every remains: Remains {
     if remains.has_bins(bins.size) and remains.end_at(bins, pairs) and remains.have(pairs) {
-      Point { position: Position { pairs, offsets }, bins }.fits(remains.plan)
+      Point { position: Position { pairs, offsets }, bins }.fits(remains.plan, :plain)
     }
   } by {
     point_fits(remains, bins, pairs, last)
@@ -228,6 +267,7 @@ fn rewind(
 ) -> List<Ends> {
   require bins.size == names.size
   claim if succeeds { result.size == names.size }
+  claim if succeeds and format is :gzip { are_up_to(result, pairs) }
   claim every remains: Remains {
     if remains.are_in(names, format) and remains.can_rewind(bins, pairs) {
       fails io.Error or (succeeds and remains.end_at(result, pairs))
@@ -236,7 +276,7 @@ fn rewind(
 
   var rewound = List<Ends>()
   for index in 0..names.size {
-    invariant rewound.size == index
+    invariant rewound.size == index and (format is :plain or are_up_to(rewound, pairs))
     invariant every remains: Remains {
       if remains.are_in(names, format) and remains.can_rewind(bins, pairs) {
         remains.end_at(rewound, pairs)
@@ -263,6 +303,7 @@ fn rewind_file(
   pairs: Size,
 ) -> End {
   require bin < names.size, mate < 2
+  claim if succeeds and format is :gzip { result.mark.pair <= pairs }
   claim every remains: Remains {
     if remains.are_in(names, format) and remains.output(bin, mate).can_rewind(end, pairs) {
       fails io.Error or (succeeds and result == remains.last_end(bin, mate, pairs))

@@ -24,13 +24,14 @@ spec fn is_sorted_by(plan: Plan, samples: [Barcode], max_mismatches: Int) -> Boo
 
 // Whether the source is this job's input, with each pair where it belongs, and the point is in it.
 spec fn is_for(source: Source, job: Job, point: Point) -> Bool {
-  source.is_in(job.inputs[0].name, job.inputs[1].name)
+  source.formats == job.input_formats()
+    and source.is_in(job.inputs[0].name, job.inputs[1].name)
     and is_sorted_by(
       source.plan,
       job.samples.map(sample => sample.barcode.bytes),
       job.max_mismatches,
     )
-    and point.fits(source.plan)
+    and point.fits(source.plan, job.output_format)
 }
 
 // Returns how many pairs each bin has, once they're all on the disk.
@@ -43,6 +44,7 @@ pub fn finish(
 ) -> List<Size> {
   require point.bins.size == job.samples.size + 1, files.bins.size == point.bins.size
   proved require every bin, ends in point.bins { files.sizes[bin] == [ends[0].size, ends[1].size] }
+  proved require files.format == job.output_format, files.pairs == point.position.pairs
   claim never uses files except [
     files.read,
     Recorder.record,
@@ -52,14 +54,14 @@ pub fn finish(
   ]
 
   // Each buffer that's written is just what its file should have next.
-  claim before Outputs.write(written, batch) {
-    written.bins == files.bins and every source: Source {
-      if is_for(source, job, point) { is_next(source.plan, batch, written) }
+  claim before Outputs.write(written, batch, pairs) {
+    written.bins == files.bins and written.format == files.format and every source: Source {
+      if is_for(source, job, point) { is_next(source.plan, batch, written, pairs) }
     }
   }
 
   // Each write has just had its input's hashes recorded.
-  claim before Outputs.write(_, _) {
+  claim before Outputs.write(_, _, _) {
     Recorder.record.calls.size == Outputs.write.calls.size + 1
       and last Pairs.spans returned spans
       and Recorder.record(_, spans) returned _
@@ -67,11 +69,13 @@ pub fn finish(
 
   // Nothing is left out of the files that are synced, or out of the counts.
   claim before Outputs.sync(synced) {
-    synced.bins == files.bins and every source: Source {
+    synced.bins == files.bins and synced.format == files.format and every source: Source {
       if is_for(source, job, point) { is_complete(source.plan, synced) }
     }
   }
 
+  claim before Outputs.sync(_) { Outputs.fill_empty returned _ }
+  claim before Outputs.write(_, _, _) { Outputs.fill_empty never called }
   claim if succeeds { Outputs.sync returned _ and result.size == point.bins.size }
   claim every source: Source {
     if succeeds and is_for(source, job, point) {
@@ -90,7 +94,9 @@ pub fn finish(
   }
 
   while input.fill() {
-    invariant sorter.files.bins == bins and input.names() == names
+    invariant sorter.files.bins == bins
+      and sorter.files.format == job.output_format
+      and input.names() == names
     invariant every source: Source {
       if is_for(source, job, point) {
         input.is_in(source) and sorter.has_reached(source.plan, input.position.pairs)
@@ -98,7 +104,9 @@ pub fn finish(
     }
 
     while input.peek() is some(pair) {
-      invariant sorter.files.bins == bins and input.names() == names
+      invariant sorter.files.bins == bins
+        and sorter.files.format == job.output_format
+        and input.names() == names
       invariant every source: Source {
         if is_for(source, job, point) {
           input.is_in(source) and sorter.has_reached(source.plan, input.position.pairs)
@@ -109,33 +117,38 @@ pub fn finish(
       input.skip(pair.end)
       if sorter.batch.bytes >= batch_bytes {
         recorder.record(input.spans())
-        sorter.write()
+        sorter.write(input.position.pairs)
       }
     }
   }
 
   recorder.record(input.spans())
-  sorter.write()
+  sorter.write(input.position.pairs)
   sorter.files.fill_empty()
   sorter.files.sync()
   sorter.batch.bins.map(bin => bin.pairs)
 }
 
-spec fn is_next(plan: Plan, batch: Batch, files: Outputs) -> Bool {
-  batch.bins.size == files.sizes.size and every bin, sizes in files.sizes {
-    every mate in 0..2 {
-      appears_at(
-        plan.text(bin, mate, plan.pairs.size),
-        batch.bins[bin].unwritten[mate],
-        sizes[mate],
-      )
+// Whether each buffer is its file's text from the pairs that are written up to the first `pairs`.
+// In a plain file, that's what the finished one has at the offset where it's put.
+spec fn is_next(plan: Plan, batch: Batch, files: Outputs, pairs: Int) -> Bool {
+  files.pairs <= pairs <= plan.pairs.size
+    and batch.bins.size == files.sizes.size
+    and every bin, sizes in files.sizes {
+      every mate in 0..2 {
+        buffer = batch.bins[bin].unwritten[mate]
+        plan.text(bin, mate, files.pairs) + buffer == plan.text(bin, mate, pairs)
+          and (files.format is :gzip
+            or appears_at(plan.text(bin, mate, plan.pairs.size), buffer, sizes[mate]))
+      }
     }
-  }
 }
 
 spec fn is_complete(plan: Plan, files: Outputs) -> Bool {
-  every bin, sizes in files.sizes {
-    every mate in 0..2 { sizes[mate] == plan.text(bin, mate, plan.pairs.size).size }
+  files.pairs == plan.pairs.size and every bin, sizes in files.sizes {
+    every mate in 0..2 {
+      files.format is :gzip or sizes[mate] == plan.text(bin, mate, plan.pairs.size).size
+    }
   }
 }
 
@@ -146,10 +159,11 @@ type Sorter { matcher: Matcher, batch: Batch, files: Outputs }
 fn Sorter.new(job: Job, point: Point, take files: Outputs) -> Sorter {
   require point.bins.size == job.samples.size + 1, files.bins.size == point.bins.size
   proved require every bin, ends in point.bins { files.sizes[bin] == [ends[0].size, ends[1].size] }
-  claim result.files.bins == files.bins
+  proved require files.pairs == point.position.pairs
+  claim result.files.bins == files.bins and result.files.format == files.format
   claim every plan: Plan {
     if is_sorted_by(plan, job.samples.map(sample => sample.barcode.bytes), job.max_mismatches)
-        and point.fits(plan) {
+        and point.fits(plan, files.format) {
       result.has_reached(plan, point.position.pairs)
     }
   }
@@ -163,7 +177,7 @@ fn Sorter.new(job: Job, point: Point, take files: Outputs) -> Sorter {
 
 inline fn Sorter.add(edit self, pair: Pair) {
   spec n = pair.end.pairs
-  claim @files.bins == old @files.bins
+  claim @files.bins == old @files.bins and @files.format == old @files.format
   claim every plan: Plan {
     if (old self).has_reached(plan, n - 1)
         and plan.has_position(pair.end)
@@ -177,19 +191,17 @@ inline fn Sorter.add(edit self, pair: Pair) {
   @batch.add(pair, bin)
 }
 
-fn Sorter.write(edit self) {
-  claim @files.bins == old @files.bins
+fn Sorter.write(edit self, pairs: Size) {
+  claim @files.bins == old @files.bins and @files.format == old @files.format
   claim if succeeds {
-    every bin in @batch.bins {
+    @files.pairs == pairs and every bin in @batch.bins {
       every mate in 0..2 { bin.unwritten[mate].is_empty() }
     }
   }
 
   claim every plan: Plan {
-    every n in 0..=plan.pairs.size {
-      if succeeds and (old self).has_reached(plan, n) { @has_reached(plan, n) }
-    }
+    if succeeds and (old self).has_reached(plan, pairs) { @has_reached(plan, pairs) }
   }
 
-  @files.write(edit @batch)
+  @files.write(edit @batch, pairs)
 }

@@ -141,7 +141,7 @@ fn complete_outputs(job: Job, folder: io.Folder, batch_bytes: Size) -> (List<Siz
   (point, histories) =
     find_resumption(job, folder) else (resume.beginning(bins.size), history.begin(job))
   sizes = point.bins.map(bin => [bin[0].size, bin[1].size])
-  files = Outputs.trim(folder, bins, job.output_format, sizes)
+  files = Outputs.trim(folder, bins, job.output_format, sizes, point.position.pairs)
   var recorder = Recorder(folder, histories)
   counts = sorting.finish(job, point, batch_bytes, files, edit recorder)
   (counts, recorder.histories)

@@ -2,6 +2,7 @@
 // so a run that reaches the end has checked every member, wherever it resumed.
 import io
 import streams
+import ./fastq
 import ./gzip/decoder { Damage, Decoder, lookahead }
 import ./spans { Span }
 
@@ -18,9 +19,21 @@ pub fn Unpacker.new(offset: Size) -> Unpacker {
   Unpacker { decoder: Decoder(), unwanted: offset, text: streams.Buffer.starting_at(offset) }
 }
 
+// For claims: whether all that's been unpacked from the file with this name has agreed with `text`.
+pub spec fn has_given(name: Str, text: [u8]) -> Bool {
+  every Unpacker.fill(unpacker, file, _, wanted) returned _ {
+    at = unpacker.text.position()
+    given = unpacker.text.buffered()
+    file.name != name
+      or (at <= text.size and fastq.is_start_of(text[at..], given, given.size < wanted))
+  }
+}
+
 // Unpacks until `wanted` bytes are buffered, or the file has ended and is whole. `file` has to
 // begin at the file's start, and `span` takes in all that's read from it.
 pub fn Unpacker.fill(edit self, edit file: io.Reader, edit span: Span, wanted: Size) {
+  claim @text.position() == (old @text).position() and file.name == old file.name
+
   var piece = List<u8>()
   while @text.size() < wanted {
     had = file.buffered().size

@@ -126,7 +126,7 @@ proof fn point_fits(remains: Remains, bins: List<Ends>, n: Size, last: Ends) {
       offsets: [last[0].mark.input_offset, last[1].mark.input_offset],
     },
     bins,
-  }.fits(remains.plan)
+  }.fits(remains.plan, :plain)
 
   plan = remains.plan
   prove every bin in 0..bins.size {

@@ -3,19 +3,20 @@ part of sorting
 
 // Whether the files and the buffers together hold just the first `n` pairs.
 spec fn Sorter.has_reached(self, plan: Plan, n: Int) -> Bool {
-  0 <= n <= plan.pairs.size
+  @files.pairs <= n <= plan.pairs.size
     and is_sorted_by(plan, @matcher.samples, @matcher.max_mismatches)
     and every index, bin in @batch.bins {
       bin.pairs == plan.share(index, n) and every mate in 0..2 {
-        @files.sizes[index][mate] <= plan.text(index, mate, n).size
-          and plan.text(index, mate, n)[@files.sizes[index][mate]..] == bin.unwritten[mate]
+        written = plan.text(index, mate, @files.pairs)
+        written + bin.unwritten[mate] == plan.text(index, mate, n)
+          and (@files.format is :gzip or @files.sizes[index][mate] == written.size)
       }
     }
 }
 
 proof fn buffers_are_next(sorter: Sorter, plan: Plan, n: Int) {
   about sorter.has_reached(plan, n)
-  claim if sorter.has_reached(plan, n) { is_next(plan, sorter.batch, sorter.files) }
+  claim if sorter.has_reached(plan, n) { is_next(plan, sorter.batch, sorter.files, n) }
 
   if sorter.has_reached(plan, n) {
     prove every bin in 0..sorter.batch.bins.size {
