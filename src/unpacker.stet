@@ -34,6 +34,9 @@ pub spec fn has_given(name: Str, text: [u8]) -> Bool {
 pub fn Unpacker.fill(edit self, edit file: io.Reader, edit span: Span, wanted: Size) {
   claim @text.position() == (old @text).position() and file.name == old file.name
 
+  // The text never seems to end inside a member, or before the file does.
+  claim if succeeds and @text.size() < wanted { @decoder.may_end() and file.buffered().is_empty() }
+
   var piece = List<u8>()
   while @text.size() < wanted {
     had = file.buffered().size

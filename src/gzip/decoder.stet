@@ -47,6 +47,19 @@ pub fn Decoder.may_end(self) -> Bool { @place is :between_members | :padding }
 // Adds at most about 64 KiB to `out`, and returns how many bytes of the input it has finished with.
 // It never goes past the end of a member. The input needs `lookahead` bytes, or all that are left.
 pub fn Decoder.step(edit self, input: [u8], edit out: List<u8>) -> Size {
+  // The only way out of a member is through its last block and both of its checks.
+  claim if succeeds and @may_end() and not (old self).may_end() {
+    (old @place) is :body(body)
+      and body.inflater.is_done()
+      and input.le32(0) == body.checksum
+      and input.le32(4) == body.size
+  }
+
+  // Nothing but zeros is passed over outside a member.
+  claim if succeeds and @may_end() and (old self).may_end() {
+    every byte in input { byte == 0 }
+  }
+
   if input.is_empty() { fail Damage.cut_short }
 
   match edit @place {
