@@ -1,7 +1,7 @@
 # Notes
 
 ## Open questions about the spec
-- **May zeros come between two members of a gzip input?** No, that counts as damage. gzip itself reads nothing after such zeros, and they may be all that's left of a member. So lanes that were padded with zeros can't be joined by `cat`.
+None.
 
 ## Rules that must always hold
 1. Every pair of my input comes out exactly once, however often the run is killed.
@@ -15,6 +15,8 @@
 9. Compression never changes my reads. However often the run is killed, the finished files, once unpacked, are byte for byte those of a plain split of the unpacked inputs.
 10. A damaged gzip input never gives a finished split.
 11. No unpacked copy of a gzip input or output is ever put on the disk, and memory doesn't grow with the inputs' size.
+12. Each count in the list of unknown barcodes is exact, and no barcode that belongs in the list is missing.
+13. Asking for that list never changes what a split's files hold.
 
 ## Other rules
 - Letter case doesn't matter in a barcode. An N is a mismatch, and so is each base by which an index is longer or shorter than the sample's. Two indexes are compared one by one, and share one allowance. A header with no barcode has an empty one, and R2's barcode is ignored.
@@ -29,7 +31,7 @@
 - If an edit keeps those three, and is of bytes that no run has read yet, it just ends up in the outputs. A run reads a little ahead of what it has written, and an edit there counts as one of bytes that were split.
 - An input that's touched while it's read again at the end is read once more, up to three times in all. An edit behind the third reading is left for the next run to notice.
 - A run may fail if an input is short for a moment, as while `cp -p` writes onto it. The next one resumes.
-- Running a finished split again prints its summary and changes nothing. In an unfinished one, outputs that were removed or cut short are written again.
+- Running a finished split again prints its summary, and the list if I ask for it, and changes nothing. In an unfinished one, outputs that were removed or cut short are written again.
 - A `summary.tsv` that isn't a summary of the split's samples is refused. A run fails at its end if one has appeared meanwhile.
 - A run stops if something else removes an output or changes its size. The next one writes that file again if it was removed, and otherwise starts from the first pair, unless it refuses the file.
 - An unfinished split refuses an output that's also an input, or whose first line isn't a marked header or what a kill or a power cut leaves of one. Unless it's starting again after a restart or lost writes, it also refuses one that ends in four or more lines that aren't a split's.
@@ -37,3 +39,6 @@
 - With `--gzip`, those two rules are about members. An output has to begin with the header that pairsplit writes, which is gzip's with the text flag set and no name or time, or with what a kill or a power cut leaves of it. So a file that gzip or bgzip made is refused, whatever it holds. Unless the split is starting again, so is one that ends in anything but a member of marked reads, whole or cut short.
 - A run fails if it finds that another file has taken the place of `job.txt` or `.boot-id`. It has to be able to write both.
 - A second run in the same folder waits for 2 seconds, and then gives up.
+- The list of unknown barcodes is made once the split is finished. If it can't be made, the run prints nothing on standard output and exits 1, but the split stays finished.
+- The list is refused if R1 changes while it's counted, or if R1 hasn't as many unassigned pairs as the summary says. A touch does no harm.
+- In the list, only the letters a to z are made capitals, and any other byte is printed as it is. So a barcode that's spelled `none` is printed as `NONE`, and isn't counted with the empty ones.

@@ -53,6 +53,7 @@ To tell which it is, a run hashes the inputs as it reads them. The hashes are ke
 - Another program's edit in the middle of an output isn't noticed, nor is another split's file that's copied into the folder.
 - An input's edit is missed if it keeps the size and time and the disk doesn't date it, or if it was made to keep the hash, which is a CRC-64.
 - If another file takes an input's name during a run, it counts as the input if it has the same size and modification time, or if the old one has no name left. The run then fails unless it's the same input. Otherwise the old one counts as renamed, and the run finishes with it. So `sed -i.bak` during a run gives a split of the `.bak` file, and the next run refuses the mended one.
+- Zeros between two members of a gzip input count as damage, so lanes that were padded with zeros can't be joined by `cat`.
 - A gzip input that was cut exactly between members can't be told from a whole one.
 - Earlier versions kept no hashes. For the bytes that one of them split, a touch still starts an unfinished split again, and a finished one misses an edit that keeps the size, the time and the first 64 KiB.
 
