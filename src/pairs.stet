@@ -240,3 +240,28 @@ pub fn Pairs.skip(edit self, end: Position) {
   @second.skip(end.offsets[1] - @position.offsets[1])
   @position = end
 }
+
+// The pairs' barcodes from the start, which takes reading only R1.
+pub type Barcodes { input: Input, pairs: Size = 0 }
+
+pub fn Barcodes.new(first: io.File, format: Format) -> Barcodes {
+  Barcodes { input: Input(first, format, 0) }
+}
+
+// Returns what has been read of the file so far.
+pub fn Barcodes.span(self) -> Span { @input.span }
+
+// Returns the next pair's barcode, or none if the file has ended.
+pub fn Barcodes.next(edit self) -> List<u8>? {
+  loop {
+    if @input.buffered_read(@pairs + 1) is some((found, size)) {
+      barcode = copy found.barcode()
+      @input.skip(size)
+      @pairs += 1
+      return barcode
+    }
+
+    if @input.is_all_buffered { return none }
+    @input.fill()
+  }
+}

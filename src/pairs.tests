@@ -97,3 +97,15 @@ test "files that don't match are refused" {
     problem: :malformed(:cut_short),
   }
 }
+
+test "R1 alone gives each pair's barcode, and is hashed to its end" {
+  text = record("a 1:N:0:ACgt", 200_000) + "\r\n" + record("b") + "@c 1:T+G\r\nA\r\n+\r\nI"
+  format = each(Format.all)
+  file = if format is :gzip { stored.members(text, [5, 0, 9]) + [0, 0] } else { copy text.bytes }
+  Fs.files["r1"] = file
+  opened = io.open("r1")
+  var input = Barcodes(opened, format)
+  for barcode in ["ACgt", "", "T+G"] { expect input.next() == barcode.bytes }
+  expect input.next() is none
+  expect input.span() == Span { start: 0, end: file.size, hash: crc.crc64(0, file) }
+}
