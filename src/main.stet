@@ -2,6 +2,7 @@ import cli
 import io
 import ./job { Format, Job }
 import ./split
+import ./unknown
 
 // Sorts paired FASTQ reads into two files for each sample. If it's stopped, run it again.
 data Options {
@@ -9,9 +10,10 @@ data Options {
   first: cli.File,
   second: cli.File,
   folder: cli.File,
-  mismatches: Size = 1,     // let a barcode differ from its sample's in up to N places
+  mismatches: Size = 1,  // let a barcode differ from its sample's in up to N places
   buffer: Size = 32 << 20,  // collect N bytes of reads between writes
-  gzip: Bool,               // compress the outputs, as NAME_R1.fastq.gz and NAME_R2.fastq.gz
+  gzip: Bool,  // compress the outputs, as NAME_R1.fastq.gz and NAME_R2.fastq.gz
+  unknown: Limit = Limit { lines: 0 },  // list the N commonest barcodes of unassigned pairs
 }
 
 Options is cli.Cli {
@@ -19,7 +21,26 @@ Options is cli.Cli {
   first as "R1",
   second as "R2",
   folder as "FOLDER",
-  mismatches as "-m --mismatches"
+  mismatches as "-m --mismatches",
+  unknown as "--unknown N"
+}
+
+// A whole number from 0 up. No list can reach one that's too large for a Size, so that's no error.
+data Limit { lines: Size }
+
+Limit is Shown {
+  fn text(self) -> Text { "{@lines}" }
+}
+
+Limit is FromText {
+  misfit = "has to be a whole number from 0 up"
+
+  fn read(text: Str) -> Limit? {
+    if text.to_int() is some(number) and Size.of(number) is some(lines) { return Limit { lines } }
+    digits = text.trim_prefix("+").bytes
+    if digits.is_empty() or not digits.all(byte => byte.is_digit()) { return none }
+    Limit { lines: Size.max_items() }
+  }
 }
 
 claim never uses files except [files.read, io.Folder.open_or_create, split.run]
@@ -33,7 +54,10 @@ fn run(options: Options) {
     if options.gzip { Format.gzip } else { Format.plain },
   )
   folder = io.Folder.open_or_create(options.folder.path())
-  io.write_stdout(split.run(job, folder, options.buffer))
+  summary = split.run(job, folder, options.buffer)
+  limit = options.unknown.lines
+  list = if limit > 0 { unknown.list(job, limit) } else { [] }
+  io.write_stdout(concat([summary, list]))
 }
 
 fn main() -> u8 {

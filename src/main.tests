@@ -1557,3 +1557,152 @@ test "a file with a gzip output's name stops a new gzip split, and not a plain o
     expect read_file("out/lung_R2.fastq.gz") == "my own file\n"
   })
 }
+
+// The inputs have a pair for each barcode. A header with none has only its first word.
+fn with_barcodes(barcodes: [Text?], scene: fn()) {
+  with_input([], () => {
+    write_file("samples", "liver AAAA\nlung AACC\n")
+    for mate in 1..=2 {
+      var reads = ""
+      for index, barcode in barcodes {
+        comment = barcode.map(bases => " {mate}:N:0:{bases}") else ""
+        reads.add("@p{index + 1}{comment}\nGG\n+\nII\n")
+      }
+
+      write_file("r{mate}", reads)
+    }
+
+    scene()
+  })
+}
+
+const eleven: List<Text?> = [
+  "TTTT", "GGGG", "AAAA", "AAAC", "gggg", "CCCC", "TTTT", "AAAT", "AAAC", "GGGG", "AACC",
+]
+
+const eleven_counts = "sample\tpairs\nliver\t2\nlung\t1\nunassigned\t8\n"
+const eleven_listed = "{eleven_counts}\nbarcode\tpairs\nGGGG\t3\nAAAC\t2\nTTTT\t2\nCCCC\t1\n"
+
+test "the commonest unknown barcodes are listed, as many as each run asks for" with scenarios {
+  with_barcodes(eleven, () => {
+    expect run_command("{command} --unknown 2")
+      == CommandResult { stdout: "{eleven_counts}\nbarcode\tpairs\nGGGG\t3\nAAAC\t2\n" }
+    before = folder_contents()
+    for arguments in [command, "{command} --unknown 0"] {
+      expect run_command(arguments)
+        == CommandResult { stdout: eleven_counts, stderr: finished_already }
+    }
+
+    expect run_command("{command} --unknown {each("4", "10", "9".repeat(18), "9".repeat(30))}")
+      == CommandResult { stdout: eleven_listed, stderr: finished_already }
+    expect read_file("out/summary.tsv") == eleven_counts and folder_contents() == before
+  })
+}
+
+test "--unknown takes only a whole number from 0 up" with scenarios {
+  with_barcodes(eleven, () => {
+    result = run_command("{command} --unknown{each(" many", " -1", " 1.5", " 1e3", " +", "=", "")}")
+    expect result.exit_code == 2 and result.stdout == "" and folder_contents().is_empty()
+  })
+}
+
+test "two indexes are listed together, and a missing or empty barcode as none" with scenarios {
+  barcodes: List<Text?> = [
+    "AAAA+ACGG",
+    none,
+    "GGGG+TGAA",
+    "AAAA+CCGT",
+    "AAAA+ACGG",
+    "",
+    "GGGG+TGAA",
+    "AAAA+CCGN",
+    "aaaa+acgg",
+  ]
+  with_barcodes(barcodes, () => {
+    write_file("samples", "liver AAAA+CCGT\nlung GGGG+TTCA\n")
+    expect run_command("{command_for(each(Format.all))} -m 0 --unknown 5").stdout
+      == "sample\tpairs\nliver\t1\nlung\t0\nunassigned\t8\n"
+        + "\nbarcode\tpairs\nAAAA+ACGG\t3\nGGGG+TGAA\t2\nnone\t2\nAAAA+CCGN\t1\n"
+  })
+}
+
+test "none is ranked as it's printed, and isn't a barcode that's spelled so" with scenarios {
+  with_barcodes(["~", "", "none", "é", "z"], () => {
+    expect run_command("{command} --unknown 5").stdout
+      .ends_with("pairs\nNONE\t1\nZ\t1\nnone\t1\n~\t1\né\t1\n")
+  })
+}
+
+test "the list is just its heading if no pair is unassigned" with scenarios {
+  with_barcodes(["AAAA", "AACG"], () => {
+    expect run_command("{command} --unknown 5").stdout
+      == "sample\tpairs\nliver\t1\nlung\t1\nunassigned\t0\n\nbarcode\tpairs\n"
+  })
+}
+
+test "a barcode with fewer than one in a thousand of the unassigned pairs is left out"
+    with scenarios {
+  var barcodes = List<Text?>()
+  for (barcode, pairs) in [("AAAA", 3), ("GGGG", 1997), ("TTTT", 2), ("CCCC", 1)] {
+    barcodes.grow_by(pairs, barcode)
+  }
+
+  with_barcodes(barcodes, () => {
+    expect run_command("{command} --unknown 5").stdout
+      == "sample\tpairs\nliver\t3\nlung\t0\nunassigned\t2000\n"
+        + "\nbarcode\tpairs\nGGGG\t1997\nTTTT\t2\n"
+  })
+}
+
+test "counts are exact among more barcodes than are ever remembered" with scenarios {
+  var barcodes = List.filled_by(3000, at => "noise{at}")
+  for at in [0, 1500, 2999] { barcodes[at] = "CCCC" }
+  for at in [1, 2998] { barcodes[at] = "TTTT" }
+  for at in 1..=20 { barcodes[at * 101] = "GGGG" }
+  with_barcodes(barcodes.map(barcode => some(barcode)), () => {
+    expect run_command("{command} --unknown 5").stdout.ends_with("pairs\nGGGG\t20\nCCCC\t3\n")
+  })
+}
+
+test "a run that fails prints no list" with scenarios {
+  with_barcodes(eleven, () => {
+    write_file("r2", (read_file("r2") else panic("it was written")).replace("@p9", "@q9"))
+    expect_refusal("{command} --unknown 5", `"r2": read 9: its name differs from that of its mate`)
+  })
+}
+
+test "the list and the files match the model's, with any gzip and after any kills" (
+  kinds: Kinds,
+  style: Style,
+  packings: [Packing; 2],
+  format: Format,
+  runs: Runs,
+  limit: Allowance,
+) with scenarios {
+  with_styled_input(kinds, style, () => {
+    pack_inputs(kinds, style, packings)
+    for index, run in runs {
+      _ = kill_at(run.operation, "{command_for(format)} --buffer {run.buffer} --unknown {index}")
+    }
+
+    expect run_command("{command_for(format)} --unknown {limit}").stdout
+      == model.report(kinds, limit, style)
+    expect_finished(kinds, style, format)
+  })
+}
+
+test "the list is right though the outputs were moved away, cut short or edited" with scenarios {
+  with_input(mixed, () => {
+    expect run_command(command).exit_code == 0
+    path = "out/unassigned_R1.fastq"
+    text = read_file(path) else panic("the run wrote every file")
+    write_file(path, each(text[..text.size / 2], text.replace("CCTT", "GGTT")))
+    if each(false, true) {
+      for (name, _) in model.outputs([]) { remove_file("out/{name}") }
+    }
+
+    before = folder_contents()
+    expect run_command("{command} --unknown 5").stdout == model.report(mixed, 5)
+    expect folder_contents() == before
+  })
+}

@@ -110,6 +110,28 @@ pub fn summary(kinds: [Kind]) -> Text {
   "sample\tpairs\n" + bins.map(bin => "{bin}\t{kinds.count(kind => kind.bin == bin)}\n").join("")
 }
 
+// What `--unknown` adds to the summary, given the barcodes of the unassigned pairs.
+fn unknown_list(unassigned: [Text], limit: Int) -> Text {
+  if limit == 0 { return "" }
+  printed = unassigned.map(barcode => if barcode == "" { "none" } else { barcode.upper_ascii() })
+  var left = printed.sorted(), text = "\nbarcode\tpairs\n"
+  left.dedup()
+  for _ in 0..limit {
+    counts = left.map(barcode => printed.count(other => other == barcode))
+    best = counts.find_max_by(count => count) else break
+    if counts[best] * 1000 < unassigned.size { break }
+    text += "{left.remove(best)}\t{counts[best]}\n"
+  }
+
+  text
+}
+
+// All that a run prints with `--unknown`.
+pub fn report(kinds: [Kind], limit: Int, style: Style = Style {}) -> Text {
+  unassigned = kinds.filter(kind => kind.bin == "unassigned")
+  summary(kinds) + unknown_list(unassigned.map(kind => spelled(kind.barcode, style)), limit)
+}
+
 // A barcode as its bases, with no spelling. Two letters make near misses and ties common.
 pub table Base | letter: Str {
   a            | "A"
