@@ -104,6 +104,12 @@ fn History.check(edit self, file: io.File, split_bytes: Size) -> Verdict {
   :touched
 }
 
+// Whether a later reading of the file, which gave this span, met the bytes that were split.
+pub fn History.agrees_with(self, span: Span, file: io.File) -> Bool {
+  var both = @followed_by(span)
+  both.check(file, span.end).is_same
+}
+
 // Judges the inputs of a split that's about to resume from these offsets.
 pub fn check_up_to(edit histories: Histories, job: Job, offsets: [Size; 2]) -> Verdict {
   var verdict = Verdict.untouched

@@ -35,6 +35,7 @@ pub table Refusal | message: LogLine {
   begun_plain     | "the folder holds a split of other inputs or settings: it was begun without --gzip"
   in_use          | "another run is using the folder"
   input_changed   | "an input changed while it was being read"
+  other_count     | "summary.tsv and R1 differ in their numbers of unassigned pairs"
 }
 
 Refusal is Shown {

@@ -54,10 +54,10 @@ fn run(options: Options) {
     if options.gzip { Format.gzip } else { Format.plain },
   )
   folder = io.Folder.open_or_create(options.folder.path())
-  summary = split.run(job, folder, options.buffer)
+  finished = split.run(job, folder, options.buffer)
   limit = options.unknown.lines
-  list = if limit > 0 { unknown.list(job, limit) } else { [] }
-  io.write_stdout(concat([summary, list]))
+  list = if limit > 0 { unknown.list(job, finished, limit) } else { [] }
+  io.write_stdout(concat([finished.summary, list]))
 }
 
 fn main() -> u8 {

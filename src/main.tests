@@ -2,6 +2,7 @@
 import file_details
 import sim
 import system { FileTime }
+import tasks
 import xxh
 import server/scenarios {
   CommandResult, check_concurrent, main_host, power_loss, set_disk_fault, read_file,
@@ -1704,5 +1705,88 @@ test "the list is right though the outputs were moved away, cut short or edited"
     before = folder_contents()
     expect run_command("{command} --unknown 5").stdout == model.report(mixed, 5)
     expect folder_contents() == before
+  })
+}
+
+const listing = "{command} --unknown 5"
+const long_report = model.report(List.filled_by(long_pairs, at => mixed[(at + 1) % mixed.size]), 5)
+
+test "a touch of R1 while its barcodes are counted does no harm" with scenarios {
+  with_long_input_as(each(Format.all), () => {
+    expect run_command(command).exit_code == 0
+    (handling, operation) = (each(Handling.protect, :replace, :rewrite), each(1..=60))
+    (result, touched) = sim.pause_at_file_operation(
+      operation,
+      1m,
+      () => run_command(listing),
+      _ => touch(1, handling),
+    )
+    if operation == 60 { expect touched is none }  // So no operation was left out.
+    expect result == CommandResult { stdout: long_report, stderr: finished_already }
+  })
+}
+
+// Neither changes the first 64 KiB, and the first keeps the size and the number of unassigned
+// pairs.
+const altered_inputs: List<Text> = [
+  long_inputs[0].replace("@p1005 1:N:0:CCTT", "@p1005 1:N:0:GGTT"),
+  long_inputs[0].cut_text("@p1990 ").0,
+]
+
+// Changes R1 at once, and keeps its time.
+fn rewrite_first_input(text: Str) {
+  write_file("r1", text)
+  main_host().edit_disk((edit disk) => with Fs, Disk, FileInfo, FileControl = edit disk {
+    file_details.set_times("r1", fixed_time, fixed_time)
+  })
+}
+
+test "the list is right or refused, whenever R1 is changed, and whenever it's put back"
+    with scenarios {
+  set_time_limit(120s)
+  with_long_input(() => {
+    expect run_command(command).exit_code == 0
+    altered = altered_inputs[each(0, 1)]
+    expect altered != long_inputs[0]
+    (start, duration) = (1ms * each(0..=60), 2ms * each(1, 4, 8, 12, 13, 14, 15, 16, 100))
+    (result, _) = tasks.all(
+      () => run_command(listing),
+      () => {
+        _ = tasks.sleep(start)
+        rewrite_first_input(altered)
+        _ = tasks.sleep(duration)
+        rewrite_first_input(long_inputs[0])
+      },
+    )
+
+    if start == 60ms { expect result.exit_code == 0 }  // It had ended, so no moment was left out.
+    expect if result.exit_code == 0 {
+      result.stdout == long_report
+    } else {
+      result.exit_code == 1 and result.stdout == "" and not result.stderr.contains("summary.tsv")
+    }
+  })
+}
+
+test "a split that a version without hashes finished is listed, unless its count is off"
+    with scenarios {
+  with_long_input(() => {
+    expect run_command(command).exit_code == 0
+    make_folder_old()
+    touch(1, :protect)
+    expect run_command(listing) == CommandResult { stdout: long_report, stderr: finished_already }
+    write_with_fixed_time("r1", long_inputs[0].replace("@p1005 1:N:0:CCTT", "@p1005 1:N:0:AAAA"))
+    message = "pairsplit: summary.tsv and R1 differ in their numbers of unassigned pairs\n"
+    expect run_command(listing)
+      == CommandResult { exit_code: 1, stderr: finished_already + message }
+  })
+}
+
+test "a failing disk never gives a wrong list" with scenarios {
+  with_input(mixed, () => {
+    expect run_command(command).exit_code == 0
+    result = simulate(() => run_command(listing))
+    if result.exit_code == 0 { expect result.stdout == model.report(mixed, 5) }
+    expect_finished(mixed)
   })
 }

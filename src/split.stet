@@ -22,8 +22,11 @@ const lock_wait = 2s
 
 const input_doubted: LogLine = "pairsplit: starting again, since an input may have changed"
 
-// Does whatever is left of the job, and returns its summary.
-pub fn run(job: Job, folder: io.Folder, batch_bytes: Size) -> Text {
+// How many pairs each bin has, as text and as numbers, and what they were read from.
+pub data Finished { summary: Text, counts: List<Size>, histories: Histories }
+
+// Does whatever is left of the job.
+pub fn run(job: Job, folder: io.Folder, batch_bytes: Size) -> Finished {
   // No output is trimmed or written until the folder is locked, and known to be this job's,
   // and the files that have the outputs' names have been examined.
   claim before complete_outputs(_, _, _) {
@@ -74,10 +77,10 @@ pub fn run(job: Job, folder: io.Folder, batch_bytes: Size) -> Text {
   bins = job.bins()
   reserve(job, folder)
   if folder.exists(summary_name) {
-    saved = read_summary(folder, bins)
-    check_finished(job, folder)
+    (summary, counts) = read_summary(folder, bins)
+    histories = check_finished(job, folder)
     Log.line("pairsplit: this split is finished already")
-    return saved
+    return Finished { summary, counts, histories }
   }
 
   outputs.check_own(folder, bins, job.output_format, job.inputs)
@@ -97,7 +100,7 @@ pub fn run(job: Job, folder: io.Folder, batch_bytes: Size) -> Text {
   folder.save(job_name, job.description() + history.encode(histories))
   summary = summarize(bins, counts)
   folder.save_new(summary_name, summary)
-  summary
+  Finished { summary, counts, histories }
 }
 
 // Damage garbles the text long before a checksum shows it, and that may look like a bad read in the
@@ -108,10 +111,12 @@ fn check_gzip_inputs(job: Job) {
   }
 }
 
-// Fails if the finished split was made from other bytes. Earlier versions didn't record which.
-fn check_finished(job: Job, folder: io.Folder) {
-  var histories = read_job(job, folder) else return
+// Fails if the finished split was made from other bytes. Earlier versions didn't record which,
+// so their histories begin now.
+fn check_finished(job: Job, folder: io.Folder) -> Histories {
+  var histories = read_job(job, folder) else return history.begin(job)
   if history.check_whole(edit histories, job) is :edited { fail Refusal.other_job }
+  histories
 }
 
 // Returns how many pairs each bin has, once they're all on the disk, and what they were read from.
@@ -201,9 +206,9 @@ fn summarize(bins: [Text], counts: [Size]) -> Text {
 }
 
 // Fails unless the file is a summary of these bins. A shell's `>` makes an empty one, for example.
-fn read_summary(folder: io.Folder, bins: [Text]) -> Text {
+fn read_summary(folder: io.Folder, bins: [Text]) -> (Text, List<Size>) {
   saved = folder.read(summary_name).utf8_lossy()
   counts = saved.lines().filter_map(line => Size.of(try line.cut('\t').1?.parse_digits(10)))
-  if counts.size == bins.size and saved == summarize(bins, counts) { return saved }
+  if counts.size == bins.size and saved == summarize(bins, counts) { return (saved, counts) }
   fail Damaged { file: folder.name_of(summary_name) }
 }
