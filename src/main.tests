@@ -1748,18 +1748,22 @@ test "the list is right or refused, whenever R1 is changed, and whenever it's pu
     expect run_command(command).exit_code == 0
     altered = altered_inputs[each(0, 1)]
     expect altered != long_inputs[0]
-    (start, duration) = (1ms * each(0..=60), 2ms * each(1, 4, 8, 12, 13, 14, 15, 16, 100))
-    (result, _) = tasks.all(
-      () => run_command(listing),
+    (operation, restoration) = (each(1..=60), 3ms * each(6..=18))
+    ((result, was_altered), _) = tasks.all(
+      () => sim.pause_at_file_operation(
+        operation,
+        1m,
+        () => run_command(listing),
+        _ => rewrite_first_input(altered),
+      ),
       () => {
-        _ = tasks.sleep(start)
-        rewrite_first_input(altered)
-        _ = tasks.sleep(duration)
+        _ = tasks.sleep(restoration)
         rewrite_first_input(long_inputs[0])
       },
     )
 
-    if start == 60ms { expect result.exit_code == 0 }  // It had ended, so no moment was left out.
+    // So none was left out.
+    if operation == 60 and restoration == 54ms { expect was_altered is none }
     expect if result.exit_code == 0 {
       result.stdout == long_report
     } else {
