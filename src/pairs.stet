@@ -242,9 +242,27 @@ pub fn Pairs.skip(edit self, end: Position) {
 }
 
 // The pairs' barcodes from the start, which takes reading only R1.
-pub type Barcodes { input: Input, pairs: Size = 0 }
+pub type Barcodes { input: Input, pub readonly pairs: Size = 0 }
+
+pub spec fn Barcodes.name(self) -> Text { @input.reader.name }
+
+// Whether what's buffered comes just after the first `pairs` of the source's pairs.
+pub spec fn Barcodes.is_in(self, source: Source) -> Bool {
+  @pairs <= source.plan.pairs.size
+    and source.formats[0] == @input.format()
+    and @input.is_at(source.texts[0], source.plan.offset(0, @pairs))
+}
+
+pub spec fn Source.is_first_in(self, name: Str) -> Bool {
+  @is_planned() and holds(name, @formats[0], @texts[0])
+}
 
 pub fn Barcodes.new(first: io.File, format: Format) -> Barcodes {
+  claim result.pairs == 0 and result.name() == first.name
+  claim every source: Source {
+    if source.formats[0] == format and source.is_planned() { result.is_in(source) }
+  }
+
   Barcodes { input: Input(first, format, 0) }
 }
 
@@ -253,7 +271,26 @@ pub fn Barcodes.span(self) -> Span { @input.span }
 
 // Returns the next pair's barcode, or none if the file has ended.
 pub fn Barcodes.next(edit self) -> List<u8>? {
+  claim never uses files except [files.read]
+  claim @name() == (old self).name()
+  claim if succeeds { @pairs == old @pairs + Int(result is not none) }
+  claim every source: Source {
+    if succeeds and source.is_first_in(@name()) and (old self).is_in(source) {
+      @is_in(source)
+        and if result is some(barcode) {
+          barcode == source.plan.pairs[old @pairs].reads[0].barcode()
+        } else {
+          @pairs == source.plan.pairs.size
+        }
+    }
+  }
+
   loop {
+    invariant @name() == (old self).name() and @pairs == old @pairs
+    invariant every source: Source {
+      if source.is_first_in(@name()) and (old self).is_in(source) { @is_in(source) }
+    }
+
     if @input.buffered_read(@pairs + 1) is some((found, size)) {
       barcode = copy found.barcode()
       @input.skip(size)

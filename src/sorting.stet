@@ -18,7 +18,7 @@ spec fn belongs(pair: Pair, bin: Int, samples: [Barcode], max_mismatches: Int) -
       and every sample in 0..bin { not is_owner(sample, samples, seen, max_mismatches) })
 }
 
-spec fn is_sorted_by(plan: Plan, samples: [Barcode], max_mismatches: Int) -> Bool {
+pub spec fn is_sorted_by(plan: Plan, samples: [Barcode], max_mismatches: Int) -> Bool {
   every n, pair in plan.pairs { belongs(pair, plan.bin_of[n], samples, max_mismatches) }
 }
 
