@@ -46,13 +46,6 @@ spec fn all_unassigned(source: Source, job: Job) -> [Barcode] {
   unassigned(source.plan, job, source.plan.pairs.size)
 }
 
-proof fn printed_alike(a: List<u8>, b: List<u8>) {
-  claim if printed(a) == printed(b) { a.upper_ascii() == b.upper_ascii() }
-
-  prove if a.size > 0 { printed(a)[0] != 'n' }
-  prove if b.size > 0 { printed(b)[0] != 'n' }
-}
-
 // No pair of a sample's has a barcode that's printed as an unassigned pair's is.
 proof fn is_unassigned_too(source: Source, job: Job, n: Int) {
   require is_sorted_by(
@@ -72,8 +65,6 @@ proof fn is_unassigned_too(source: Source, job: Job, n: Int) {
         and source.plan.bin_of[at] == job.samples.size {
       source.plan.bin_of[n] == job.samples.size
     }
-  } by {
-    printed_alike(pair.reads[0].barcode(), seen)
   }
 }
 
