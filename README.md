@@ -73,21 +73,21 @@ To tell which it is, a run hashes the inputs as it reads them. The hashes are ke
 
 ## What's proved, and what's tested
 
-src/plan.stet says what a finished file holds: its mate of each pair that belongs there, once, in input order, and with its mark. The proofs of recovery and of writing both refer to that, so a sample's two files have the same pairs.
+The proofs are about one run, and the calls that it makes to the system. They don't say what the system does with those calls, or that a run ends or succeeds. So **the promise that every pair comes out exactly once, however often the run is killed, is proved in parts, and only tested as a whole.** Passing the command line's options to the proved code, and printing its answers, are only tested too.
 
-Proved, of one run:
-- **Matching.** A barcode is matched to a sample exactly when that one is within the allowed mismatches and closer than every other. That includes answers from the cache. Any other pair, such as a tie, belongs in the unassigned files. Taking the barcode from the header, cutting it into its indexes, and reading the sample sheet, are only tested.
-- **Reading.** If the inputs stay as they are, their pairs are read once each and in order, from the start or from after any pair. Reading ends only when both have nothing left but blank lines. That valid FASTQ is accepted is only tested. For a gzip input, this supposes that the unpacking gives its text, which is only tested.
-- **Damaged gzip.** An input's text never ends inside a member. A member is passed only if its last block has ended and its checksum and length match those that were worked out, and only zeros are skipped outside one. That those two are worked out rightly, and which input is named, are only tested.
-- **Writing.** From such a point, each write puts in a plain file just what the finished file has at that offset. A gzip file gets, at its end, the compressed form of just the reads that it should have next. By the time of the syncs, nothing is left out, and the counts are right. Formatting them as the summary is only tested.
-- **Recovery.** Suppose that each output is plain, and is missing or has any number of the first bytes of its finished file, and stays so while it's examined. Then unless a file can't be read, recovery returns the last point that all outputs have reached, with the right size and count for each file and the right offset in each input. A mark reads back even after an older one, and no other line of an accepted read is taken for a header. For gzip outputs, less is proved: unless it starts from the first pair, the marks at the point pass the count, and none is of a later pair. That the members and their marks are found rightly, and that the point is the last one, are only tested.
-- **Resuming.** A run trims each file to that point and writes on from there, or from the first pair if it doesn't trust the outputs or the inputs. When it trusts the outputs is only tested.
-- **Touched inputs.** Each write follows a recording of the inputs' hashes. If an input's stamp is as recorded, it passes without being hashed again. Otherwise it passes only if the hashes cover what was split, and all match. That the stamp changes with each edit, that the hashes are of the right bytes and read back, which bytes of a gzip input were split, and that each input is checked against its own, are only tested.
-- **Finishing.** The summary is saved only after the syncs of every output and of the folder have succeeded, the inputs have passed a last check, and `job.txt` has been saved again. Telling a summary that's there already from some other file, or from that of other inputs, is only tested.
-- **Unknown barcodes.** If R1 stays as it is while it's counted, each barcode in the list has its exact number of the pairs that belong in the unassigned files, and at least one in a thousand of them. They're in order, there are at most N, and such a barcode is left out only if N others come before it. This supposes what Matching and Reading do, and formatting the lines is only tested. Making the list changes no file, and at most a thousand candidates are kept. A list is given only after R1 has passed a check against the split's hashes. That this notices an edit, even one that's undone, and lets a touch pass, is only tested.
-- **Other files.** A run makes the folder, and changes nothing else but its outputs, `job.txt`, `summary.tsv` and `.boot-id`. Those three are saved by way of hidden temporary files, though lines are also added to `.boot-id` in place. The summary is saved only if its name is free, and `job.txt` is replaced only after it has been checked. It doesn't start on the outputs until it has locked the folder and checked whose they are. What those checks refuse is only tested.
+A *finished file* below is what src/plan.stet describes: R1's or R2's read of each pair that belongs there, once, in input order, and with its `split=` mark. So a sample's two finished files have the same pairs in the same order.
 
-The proofs are about the calls that the program makes. They don't say what the system does with those, or that a run ends.
+Proved:
+- **Matching.** A pair goes to a sample exactly when that sample's barcode is within the allowed mismatches and closer than every other. Any other pair, such as a tie, goes to the unassigned files. Reading the sample sheet, taking the barcode from the header, and comparing it index by index, are only tested.
+- **Reading.** If the inputs stay as they are, their pairs are read once each and in order, from the start or from after any pair. Reading ends only when both have nothing left but blank lines. That valid FASTQ is accepted, and that gzip is unpacked rightly, are only tested.
+- **Damaged gzip.** An input that stops inside a member is never taken to be whole. A member is accepted only if it's complete and its checksum and length match, and only zeros are skipped outside one. Working out the checksum and the length, and naming the right input, are only tested.
+- **Recovery.** If each plain output is missing or is the beginning of its finished file, cut at any byte, recovery finds the last pair that all of them have reached. It also finds the right place in each output and input. This supposes that the files can be read, and don't change meanwhile. With `--gzip`, it's proved only that the counts in the marks add up where the files are cut. That this is the right place in the outputs and the inputs, and the last such place, is only tested.
+- **Resuming.** A run trims each output to the point that recovery found, and writes on from there. If it doesn't trust the outputs or the inputs, it starts from the first pair. Deciding whether to trust them is only tested.
+- **Writing.** If a run starts from a right point, each write adds to a file just the reads that it should have next, compressed if you asked for that. When the writing ends, no pair is left out, and each sample's count is right.
+- **Touched inputs.** Edits are found by hashes, and the order of the steps is proved. The step that records the hashes comes before each write. An input with a new inode or change time counts as unchanged only after every byte that was split has been checked again. **That an edit is really noticed is only tested.** That includes telling which bytes were split, making, saving and comparing their hashes, and then starting again or refusing the folder.
+- **Finishing.** The summary is saved only after every output and the folder have been synced, the inputs have passed a last check, and `job.txt` has been saved again. What a run does when it finds a summary there already is only tested. It doesn't look at the outputs then, so it exits 0 even if they've since been removed or damaged.
+- **Unknown barcodes.** If R1 stays as it is while it's counted, each barcode in the list has its exact number of unassigned pairs, and at least one in a thousand of them. The list is in order and has at most N barcodes. One that's common enough is left out only if N others come before it. Making the list changes no file, and keeps at most a thousand candidates. It's given only after R1 has passed the check for edits. What's only tested in Matching, Reading and Touched inputs is only tested here too.
+- **Other files.** A run starts on the outputs only after it has locked the folder and checked whose files are there. It trims and writes them under their own names. Apart from them, it saves only `job.txt`, `summary.tsv` and `.boot-id`, by way of hidden temporary files, and may add to or remove `.boot-id`. It never replaces a summary, and replaces `job.txt` only after checking it. What those checks refuse, and that trimming and writing an output do nothing to your other files, are only tested.
 
 Checked at run time:
 - That what's compressed unpacks to the same reads. Each buffer is unpacked by the program's own decoder before it's written.
