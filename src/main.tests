@@ -1794,3 +1794,23 @@ test "a failing disk never gives a wrong list" with scenarios {
     expect_finished(mixed)
   })
 }
+
+test "each read's third line is written as a bare +" with scenarios {
+  with_input([], () => {
+    write_file("samples", "liver AAAA\n")
+    for mate in 1..=2 {
+      (a, b, c) = ("a {mate}:N:0:AAAA", "b {mate}:N:0:AAAT", "c {mate}:N:0:GGGG")
+      write_file("r{mate}", "@{a}\nGG\n+{a}\nII\n@{b}\nGG\n+\nII\n@{c}\nGG\n+a note\nII\n")
+    }
+
+    format = each(Format.all)
+    expect run_command(command_for(format))
+      == CommandResult { stdout: "sample\tpairs\nliver\t2\nunassigned\t1\n" }
+    for mate in 1..=2 {
+      expect output_text("liver_R{mate}.fastq", format)
+        == "@a {mate}:N:0:AAAA split=1,1,34\nGG\n+\nII\n@b {mate}:N:0:AAAT split=2,2,56\nGG\n+\nII\n"
+      expect output_text("unassigned_R{mate}.fastq", format)
+        == "@c {mate}:N:0:GGGG split=3,1,84\nGG\n+\nII\n"
+    }
+  })
+}
