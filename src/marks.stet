@@ -15,14 +15,15 @@ pub spec fn spelled(pair: Int, rank: Int, input_offset: Int) -> [u8] {
   " split=".bytes + numbers
 }
 
-// A read's four lines, unchanged but for a mark as the last word of the header.
+// A read's four lines, with a mark as the last word of the header. FASTQ wants the third line to be
+// a bare + or to repeat the header, so what the input had there is left out.
 pub spec fn marked(original: Read, pair: Int, rank: Int, input_offset: Int) -> [u8] {
   original.header
     + spelled(pair, rank, input_offset)
     + ['\n']
     + original.bases
     + ['\n']
-    + original.divider
+    + ['+']
     + ['\n']
     + original.qualities
     + ['\n']

@@ -23,6 +23,7 @@ pub data Style {
   has_blank_lines: Bool = false,
   lacks_last_ending: Bool = false,
   repeats_header: Bool = false,  // after the + of the third line
+  has_notes: Bool = false,       // at the end of the third line
   has_two_indexes: Bool = false,
   has_old_marks: Bool = false,
 }
@@ -32,6 +33,7 @@ pub const awkward = Style {
   has_blank_lines: true,
   lacks_last_ending: true,
   repeats_header: true,
+  has_notes: true,
   has_two_indexes: true,
   has_old_marks: true,
 }
@@ -49,13 +51,10 @@ pub fn sheet(style: Style = Style {}) -> Text {
 fn lines(index: Int, kind: Kind, mate: Int, style: Style) -> List<Text> {
   var title = "p{index} {mate}:N:0:{spelled(kind.barcode, style)}"
   if style.has_old_marks { title += " split={2 * index + 2},{index + 1},7" }
+  var divider = if style.repeats_header { "+{title}" } else { "+" }
+  if style.has_notes and index % 2 == 1 { divider += "a note" }
   length = (index + mate) % 4
-  [
-    "@{title}",
-    "ACG"[..length],
-    if style.repeats_header { "+{title}" } else { "+" },
-    (if mate == 1 { "@+@" } else { "+@+" })[..length],
-  ]
+  ["@{title}", "ACG"[..length], divider, (if mate == 1 { "@+@" } else { "+@+" })[..length]]
 }
 
 // Returns the input as far as the end of its first `pairs` reads. `mate` is 1 or 2.
@@ -96,6 +95,7 @@ pub fn outputs_up_to(pairs: Int, kinds: [Kind], style: Style) -> List<(Text, Tex
         offset = input_up_to(index + 1, kinds, mate, style).size
         var record = lines(index, kind, mate, style)
         record[0] += " split={index + 1},{rank},{offset}"
+        record[2] = "+"
         text += record.join("\n") + "\n"
       }
 

@@ -98,7 +98,7 @@ proof fn read_is_found(before: [u8], original: Read, end: End, torn: [u8]) {
   // The mark has no LF, so the marked header is still one line.
   marks.has_four_lines(original, end.mark.pair, end.mark.rank, end.mark.input_offset)
   header = original.header + marks.spelled(end.mark.pair, end.mark.rank, end.mark.input_offset)
-  (bases, divider, qualities) = (original.bases, original.divider, original.qualities)
+  (bases, divider, qualities) = (original.bases, "+".bytes, original.qualities)
   one = before + header + ['\n']
   two = one + bases + ['\n']
   three = two + divider + ['\n']
