@@ -15,6 +15,7 @@ Pair a goes to `sorted/liver_R1.fastq` and `liver_R2.fastq`. Pair b is one base 
 
 - The sample sheet has a name and a barcode on each line, with a comma, a tab or spaces between them. Lines that begin with `#` are skipped. Write two indexes as `ACGT+TTGA`.
 - The inputs are plain or gzip files, and not pipes. A pair's barcode follows the last colon of the second word in R1's header.
+- Each read is written with a mark at the end of its header (see below), and with a bare `+` as its third line, whatever followed that in the input.
 - `-m N` lets a barcode differ from its sample's in N places (1 by default).
 - `--buffer N` collects N bytes between writes (32 MiB by default). It doesn't change the reads that each file gets.
 - `--gzip` compresses the outputs.
@@ -75,7 +76,7 @@ To tell which it is, a run hashes the inputs as it reads them. The hashes are ke
 
 The proofs are about one run, and the calls that it makes to the system. They don't say what the system does with those calls, or that a run ends or succeeds. So **the promise that every pair comes out exactly once, however often the run is killed, is proved in parts, and only tested as a whole.** Passing the command line's options to the proved code, and printing its answers, are only tested too.
 
-A *finished file* below is what src/plan.stet describes: R1's or R2's read of each pair that belongs there, once, in input order, and with its `split=` mark. So a sample's two finished files have the same pairs in the same order.
+A *finished file* below is what src/plan.stet describes: R1's or R2's read of each pair that belongs there, once, in input order, with its `split=` mark and a bare `+`. So a sample's two finished files have the same pairs in the same order.
 
 Proved:
 - **Matching.** A pair goes to a sample exactly when that sample's barcode is within the allowed mismatches and closer than every other. Any other pair, such as a tie, goes to the unassigned files. Reading the sample sheet, taking the barcode from the header, and comparing it index by index, are only tested.

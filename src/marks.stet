@@ -51,10 +51,10 @@ pub fn add_read(edit out: List<u8>, original: Read, mark: Mark) {
   out.push(',')
   out.extend_number(mark.input_offset, 10)
   out.push('\n')
-  for line in [original.bases, original.divider, original.qualities] {
-    out.extend(line)
-    out.push('\n')
-  }
+  out.extend(original.bases)
+  out.extend("\n+\n")
+  out.extend(original.qualities)
+  out.push('\n')
 }
 
 pub spec fn is_header_with(line: [u8], mark: Mark) -> Bool {
