@@ -27,7 +27,7 @@ None.
 - Damage to a gzip input may first show as a bad read, in either input. So before a run reports a bad read, it unpacks each gzip input to its end, and reports any damage instead.
 - Blank lines between reads, CR LF and a missing last line ending are accepted. The outputs always use LF.
 - A new split refuses a folder that has a file with one of its names, unless that's an earlier split's `.boot-id`, or what a power cut leaves of one, which is empty or has zeros in place of its heading. No run replaces any other `.boot-id`. Other files there are left alone.
-- A folder is refused, finished or not, if its split was made by a version that sorts pairs differently.
+- A folder is refused, finished or not, if its `job.txt` says version 1, which matched barcodes by another rule. One that says version 2 is refused only if it's unfinished.
 - An input with another size, modification time or first 64 KiB is refused. So an input that was mended, or copied without its time, needs a new folder.
 - If an edit keeps those three, and is of bytes that no run has read yet, it just ends up in the outputs. A run reads a little ahead of what it has written, and an edit there counts as one of bytes that were split.
 - An input that's touched while it's read again at the end is read once more, up to three times in all. An edit behind the third reading is left for the next run to notice.

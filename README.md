@@ -70,7 +70,8 @@ To tell which it is, a run hashes the inputs as it reads them. The hashes are ke
 - If another file takes an input's name during a run, it counts as the input if it has the same size and modification time, or if the old one has no name left. The run then fails unless it's the same input. Otherwise the old one counts as renamed, and the run finishes with it. So `sed -i.bak` during a run gives a split of the `.bak` file, and the next run refuses the mended one.
 - Zeros between two members of a gzip input count as damage, so lanes that were padded with zeros can't be joined by `cat`.
 - A gzip input that was cut exactly between members can't be told from a whole one.
-- Earlier versions kept no hashes. For the bytes that one of them split, a touch still starts an unfinished split again, and a finished one misses an edit that keeps the size, the time and the first 64 KiB. `--unknown` then lists the edited input's barcodes, unless the edit changed how many pairs are unassigned.
+- Earlier versions copied each read's third line. A split that one of them left unfinished is refused, so use a new folder. One that it finished stays as it is, with those third lines, and still prints its summary and list.
+- The earliest of those versions kept no hashes. For the bytes that one of them split, a finished split misses an edit that keeps the size, the time and the first 64 KiB. `--unknown` then lists the edited input's barcodes, unless the edit changed how many pairs are unassigned.
 
 ## What's proved, and what's tested
 

@@ -5,7 +5,7 @@
 // records which boot of the machine holds its writes. It also records the inputs' histories, since
 // the ends wouldn't show that earlier reads came from an input that has been changed either.
 import io
-import ./history { Histories, History }
+import ./history { Histories }
 import ./spans { Span }
 
 pub const record_name = ".boot-id"
@@ -24,14 +24,9 @@ pub fn trust(folder: io.Folder) -> Trust {
   :this_boot(latest_histories(rest) else return :unreadable)
 }
 
-// Each line has both histories, and a kill may have cut the last one short. Earlier versions wrote
-// just a line for each input's stamp.
+// Each line has both histories, and a kill may have cut the last one short.
 fn latest_histories(text: [u8]) -> Histories? {
   lines = (try text.utf8()).cut_last('\n').0.lines()
-  if lines is [first, second] and first.strip_prefix("R1 ") is some(stamp) {
-    return [History { stamp }, History { stamp: try second.strip_prefix("R2 ") }]
-  }
-
   history.decode(try lines.last())
 }
 

@@ -31,6 +31,7 @@ pub table Refusal | message: LogLine {
   same_input      | "R1 and R2 are the same file"
   other_job       | "the folder holds a split of other inputs, samples or mismatches"
   other_version   | "the folder has a job.txt that this version of pairsplit didn't write"
+  begun_earlier   | "the folder holds an unfinished split that an earlier version of pairsplit began"
   begun_with_gzip | "the folder holds a split of other inputs or settings: it was begun with --gzip"
   begun_plain     | "the folder holds a split of other inputs or settings: it was begun without --gzip"
   in_use          | "another run is using the folder"
@@ -75,14 +76,20 @@ pub fn Job.bins(self) -> List<Text> {
 const hashed_bytes = 1 << 16
 
 // Change the version if the same job would come to write other files.
-const description_heading = "pairsplit job, version 2\n"
+const description_heading = "pairsplit job, version 3\n"
+
+// This version wrote other files, but described its jobs in the same way. A split that it finished
+// still stands, and one that it didn't can't be carried on.
+pub const earlier_heading = "pairsplit job, version 2\n"
 
 // A plain split's description has no such line, so it's the same as in earlier versions.
 const gzip_line = "outputs gzip\n"
 
 // Returns a text that tells this job from others.
-pub fn Job.description(self) -> Text {
-  var text: Text = description_heading
+pub fn Job.description(self) -> Text { description_heading + @settings() }
+
+fn Job.settings(self) -> Text {
+  var text = ""
   if @output_format is :gzip { text.add(gzip_line) }
   for mate, input in @fingerprints {
     text.add(
@@ -95,13 +102,18 @@ pub fn Job.description(self) -> Text {
   text
 }
 
-// Says why a folder isn't this job's, given the other description that it has.
-pub fn Job.refusal_of(self, other: [u8]) -> Refusal {
-  rest = other.strip_prefix(description_heading) else return :other_version
-  match (rest.starts_with(gzip_line), @output_format) {
-    (true, :plain) => :begun_with_gzip
-    (false, :gzip) => :begun_plain
-    else => :other_job
+// Returns what follows this job's description in `saved`, or fails with why it's another's.
+pub fn Job.strip_description(self, saved: [u8]) -> [u8] {
+  from saved
+
+  settings = saved.strip_prefix(description_heading)
+    else saved.strip_prefix(earlier_heading)
+    else fail Refusal.other_version
+  if settings.strip_prefix(@settings()) is some(rest) { return rest }
+  fail match (settings.starts_with(gzip_line), @output_format) {
+    (true, :plain) => Refusal.begun_with_gzip
+    (false, :gzip) => Refusal.begun_plain
+    else => Refusal.other_job
   }
 }
 

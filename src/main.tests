@@ -386,7 +386,7 @@ test "nor is one that version 1 began, since it matched barcodes by another rule
   with_input(mixed, () => {
     leave_unfinished("b_R1.fastq", 1)
     description = read_file("out/job.txt") else panic("the run saved it")
-    write_file("out/job.txt", description.replace("version 2", "version 1"))
+    write_file("out/job.txt", description.replace("version 3", "version 1"))
     expect_refusal(command, "the folder has a job.txt that this version of pairsplit didn't write")
   })
 }
@@ -904,19 +904,46 @@ test "a long split starts again after a power cut, whatever is left of the recor
   })
 }
 
-test "a split that an earlier version began is resumed" with scenarios {
+// Makes job.txt say what the version that copied each read's third line would have.
+fn make_version_2() {
+  description = read_file("out/job.txt") else panic("the run saved it")
+  expect description.contains("version 3")
+  write_file("out/job.txt", description.replace("version 3", "version 2"))
+}
+
+test "a split that an earlier version began isn't finished with that version's reads"
+    with scenarios {
   with_long_input(() => {
     kill_midway()
-    make_folder_old()
-    greeting = expected_greeting()
-    expect greeting.contains("resuming") and run_command(command).stderr == greeting
-    expect_same_as_new_split()
+    if each(false, true) { make_folder_old() } else { make_version_2() }
+    before = folder_contents()
+    expect_refusal(
+      command,
+      "the folder holds an unfinished split that an earlier version of pairsplit began",
+    )
+    expect folder_contents() == before
   })
 }
 
-test "once it's finished, by either version, a touch doesn't make it another job" with scenarios {
+test "one that it finished stays as it is, and still answers for its own job alone" with scenarios {
   with_long_input(() => {
-    if each(false, true) { kill_midway() } else { _ = run_command(command) }
+    format = each(Format.all)
+    expect run_command(command_for(format)).exit_code == 0
+    make_version_2()
+    before = folder_contents()
+    expect run_command("{command_for(format)} --unknown 5")
+      == CommandResult { stdout: long_report, stderr: finished_already }
+    expect folder_contents() == before
+
+    expect_other_job("{command_for(format)} -m 0")
+    change_base(2, long_pairs)
+    expect_other_job(command_for(format))
+  })
+}
+
+test "if that version kept no hashes, a touch doesn't make it another job" with scenarios {
+  with_long_input(() => {
+    expect run_command(command).exit_code == 0
     make_folder_old()
     expect run_command(command).exit_code == 0
     touch(1, :protect)
@@ -924,13 +951,12 @@ test "once it's finished, by either version, a touch doesn't make it another job
   })
 }
 
-test "until then, it starts again if the bytes that it split may have changed" with scenarios {
+test "a folder of that version's that `rm *` has cleared can be used again" with scenarios {
   with_long_input(() => {
     kill_midway()
     make_folder_old()
-    if each(false, true) { leave_unfinished("a_R1.fastq", 1) }  // Now its later bytes are hashed.
-    change_base(each(1, 2), 1000)
-    expect run_command(command).stderr == starting_again
+    for name in model.outputs([]).map(file => file.0) + ["job.txt"] { remove_file("out/{name}") }
+    expect run_command(command).exit_code == 0
     expect_same_as_new_split()
   })
 }

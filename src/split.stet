@@ -3,7 +3,7 @@ import io
 import ./boot { Recorder }
 import ./ends { Damaged }
 import ./history { Histories }
-import ./job { Job, Refusal }
+import ./job { Job, Refusal, earlier_heading }
 import ./outputs { Outputs }
 import ./pairs { BadInput }
 import ./resume { Point }
@@ -194,7 +194,11 @@ fn reserve(job: Job, folder: io.Folder) {
 // Fails if job.txt isn't this job's. Returns the inputs' histories, if it has them.
 fn read_job(job: Job, folder: io.Folder) -> Histories? {
   saved = folder.read(job_name) catch io.Error { reason: :missing, .. } { return none }
-  rest = saved.strip_prefix(job.description()) else fail job.refusal_of(saved)
+  if saved.starts_with(earlier_heading) and not folder.exists(summary_name) {
+    fail Refusal.begun_earlier
+  }
+
+  rest = job.strip_description(saved)
   if rest.is_empty() { return none }
   history.decode(rest) else fail Refusal.other_job
 }
