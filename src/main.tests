@@ -1840,3 +1840,21 @@ test "each read's third line is written as a bare +" with scenarios {
     }
   })
 }
+
+test "a read that's torn in its qualities is written again, though an editor has ended the line"
+    with scenarios {
+  with_input([], () => {
+    write_file("samples", "liver AAAA\n")
+    for mate, last in ["c", "other"] {
+      long = "{mate + 1}:N:0:AAAA\nACGTACGT\n+\nIIIIIIII\n"
+      write_file("r{mate + 1}", "@a {long}@b {long}@{last} {mate + 1}:N:0:AAAA\nGG\n+\nII\n")
+    }
+
+    problem = `"r2": read 3: its name differs from that of its mate`
+    expect_refusal("{command} --buffer 1", problem)
+    whole = read_file("out/liver_R2.fastq") else panic("the run has written two pairs")
+    write_file("out/liver_R2.fastq", "{whole.trim_suffix("III\n")}\n")
+    expect_refusal("{command} --buffer 1", "resuming after pair 1\npairsplit: {problem}")
+    expect read_file("out/liver_R2.fastq") == whole
+  })
+}
