@@ -29,6 +29,14 @@ test "wherever a file is cut, its last whole read is found" {
   }
 }
 
+test "it's found too if line endings have been added to a torn read" {
+  (file, ends) = file_with_reads([3, 0, 600, 2])
+  text = file.read_all().utf8_lossy()
+  saved = text[..each(0..=text.size)] + each("\n", "\r\n", "\n\n")
+  expect last_whole(file_with(saved), saved.size)
+    == ends.last_where(end => saved.starts_with(text[..end.size]))
+}
+
 test "a file is rewound to any pair" {
   (file, ends) = file_with_reads([3, 0, 1100, 0, 5])
   pair = each(0, 9, 10, 11, 29, 30, 40, 49, 50, 51)

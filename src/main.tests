@@ -1858,3 +1858,32 @@ test "a read that's torn in its qualities is written again, though an editor has
     expect read_file("out/liver_R2.fastq") == whole
   })
 }
+
+test "wherever an output is torn, a line ending that's added to it changes no finished file"
+    with scenarios {
+  with_input(mixed, () => {
+    format = each(Format.all)
+    expect run_command("{command_for(format)} --buffer 100").exit_code == 0
+    remove_file("out/summary.tsv")
+
+    // The first has the input's first pair. The second begins later, and has an empty read.
+    path = "out/{each("c_R1.fastq", "b_R2.fastq")}{format.extension}"
+    file = read_file_bytes(path) else panic("the run wrote every file")
+    write_file(path, concat([file[..each(0..=file.size)], each("\n", "\r\n")]))
+    expect run_command(command_for(format)).stdout == model.summary(mixed)
+    expect_finished(mixed, format: format)
+  })
+}
+
+test "a user's file of one line isn't taken for a torn header that an editor has saved"
+    with scenarios {
+  with_input(mixed, () => {
+    leave_unfinished("b_R1.fastq", 1)
+    if each(false, true) { write_file(boot_id, "second") }
+    path = each("out/a_R1.fastq", "out/rare_R1.fastq")
+    mine = each("@lab: see my notes\n", "@p0 1:N:0:GGGG\n", "@p1 2:N:0:AAAA\n", "@p1\n@p2\n")
+    write_file(path, mine)
+    expect_refusal(command, changed_message(path))
+    expect read_file(path) == mine
+  })
+}

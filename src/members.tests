@@ -50,6 +50,13 @@ test "wherever a file is cut, its last whole member is found" {
   }
 }
 
+test "it's found too if a line ending has been added" {
+  (bytes, found) = packed_reads([3, 0, 70])
+  saved = concat([bytes[..each(0..=bytes.size)], each("\n", "\r\n")])
+  expect last_whole(file_with(saved), saved.size)
+    == found.last_where(end => saved.starts_with(bytes[..end.size]))
+}
+
 test "an empty sample's file counts as having nothing, wherever it's cut" {
   file = file_with(pack([]))
   for limit in 0..=file.size() { expect last_whole(file, limit) == ends.empty }
