@@ -17,7 +17,7 @@ None.
 11. No unpacked copy of a gzip input or output is ever put on the disk, and memory doesn't grow with the inputs' size.
 12. Each count in the list of unknown barcodes is exact, and no barcode that belongs in the list is missing.
 13. Asking for that list never changes what a split's files hold.
-14. Every read that's written is valid FASTQ.
+14. Every read that's written is valid FASTQ, and a torn one never stays in a finished file.
 
 ## Other rules
 - Letter case doesn't matter in a barcode. An N is a mismatch, and so is each base by which an index is longer or shorter than the sample's. Two indexes are compared one by one, and share one allowance. A header with no barcode has an empty one, and R2's barcode is ignored.

@@ -130,17 +130,31 @@ fn last_in_window(bytes: [u8], start: Size) -> End? {
 
     if line_ends.size >= lines_per_read {
       if marks.parse(rest[begin..rest.size - 1]) is some(mark) {
-        return End { size: start + line_ends[line_ends.size - lines_per_read], mark }
-      }
+        [.., fourth, third, second, first] = line_ends else panic("there are four lines")
+        if is_whole_read(
+          bytes[first..second - 1],
+          bytes[second..third - 1],
+          bytes[third..fourth - 1],
+        ) {
+          return End { size: start + fourth, mark }
+        }
 
-      // A torn read has at most three whole lines, and the one before it has four.
-      if begin == 0 or line_ends.size == 2 * lines_per_read - 1 { fail NoHeader {} }
+        line_ends.clear()  // It's torn, so the search goes on as if the file ended before it.
+      } else if begin == 0 or line_ends.size == 2 * lines_per_read - 1 {
+        // A kill leaves at most three whole lines of a read, and the one before it has four.
+        fail NoHeader {}
+      }
     }
 
     rest = rest[..begin]
   }
 
   if start == 0 { empty } else { none }
+}
+
+// A torn read may have four lines too, since an editor ends a file's last line when it saves it.
+fn is_whole_read(bases: [u8], divider: [u8], qualities: [u8]) -> Bool {
+  divider == "+".bytes and qualities.size == bases.size and not qualities.ends_with("\r")
 }
 
 // Returns where the unfinished line at the end of `bytes` begins.

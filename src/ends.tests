@@ -15,7 +15,7 @@ fn file_with_reads(lengths: [Int]) -> (io.File, List<End>) {
     header = "p split={mark.pair},{mark.rank},123"
 
     // Every line looks as much like a header as it can.
-    text += "@{header}\n{"@".repeat(length)}\n+{header}\n{"@".repeat(length)}\n"
+    text += "@{header}\n{"@".repeat(length)}\n+\n{"@".repeat(length)}\n"
     ends.push(End { size: text.size, mark })
   }
 

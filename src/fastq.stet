@@ -3,8 +3,8 @@
 // The lines of a read, without their line endings.
 pub data Read { header: [u8], bases: [u8], divider: [u8], qualities: [u8] }
 
-// What recovery needs of a read: it has just four lines, and only the first can both begin with @
-// and have a space.
+// What recovery needs of a read: it has just four lines, only the first can both begin with @ and
+// have a space, and it has a quality for each base.
 pub spec fn Read.is_well_formed(self) -> Bool {
   @header.starts_with("@")
     and not @header.has('\n')
@@ -14,6 +14,8 @@ pub spec fn Read.is_well_formed(self) -> Bool {
     and not @divider.has('\n')
     and not @qualities.has(' ')
     and not @qualities.has('\n')
+    and not @qualities.has('\r')
+    and @qualities.size == @bases.size
 }
 
 pub table Problem | message: LogLine {

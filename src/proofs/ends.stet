@@ -38,6 +38,9 @@ spec fn Ending.is_right(self) -> Bool {
     } else {
       lines_end(@text, @torn + 3) > 0
         and marks.is_header_with(line_from_end(@text, @torn + 3), @end.mark)
+        and line_from_end(@text, @torn + 1) == "+".bytes
+        and line_from_end(@text, @torn).size == line_from_end(@text, @torn + 2).size
+        and not line_from_end(@text, @torn).has('\r')
         and every later in @torn..@torn + 3 { not marks.may_be_header(line_from_end(@text, later)) }
     }
 }
