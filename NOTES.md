@@ -35,8 +35,8 @@ None.
 - Running a finished split again prints its summary, and the list if I ask for it, and changes nothing. In an unfinished one, outputs that were removed or cut short are written again.
 - A `summary.tsv` that isn't a summary of the split's samples is refused. A run fails at its end if one has appeared meanwhile.
 - A run stops if something else removes an output or changes its size. The next one writes that file again if it was removed, and otherwise starts from the first pair, unless it refuses the file.
-- An unfinished split refuses an output that's also an input, or whose first line isn't a marked header or what a kill or a power cut leaves of one. Unless it's starting again after a restart or lost writes, it also refuses one that ends in four or more lines that aren't a split's.
-- A file with an output's name is taken for one, and may be overwritten, if it begins with a marked header, a zero byte, or an `@` line that doesn't end within 4 KiB.
+- An unfinished split refuses an output that's also an input, or whose first line isn't a marked header or what a kill or a power cut leaves of one. An editor may have added LF or CR LF after a tear, also with `--gzip`. Unless it's starting again after a restart or lost writes, it also refuses one that ends in four or more lines that aren't a split's.
+- A file with an output's name is taken for one, and may be overwritten, if it begins with a marked header, a zero byte, or an `@` line that doesn't end within 4 KiB. So is a single line that's the start of the very header that the output should begin with.
 - With `--gzip`, those two rules are about members. An output has to begin with the header that pairsplit writes, which is gzip's with the text flag set and no name or time, or with what a kill or a power cut leaves of it. So a file that gzip or bgzip made is refused, whatever it holds. Unless the split is starting again, so is one that ends in anything but a member of marked reads, whole or cut short.
 - A run fails if it finds that another file has taken the place of `job.txt` or `.boot-id`. It has to be able to write both.
 - A second run in the same folder waits for 2 seconds, and then gives up.

@@ -50,6 +50,8 @@ Each header that's written gains a last word, as in `@a 1:N:0:AAAT split=1042,7,
 
 The file that stops earliest may just be a rare sample's, so recovery counts. If the files' last reads from among the first n pairs have ranks that add up to n, in R1 and in R2, then none of those pairs is missing. It searches back from the ends for the largest such n, cuts every file there, and reads on from that pair's offsets. The finished files are the same, byte for byte, as those of a run that was never killed.
 
+A torn read is written again even if an editor has since ended the file's last line. If the tear was in a file's first header, the inputs are read up to that read, to tell the file from one of yours.
+
 A gzip output gets a new member with each write, and can only be cut between members. So recovery unpacks the last members, and steps back until the count is right, which costs at most the buffer that was being written. If an output was removed or cut short, it unpacks all that has to be written again, and that can take a while. A gzip input is unpacked from its start, so all of its checksums are checked by the run that finishes.
 
 The point to resume from is saved nowhere else. `job.txt` says which inputs, samples and settings the folder is for, and `.boot-id` shows whether the machine has restarted.
@@ -58,7 +60,7 @@ The point to resume from is saved nowhere else. `job.txt` says which inputs, sam
 
 You may link an input, rename it, give it another owner or permissions, or replace it by a `cp -p` copy. A run in progress finishes, a killed one resumes from the same pair, and a finished split prints its summary. But if bytes that were split have changed, even with the size and time kept, a run in progress fails, an unfinished split starts again from the first pair, and a finished one is refused.
 
-To tell which it is, a run hashes the inputs as it reads them. The hashes are kept in `.boot-id`, and at the end in `job.txt`. Apart from `--unknown`, an input is read a second time only if its inode or its change time (ctime) is new. For a gzip input, all of this is about the compressed file, so its unpacked copy is another input.
+To tell which it is, a run hashes the inputs as it reads them. The hashes are kept in `.boot-id`, and at the end in `job.txt`. Apart from `--unknown` and a torn first header, an input is read a second time only if its inode or its change time (ctime) is new. For a gzip input, all of this is about the compressed file, so its unpacked copy is another input.
 
 ## Limits
 
@@ -103,6 +105,7 @@ Only tested:
 - That a touch of either input costs no work, and that a run succeeds only with the files of a fresh split, after drawn series of touches, edits, kills and restarts. A sheet with any name or barcode changed is refused.
 - That without `--unknown` an untouched plain input is read once, and isn't read from its start to resume: test/touches.py counts the bytes that the built program reads.
 - That an output is written again if something else removes it, cuts it or adds to it while a run is writing, or is refused if it then holds someone else's lines. An edit that keeps its size isn't noticed, nor is one in the middle of a file between two runs.
+- That a torn read is written again, at whichever byte it was torn, after an editor has added a line ending.
 - That an input or another file of the user's is left alone if it takes an output's name between two runs. NOTES.md says which files can't be told from an output.
 - That the list's memory doesn't grow with the number of different barcodes: test/unknown.py gives the built program three million, and compares its list with a plain count.
 - That two runs at once don't disturb each other.

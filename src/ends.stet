@@ -157,6 +157,11 @@ fn is_whole_read(bases: [u8], divider: [u8], qualities: [u8]) -> Bool {
   divider == "+".bytes and qualities.size == bases.size and not qualities.ends_with("\r")
 }
 
+// Returns the end of a torn file as it may have been before an editor saved it.
+pub fn without_line_ending(bytes: [u8]) -> [u8] {
+  bytes.strip_suffix("\r\n") else bytes.strip_suffix("\n") else bytes
+}
+
 // Returns where the unfinished line at the end of `bytes` begins.
 fn line_start(bytes: [u8]) -> Size { bytes.find_last('\n').map(at => at + 1) else 0 }
 

@@ -69,10 +69,14 @@ pub fn may_begin_output(bytes: [u8]) -> Bool {
 }
 
 // Returns the end of the last whole member in the file's first `limit` bytes, with the mark of its
-// last read. Fails unless what follows it is the start of another.
+// last read. Fails unless what follows it is the start of another, which may have gained a line
+// ending.
 pub fn last_whole(file: io.File, limit: Size) -> End {
   end = last_up_to(file, limit, Size.largest())
-  if end.size < limit and examine(file, end.size, limit) is not :torn {
+  start = max(end.size, limit - "\r\n".size)
+  last_bytes = file.read_exact(start, limit - start) else fail file.error(:changed)
+  tear = start + ends.without_line_ending(last_bytes).size
+  if end.size < tear and examine(file, end.size, tear) is not :torn {
     fail Damaged { file: file.name }
   }
 

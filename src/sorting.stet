@@ -6,7 +6,7 @@ import ./batch { Batch }
 import ./boot { Recorder }
 import ./job { Job, Refusal }
 import ./outputs { Outputs }
-import ./pairs { Pair, Pairs, Source }
+import ./pairs { Pair, Pairs, Position, Source }
 import ./plan { Plan, text_grows }
 import ./resume { Point }
 
@@ -127,6 +127,24 @@ pub fn finish(
   sorter.files.fill_empty()
   sorter.files.sync()
   sorter.batch.bins.map(bin => bin.pairs)
+}
+
+// Returns the read that one of a bin's files begins with, or none if the bin gets no pair.
+pub fn first_read(job: Job, bin: Size, mate: Size) -> List<u8>? {
+  var matcher = Matcher(job.samples.map(sample => copy sample.barcode.bytes), job.max_mismatches)
+  var input = Pairs(job.inputs, job.input_formats(), Position {}), batch = Batch([0])
+  while input.fill() {
+    while input.peek() is some(pair) {
+      if (matcher.owner_of(pair.reads[0].barcode()) else job.samples.size) == bin {
+        batch.add(pair, 0)
+        return batch.bins[0].unwritten[mate]
+      }
+
+      input.skip(pair.end)
+    }
+  }
+
+  none
 }
 
 // Whether each buffer is its file's text from the pairs that are written up to the first `pairs`.

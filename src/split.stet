@@ -32,8 +32,8 @@ pub fn run(job: Job, folder: io.Folder, batch_bytes: Size) -> Finished {
   claim before complete_outputs(_, _, _) {
     io.Folder.lock returned _
       and reserve returned _
-      and any outputs.check_own(_, names, format, _) returned _ {
-        names == job.bins() and format == job.output_format
+      and any outputs.check_own(checked, _) returned _ {
+        checked.samples == job.samples and checked.output_format == job.output_format
       }
   }
 
@@ -83,8 +83,10 @@ pub fn run(job: Job, folder: io.Folder, batch_bytes: Size) -> Finished {
     return Finished { summary, counts, histories }
   }
 
-  outputs.check_own(folder, bins, job.output_format, job.inputs)
-  (counts, read_so_far) = complete_outputs(job, folder, batch_bytes) catch e {
+  (counts, read_so_far) = {
+    outputs.check_own(job, folder)
+    complete_outputs(job, folder, batch_bytes)
+  } catch e {
     match e {
       outputs.LostWrites(lost) => fail boot.distrust(folder, lost.cause)
       BadInput(_) => check_gzip_inputs(job)
