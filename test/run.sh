@@ -27,3 +27,10 @@ printf 'sample\tpairs\nliver\t2\nunassigned\t0\n' | diff - printed
 mkfifo pipe
 if "$PROGRAM" samples pipe r2 other 2> message; then exit 1; fi
 grep -q "it's a pipe" message
+
+# The inputs are linked into the folder that's written to.
+mkdir work && cd work
+ln -s ../r1 ../r2 .
+"$PROGRAM" ../samples r1 r2 . > ../printed
+diff ../out/summary.tsv ../printed
+diff ../out/liver_R2.fastq liver_R2.fastq
