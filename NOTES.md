@@ -18,6 +18,7 @@ None.
 12. Each count in the list of unknown barcodes is exact, and no barcode that belongs in the list is missing.
 13. Asking for that list never changes what a split's files hold.
 14. Every read that's written is valid FASTQ, and a torn one never stays in a finished file.
+15. Linking my inputs changes no answer, and never puts them at risk. Only what I name is read, and only the output folder is written to.
 
 ## Other rules
 - Letter case doesn't matter in a barcode. An N is a mismatch, and so is each base by which an index is longer or shorter than the sample's. Two indexes are compared one by one, and share one allowance. A header with no barcode has an empty one, and R2's barcode is ignored.
@@ -33,6 +34,7 @@ None.
 - An input that's touched while it's read again at the end is read once more, up to three times in all. An edit behind the third reading is left for the next run to notice.
 - A run may fail if an input is short for a moment, as while `cp -p` writes onto it. The next one resumes.
 - Running a finished split again prints its summary, and the list if I ask for it, and changes nothing. In an unfinished one, outputs that were removed or cut short are written again.
+- A symbolic link with one of the split's own names is never followed, and the run that meets it fails.
 - A `summary.tsv` that isn't a summary of the split's samples is refused. A run fails at its end if one has appeared meanwhile.
 - A run stops if something else removes an output or changes its size. The next one writes that file again if it was removed, and otherwise starts from the first pair, unless it refuses the file.
 - An unfinished split refuses an output that's also an input, or whose first line isn't a marked header or what a kill or a power cut leaves of one. An editor may have added LF or CR LF after a tear, also with `--gzip`. Unless it's starting again after a restart or lost writes, it also refuses one that ends in four or more lines that aren't a split's.

@@ -14,7 +14,7 @@ Sorts paired sequencing reads into two FASTQ files for each sample. If it's kill
 Pair a goes to `sorted/liver_R1.fastq` and `liver_R2.fastq`. Pair b is one base from both samples, so it goes to `unassigned_R1.fastq` and `unassigned_R2.fastq`. The count for each sample is printed, and saved as `summary.tsv`. **The split is finished only once the program has saved that file**, so don't send its output there with `>`. The exit code is 0 if the run succeeds, 2 for a wrong command line, and 1 for another failure.
 
 - The sample sheet has a name and a barcode on each line, with a comma, a tab or spaces between them. Lines that begin with `#` are skipped. Write two indexes as `ACGT+TTGA`.
-- The inputs are plain or gzip files, and not pipes. A pair's barcode follows the last colon of the second word in R1's header.
+- The inputs are plain or gzip files, and not pipes. They and the sheet may be named through links, even ones in the output folder. A pair's barcode follows the last colon of the second word in R1's header.
 - Each read is written with a mark at the end of its header (see below), and with a bare `+` as its third line, whatever followed that in the input.
 - `-m N` lets a barcode differ from its sample's in N places (1 by default).
 - `--buffer N` collects N bytes between writes (32 MiB by default). It doesn't change the reads that each file gets.
@@ -91,6 +91,7 @@ Proved:
 - **Touched inputs.** Edits are found by hashes, and the order of the steps is proved. The step that records the hashes comes before each write. An input with a new inode or change time counts as unchanged only after every byte that was split has been checked again. **That an edit is really noticed is only tested.** That includes telling which bytes were split, making, saving and comparing their hashes, and then starting again or refusing the folder.
 - **Finishing.** The summary is saved only after every output and the folder have been synced, the inputs have passed a last check, and `job.txt` has been saved again. What a run does when it finds a summary there already is only tested. It doesn't look at the outputs then, so it exits 0 even if they've since been removed or damaged.
 - **Unknown barcodes.** If R1 stays as it is while it's counted, each barcode in the list has its exact number of unassigned pairs, and at least one in a thousand of them. The list is in order and has at most N barcodes. One that's common enough is left out only if N others come before it. Making the list changes no file, and keeps at most a thousand candidates. It's given only after R1 has passed the check for edits. What's only tested in Matching, Reading and Touched inputs is only tested here too.
+- **What's read.** Outside the output folder, a run opens only the sheet and the inputs that you name, and the system's boot id. The limits in package.stet keep its writes inside that folder, but let it read anything, so that links can lead out of it.
 - **Other files.** A run starts on the outputs only after it has locked the folder and checked whose files are there. It trims and writes them under their own names. Apart from them, it saves only `job.txt`, `summary.tsv` and `.boot-id`, by way of hidden temporary files, and may add to or remove `.boot-id`. It never replaces a summary, and replaces `job.txt` only after checking it. What those checks refuse, and that trimming and writing an output do nothing to your other files, are only tested.
 
 Checked at run time:
@@ -108,5 +109,6 @@ Only tested:
 - That a torn read is written again, at whichever byte it was torn, after an editor has added a line ending.
 - That an input or another file of the user's is left alone if it takes an output's name between two runs. NOTES.md says which files can't be told from an output.
 - That the list's memory doesn't grow with the number of different barcodes: test/unknown.py gives the built program three million, and compares its list with a plain count.
+- That links to the sheet and the inputs change no answer, and that nothing is written through a link with an output's name: test/links.py tries each kind with the built program.
 - That two runs at once don't disturb each other.
 - That few files are open: test/kills.py kills the built program repeatedly, with 384 samples and a limit of 16 descriptors.

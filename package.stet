@@ -2,5 +2,6 @@ stet 55 sha384:26ddffcae810c9e652173bd82c143449b901fbec22662ef3d37be99e9c436ea6b
 
 // All that this program may access. If its code needs more, stet check says what to add.
 limits src/main.stet
-  may read $1, $2, $3, /proc/sys/kernel/random/boot_id
+  // A link in $4 couldn't lead out of a narrower list. Claims in src/main.stet say what's read.
+  may read anything
   may edit $4

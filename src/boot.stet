@@ -12,9 +12,9 @@ pub const record_name = ".boot-id"
 
 const heading = "pairsplit, in boot "
 
-fn current_boot() -> List<u8> {
-  concat([heading, io.read("/proc/sys/kernel/random/boot_id")])
-}
+pub fn id_path() -> Path { "/proc/sys/kernel/random/boot_id" }
+
+fn current_boot() -> List<u8> { concat([heading, io.read(id_path())]) }
 
 pub type Trust = this_boot(Histories) | other_boot | unreadable | unrecorded
 

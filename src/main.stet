@@ -1,5 +1,7 @@
 import cli
+import file_details
 import io
+import ./boot
 import ./job { Format, Job }
 import ./split
 import ./unknown
@@ -45,7 +47,49 @@ Limit is FromText {
 
 claim never uses files except [files.read, io.Folder.open_or_create, split.run]
 
+// The limits let this program read anything, so that links work. But only the first five of these
+// take a path, and `run` says which. The others stay inside a folder or a file that's open.
+claim never uses files except [
+  io.read_text,
+  io.read,
+  io.open,
+  io.stat,
+  io.Folder.open_or_create,
+  io.Folder.exists,
+  io.Folder.lock,
+  io.Folder.open,
+  io.Folder.open_to_write,
+  io.Folder.read,
+  io.Folder.remove,
+  io.Folder.save,
+  io.Folder.save_new,
+  io.Folder.sync,
+  io.File.close,
+  io.File.read_all,
+  io.File.read_exact,
+  io.File.read_with,
+  io.File.reader,
+  io.File.resize,
+  io.File.size,
+  io.File.stat,
+  io.File.write_at,
+  io.Reader.fill,
+  file_details.metadata_of,
+]
+
 fn run(options: Options) {
+  // Outside the output folder, only the files that were named are read, and the boot's id.
+  claim before io.read_text(path, _) { path == options.sheet.path() }
+  claim before io.read(path, _) { path == boot.id_path() }
+  claim before io.Folder.open_or_create(path) { path == options.folder.path() }
+  claim before io.open(path) {
+    path == options.first.path() or path == options.second.path()
+  }
+
+  claim before io.stat(path) {
+    path == options.first.path() or path == options.second.path()
+  }
+
   job = Job.open(
     options.sheet.path(),
     options.first.path(),
