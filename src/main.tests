@@ -1887,3 +1887,19 @@ test "a user's file of one line isn't taken for a torn header that an editor has
     expect read_file(path) == mine
   })
 }
+
+test "a read with a zero byte in its header or its third line is malformed" with scenarios {
+  with_input([], () => {
+    write_file("samples", "liver AAAA\n")
+    for mate in 1..=2 {
+      write_file("r{mate}", "@a {mate}:N:0:AAAA\nGG\n+\nII\n@b {mate}:N:0:AAAA\nGG\n+\nII\n")
+    }
+
+    (path, reads) = each(
+      ("r1", "@a 1:N:0:AAAA\nGG\n+\nII\n@b 1:N:0:AAAA \u{0}\nGG\n+\nII\n"),
+      ("r2", "@a 2:N:0:AAAA\nGG\n+\nII\n@b 2:N:0:AAAA\nGG\n+\u{0}\u{0}\nII\n"),
+    )
+    write_file(path, reads)
+    expect_refusal(command, "\"{path}\": read 2: it has a zero byte")
+  })
+}
