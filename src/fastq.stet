@@ -83,6 +83,10 @@ pub inline fn parse(bytes: [u8], is_all: Bool) -> (Read, Size)? {
 
   claim if succeeds and result is none and is_all { is_blank(bytes) }
 
+  // No read has a zero byte, and no more bytes are asked for once there's one in sight. So an
+  // input's zeros can't make its buffer grow.
+  claim if succeeds { not bytes[..result?.1 else bytes.size].has(0) }
+
   var at: Size = bytes.skip(0, line_endings)
   if at == bytes.size { return none }
 
