@@ -19,6 +19,7 @@ None.
 13. Asking for that list never changes what a split's files hold.
 14. Every read that's written is valid FASTQ, and a torn one never stays in a finished file.
 15. Linking my inputs changes no answer, and never puts them at risk. Only what I name is read, and only the output folder is written to.
+16. Memory doesn't grow with the zeros in an input.
 
 ## Other rules
 - Letter case doesn't matter in a barcode. An N is a mismatch, and so is each base by which an index is longer or shorter than the sample's. Two indexes are compared one by one, and share one allowance. A header with no barcode has an empty one, and R2's barcode is ignored.

@@ -15,6 +15,7 @@ Pair a goes to `sorted/liver_R1.fastq` and `liver_R2.fastq`. Pair b is one base 
 
 - The sample sheet has a name and a barcode on each line, with a comma, a tab or spaces between them. Lines that begin with `#` are skipped. Write two indexes as `ACGT+TTGA`.
 - The inputs are plain or gzip files, and not pipes. They and the sheet may be named through links, even ones in the output folder. A pair's barcode follows the last colon of the second word in R1's header.
+- A read with a zero byte in any of its lines is malformed. The run names the input and the read, and exits 1, in its usual memory however many zeros follow.
 - Each read is written with a mark at the end of its header (see below), and with a bare `+` as its third line, whatever followed that in the input.
 - `-m N` lets a barcode differ from its sample's in N places (1 by default).
 - `--buffer N` collects N bytes between writes (32 MiB by default). It doesn't change the reads that each file gets.
@@ -65,6 +66,7 @@ To tell which it is, a run hashes the inputs as it reads them. The hashes are ke
 ## Limits
 
 - The barcode comes from R1's header, and not from the bases or a third file. One mismatch is the default.
+- A read may have any length, but one read is held whole in memory, with any blank lines before it.
 - A restart of the machine starts an unfinished split again, since a power cut may have damaged its files anywhere.
 - A failed sync also starts it again, but can go unnoticed if a second fault keeps it from being recorded. A run that's still alive then asks you to remove the outputs. The system may also forget a write error before the last sync.
 - Another program's edit in the middle of an output isn't noticed, nor is another split's file that's copied into the folder.
@@ -83,7 +85,7 @@ A *finished file* below is what src/plan.stet describes: R1's or R2's read of ea
 
 Proved:
 - **Matching.** A pair goes to a sample exactly when that sample's barcode is within the allowed mismatches and closer than every other. Any other pair, such as a tie, goes to the unassigned files. Reading the sample sheet, taking the barcode from the header, and comparing it index by index, are only tested.
-- **Reading.** If the inputs stay as they are, their pairs are read once each and in order, from the start or from after any pair. Reading ends only when both have nothing left but blank lines. That valid FASTQ is accepted, and that gzip is unpacked rightly, are only tested.
+- **Reading.** If the inputs stay as they are, their pairs are read once each and in order, from the start or from after any pair. Reading ends only when both have nothing left but blank lines. No read with a zero byte is accepted, and the parser never asks for the rest of one. That valid FASTQ is accepted, and that gzip is unpacked rightly, are only tested.
 - **Damaged gzip.** An input that stops inside a member is never taken to be whole. A member is accepted only if it's complete and its checksum and length match, and only zeros are skipped outside one. Working out the checksum and the length, and naming the right input, are only tested.
 - **Recovery.** If each plain output is missing or is the beginning of its finished file, cut at any byte, recovery finds the last pair that all of them have reached. It also finds the right place in each output and input. This supposes that the files can be read, and don't change meanwhile. With `--gzip`, it's proved only that the counts in the marks add up where the files are cut. That this is the right place in the outputs and the inputs, and the last such place, is only tested.
 - **Resuming.** A run trims each output to the point that recovery found, and writes on from there. If it doesn't trust the outputs or the inputs, it starts from the first pair. Deciding whether to trust them is only tested.

@@ -24,6 +24,7 @@ pub table Problem | message: LogLine {
   bad_divider     | "expected a third line that begins with +"
   unequal_lengths | "the bases and their qualities differ in length"
   bad_character   | "the bases or qualities have a space, or a character that isn't printable ASCII"
+  zero_byte       | "it has a zero byte"
   cut_short       | "the file ends in the middle of the read"
 }
 
@@ -99,12 +100,13 @@ pub inline fn parse(bytes: [u8], is_all: Bool) -> (Read, Size)? {
   divider = try next_line(bytes, edit at, is_all)
   if not divider.starts_with("+") { fail Problem.bad_divider }
   qualities = try next_line(bytes, edit at, is_all)
+  if header.has(0) or divider[1..].has(0) { fail Problem.zero_byte }
   if bases.size != qualities.size { fail Problem.unequal_lengths }
   if not (is_visible(bases) and is_visible(qualities)) { fail Problem.bad_character }
   (Read { header, bases, divider, qualities }, at)
 }
 
-// The last line of a file needn't have a line ending.
+// `bytes` begin with the read. The last line of a file needn't have a line ending.
 inline fn next_line(bytes: [u8], edit at: Size, is_all: Bool) -> [u8]? {
   from bytes
   require at <= bytes.size
@@ -121,6 +123,7 @@ inline fn next_line(bytes: [u8], edit at: Size, is_all: Bool) -> [u8]? {
   }
 
   (line, rest) = bytes[at..].cut('\n')
+  if rest is none and bytes.has(0) { fail Problem.zero_byte }
   if rest is none and not is_all { return none }
   if rest is none and line.is_empty() { fail Problem.cut_short }
   at += line.size + Int(rest is not none)

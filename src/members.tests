@@ -1,3 +1,4 @@
+import codec
 import random
 import system { FakeDisk }
 import ./gzip/stored
@@ -69,7 +70,12 @@ test "a file is rewound to the last member that has no later pair" {
 }
 
 test "a header among a member's own bytes isn't taken for its start" {
-  bytes = stored.member(concat(["@", header, record(1, 3)]), header)
+  // This has one read. Its block gives each byte a code of eight bits, and the read's name was
+  // chosen so that its codes spell a header.
+  hex = "1f8b08010000000000030560002480ffffffffffffffffffffffffffffffffffffffffffffffffffffffff"
+    + "ffffff7ffc1f8b0801000000000003f84ef6d616ce3c0cf4d40cd40c8c4c90029054901290ff6839fd9e21000000"
+  bytes = codec.from_hex(hex) else panic("it's hex")
+  expect bytes[1..].contains(header)
   expect last_whole(file_with(bytes), bytes.size) == End { size: bytes.size, mark: mark_of(1) }
 }
 
