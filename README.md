@@ -39,7 +39,7 @@ For three million pairs and 384 samples, with nearly all unassigned, the list to
 
 ## gzip
 
-An input that begins with gzip's two magic bytes is read as gzip, whatever its name, and R1 and R2 needn't be of the same kind. It may have many members, as `cat` and `bgzip` give, and zeros after the last. If it's damaged, every run on it names it, exits 1 and saves no summary.
+An input that begins with gzip's two magic bytes is read as gzip, whatever its name, and R1 and R2 needn't be of the same kind. It may have many members, as `cat` and `bgzip` give, and zeros after the last. If it's damaged, every run on it names it, exits 1 and saves no summary. Damage can look like an endless read, so an input that has a read of more than 8 MiB may be unpacked once more, to check it before that read is held.
 
 With `--gzip`, the outputs are `NAME_R1.fastq.gz` and `NAME_R2.fastq.gz`. Each unpacks to just the file that a run without it writes, though its compressed bytes depend on kills and `--buffer`. A folder that was begun with `--gzip` is refused without it, and the reverse. Nothing unpacked is put on the disk.
 
@@ -61,7 +61,7 @@ The point to resume from is saved nowhere else. `job.txt` says which inputs, sam
 
 You may link an input, rename it, give it another owner or permissions, or replace it by a `cp -p` copy. A run in progress finishes, a killed one resumes from the same pair, and a finished split prints its summary. But if bytes that were split have changed, even with the size and time kept, a run in progress fails, an unfinished split starts again from the first pair, and a finished one is refused.
 
-To tell which it is, a run hashes the inputs as it reads them. The hashes are kept in `.boot-id`, and at the end in `job.txt`. Apart from `--unknown` and a torn first header, an input is read a second time only if its inode or its change time (ctime) is new. For a gzip input, all of this is about the compressed file, so its unpacked copy is another input.
+To tell which it is, a run hashes the inputs as it reads them. The hashes are kept in `.boot-id`, and at the end in `job.txt`. Apart from `--unknown`, a torn first header, and a gzip input's check for damage, an input is read a second time only if its inode or its change time (ctime) is new. For a gzip input, all of this is about the compressed file, so its unpacked copy is another input.
 
 ## Limits
 
@@ -111,6 +111,7 @@ Only tested:
 - That a torn read is written again, at whichever byte it was torn, after an editor has added a line ending.
 - That an input or another file of the user's is left alone if it takes an output's name between two runs. NOTES.md says which files can't be told from an output.
 - That the list's memory doesn't grow with the number of different barcodes: test/unknown.py gives the built program three million, and compares its list with a plain count.
+- That memory doesn't grow with an input's zeros: test/zeros.py begins them at each byte of a read, in plain and gzip inputs, and inside a gzip member.
 - That links to the sheet and the inputs change no answer, and that nothing is written through a link with an output's name: test/links.py tries each kind with the built program.
 - That two runs at once don't disturb each other.
 - That few files are open: test/kills.py kills the built program repeatedly, with 384 samples and a limit of 16 descriptors.

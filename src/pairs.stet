@@ -63,14 +63,35 @@ spec fn holds(name: Str, format: Format, text: [u8]) -> Bool {
 
 const min_fill_bytes = 1 << 16
 
+// Damage to a gzip file, such as zeros in place of its end, may unpack to a line that never ends.
+// So more than this is buffered for a read only once the whole file is known to be sound.
+const max_unchecked_bytes = 16 << 20
+
 // One of the two files. `span` is all that the reader has read, and `is_all_buffered` says that it
 // has reached its end. A gzip file's text is in its unpacker, and a plain one's in its reader.
-type Input { reader: io.Reader, unpacker: Unpacker?, span: Span, is_all_buffered: Bool = false }
+type Input {
+  file: read io.File,
+  reader: io.Reader,
+  unpacker: Unpacker?,
+  span: Span,
+  is_all_buffered: Bool = false,
+  is_checked: Bool = false,
+}
 
 fn Input.new(file: io.File, format: Format, offset: Size) -> Input {
   match format {
-    :plain => Input { reader: file.reader(at: offset), unpacker: none, span: Span.empty_at(offset) }
-    :gzip => Input { reader: file.reader(), unpacker: Unpacker(offset), span: Span.empty_at(0) }
+    :plain => Input {
+      file,
+      reader: file.reader(at: offset),
+      unpacker: none,
+      span: Span.empty_at(offset),
+    }
+    :gzip => Input {
+      file,
+      reader: file.reader(),
+      unpacker: Unpacker(offset),
+      span: Span.empty_at(0),
+    }
   }
 }
 
@@ -130,6 +151,11 @@ fn Input.fill(edit self) {
 
   had = @buffered().size
   wanted = max(2 * had, min_fill_bytes)
+  if @unpacker is not none and wanted > max_unchecked_bytes and not @is_checked {
+    unpacker.check(@file)
+    @is_checked = true
+  }
+
   if edit @unpacker is some(unpacker) {
     unpacker.fill(edit @reader, edit @span, wanted)
   } else {

@@ -65,6 +65,6 @@ pub fn check(file: io.File) {
   loop {
     unpacker.fill(edit reader, edit span, 1)
     if unpacker.text.is_empty() { return }
-    unpacker.text.clear()
+    unpacker.text.skip(unpacker.text.size())
   }
 }
