@@ -1903,3 +1903,37 @@ test "a read with a zero byte in its header or its third line is malformed" with
     expect_refusal(command, "\"{path}\": read 2: it has a zero byte")
   })
 }
+
+test "pairs with no barcode are listed as none when their files are split again" with scenarios {
+  with_input([], () => {
+    write_file("samples", "liver AAAA\n")
+    for mate in 1..=2 {
+      write_file("r{mate}", [0, 1, 2].map(n => "@r{n}/{mate}\nAC\n+\nII\n").join(""))
+    }
+
+    stdout = "sample\tpairs\nliver\t0\nunassigned\t3\n\nbarcode\tpairs\nnone\t3\n"
+    expect run_command(listing) == CommandResult { stdout }
+    expect run_command("samples out/unassigned_R1.fastq out/unassigned_R2.fastq again --unknown 5")
+      == CommandResult { stdout }
+  })
+}
+
+test "a second word is passed over only if it's a whole mark" with scenarios {
+  with_input([], () => {
+    write_file("samples", "liver AAAA\n")
+    for mate in 1..=2 {
+      headers: List<Text> = [
+        "a split=1,1,14 split=1,1,27",
+        "b",
+        "c split=1,2",
+        "d {mate}:N:0:ACGTACGTAC+TTGATTGATC split=4,4,99",
+        "e {mate}:N:0:AAAA split=5,1,130",
+      ]
+      write_file("r{mate}", headers.map(header => "@{header}\nGG\n+\nII\n").join(""))
+    }
+
+    expect run_command(listing).stdout
+      == "sample\tpairs\nliver\t1\nunassigned\t4\n"
+        + "\nbarcode\tpairs\nnone\t2\nACGTACGTAC+TTGATTGATC\t1\nSPLIT=1,2\t1\n"
+  })
+}
