@@ -46,3 +46,14 @@ test name_and_barcode {
   "@m/2  ACGT"            => ("@m", "ACGT")
   "@m:ACGT"               => ("@m:ACGT", "")
 }
+
+test "a second word that's a mark gives an empty barcode, however large its numbers" {
+  numbers = each("1,1,14", "0,00,007", "1,2,{"9".repeat(30)}")
+  expect name_and_barcode("@m split={numbers}{each("", " 1:N:0:ACGT")}") == ("@m", "")
+}
+
+test "one that's only like a mark is a barcode" {
+  numbers = each("", "1,2", "1,2,", ",1,2", "1,2,3,4", "1,2,-3", "1,2,+3", "1,2,3x", "1,2,3.0")
+  word = each("split={numbers}", "SPLIT=1,2,3", "resplit=1,2,3", "1,2,3")
+  expect name_and_barcode("@m {word}") == ("@m", word)
+}

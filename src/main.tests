@@ -1937,3 +1937,14 @@ test "a second word is passed over only if it's a whole mark" with scenarios {
         + "\nbarcode\tpairs\nnone\t2\nACGTACGTAC+TTGATTGATC\t1\nSPLIT=1,2\t1\n"
   })
 }
+
+test "a mark is sorted as an empty barcode is" with scenarios {
+  with_input([], () => {
+    write_file("samples", "liver AAAA\n")
+    for mate in 1..=2 {
+      write_file("r{mate}", "@a\nA\n+\nI\n@b split=1,1,14\nA\n+\nI\n")
+    }
+
+    expect run_command("{command} -m 4").stdout == "sample\tpairs\nliver\t2\nunassigned\t0\n"
+  })
+}

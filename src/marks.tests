@@ -24,3 +24,24 @@ test "a mark reads back, even after one from an earlier split" (mark: Mark) {
 test "no other line has a mark" {
   expect parse(each("", "@split=1,1,1", "+a split=1,1,1", "@a split=1,1", "@a split=1,1,x")) is none
 }
+
+// The pieces that headers are made of.
+table Piece | text: Str {
+  name      | "r/1"
+  space     | " "
+  tab       | "\t"
+  comment   | "1:N:0:"
+  bases     | "ACGT"
+  old_mark  | " split=1,1,14"
+}
+
+test "being written changes neither a read's name nor its barcode" (
+  pieces: List<Piece>,
+  mark: Mark,
+) {
+  header = "@" + pieces.map(piece => piece.text).join("")
+  original = Read { header: header.bytes, bases: [], divider: [], qualities: [] }
+  out = written(header, mark)
+  (again, _) = try fastq.parse(out, true)
+  expect again.name() == original.name() and again.barcode() == original.barcode()
+}
