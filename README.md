@@ -14,7 +14,7 @@ Sorts paired sequencing reads into two FASTQ files for each sample. If it's kill
 Pair a goes to `sorted/liver_R1.fastq` and `liver_R2.fastq`. Pair b is one base from both samples, so it goes to `unassigned_R1.fastq` and `unassigned_R2.fastq`. The count for each sample is printed, and saved as `summary.tsv`. **The split is finished only once the program has saved that file**, so don't send its output there with `>`. The exit code is 0 if the run succeeds, 2 for a wrong command line, and 1 for another failure.
 
 - The sample sheet has a name and a barcode on each line, with a comma, a tab or spaces between them. Lines that begin with `#` are skipped. Write two indexes as `ACGT+TTGA`.
-- The inputs are plain or gzip files, and not pipes. They and the sheet may be named through links, even ones in the output folder. A pair's barcode follows the last colon of the second word in R1's header.
+- The inputs are plain or gzip files, and not pipes. They and the sheet may be named through links, even ones in the output folder. A pair's barcode follows the last colon of the second word in R1's header. If that word is an earlier split's mark, which is `split=` and three whole numbers with commas between, the barcode is empty.
 - A read with a zero byte in any of its lines is malformed. The run names the input and the read, and exits 1, in its usual memory however many zeros follow.
 - Each read is written with a mark at the end of its header (see below), and with a bare `+` as its third line, whatever followed that in the input.
 - `-m N` lets a barcode differ from its sample's in N places (1 by default).

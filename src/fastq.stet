@@ -1,4 +1,5 @@
 // The FASTQ format, in which each read is a record of four lines.
+import ./marks
 
 // The lines of a read, without their line endings.
 pub data Read { header: [u8], bases: [u8], divider: [u8], qualities: [u8] }
@@ -147,9 +148,10 @@ pub fn Read.name(self) -> [u8] {
 }
 
 // Returns what follows the last colon of the header's second word, as in `@name 1:N:0:ACGT`. It's
-// empty if there's no such word.
+// empty if there's no such word, or if that's an earlier split's mark.
 pub fn Read.barcode(self) -> [u8] {
   comment = first_word(@header[@header.skip(first_word(@header).size, blanks)..])
+  if marks.is_mark(comment) { return [] }
   comment.cut_last(':').1 else comment
 }
 

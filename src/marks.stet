@@ -88,3 +88,10 @@ pub fn parse(line: [u8]) -> Mark? {
 }
 
 fn number(digits: [u8]) -> Size? { Size.of(try digits.parse_digits(10)) }
+
+// Whether a word of an input's header is spelled as a mark, however large its numbers are.
+pub fn is_mark(word: [u8]) -> Bool {
+  numbers = (word.strip_prefix(label) else return false).split(',').list()
+  numbers.size == 3
+    and numbers.all(digits => not digits.is_empty() and digits.all(byte => byte.is_digit()))
+}
