@@ -1,7 +1,7 @@
 # Notes
 
 ## Open questions about the spec
-None.
+- Should a split that version 2 finished still be listed, if R1 has a zero byte in a header or a third line? Version 2 accepted such a read. For now the summary is printed as ever, but `--unknown` names the read as malformed and exits 1.
 
 ## Rules that must always hold
 1. Every pair of my input comes out exactly once, however often the run is killed.

@@ -13,8 +13,8 @@ Sorts paired sequencing reads into two FASTQ files for each sample. If it's kill
 
 Pair a goes to `sorted/liver_R1.fastq` and `liver_R2.fastq`. Pair b is one base from both samples, so it goes to `unassigned_R1.fastq` and `unassigned_R2.fastq`. The count for each sample is printed, and saved as `summary.tsv`. **The split is finished only once the program has saved that file**, so don't send its output there with `>`. The exit code is 0 if the run succeeds, 2 for a wrong command line, and 1 for another failure.
 
-- The sample sheet has a name and a barcode on each line, with a comma, a tab or spaces between them. Lines that begin with `#` are skipped. Write two indexes as `ACGT+TTGA`.
-- The inputs are plain or gzip files, and not pipes. They and the sheet may be named through links, even ones in the output folder. A pair's barcode follows the last colon of the second word in R1's header. If that word is an earlier split's mark, which is `split=` and three whole numbers with commas between, the barcode is empty.
+- The sample sheet has a name and a barcode on each line, with a comma, a tab or spaces between them. Lines that begin with `#` are skipped, even a sample's, whose reads may then go to a sample with a close barcode. Write two indexes as `ACGT+TTGA`.
+- The inputs are plain or gzip files, and not pipes. They and the sheet may be named through links, even ones in the output folder. A pair's barcode follows the last colon of the second word in R1's header, or is that whole word if it has no colon, such as the `1` of `@SRR1.1 1 length=150`. If that word is an earlier split's mark, which is `split=` and three whole numbers with commas between, the barcode is empty.
 - A read with a zero byte in any of its lines is malformed. The run names the input and the read, and exits 1, in its usual memory however many zeros follow.
 - Each read is written with a mark at the end of its header (see below), and with a bare `+` as its third line, whatever followed that in the input.
 - `-m N` lets a barcode differ from its sample's in N places (1 by default).
@@ -61,21 +61,27 @@ The point to resume from is saved nowhere else. `job.txt` says which inputs, sam
 
 You may link an input, rename it, give it another owner or permissions, or replace it by a `cp -p` copy. A run in progress finishes, a killed one resumes from the same pair, and a finished split prints its summary. But if bytes that were split have changed, even with the size and time kept, a run in progress fails, an unfinished split starts again from the first pair, and a finished one is refused.
 
+The `touch` command isn't one of those harmless changes, since an input with another modification time counts as another input. A run in progress then fails, and later ones refuse the folder, until the old time is put back.
+
 To tell which it is, a run hashes the inputs as it reads them. The hashes are kept in `.boot-id`, and at the end in `job.txt`. Apart from `--unknown`, a torn first header, and a gzip input's check for damage, an input is read a second time only if its inode or its change time (ctime) is new. For a gzip input, all of this is about the compressed file, so its unpacked copy is another input.
 
 ## Limits
 
 - The barcode comes from R1's header, and not from the bases or a third file. One mismatch is the default.
+- The mates' numbers aren't checked, so swapped inputs, or a copy of R1 given as R2, are split without a warning.
+- A run that fails, even at its first pair, has claimed the folder. Corrected inputs need a new or emptied one.
 - A read may have any length, but one read is held whole in memory, with any blank lines before it.
 - A restart of the machine starts an unfinished split again, since a power cut may have damaged its files anywhere.
 - A failed sync also starts it again, but can go unnoticed if a second fault keeps it from being recorded. A run that's still alive then asks you to remove the outputs. The system may also forget a write error before the last sync.
-- Another program's edit in the middle of an output isn't noticed, nor is another split's file that's copied into the folder.
-- An input's edit is missed if it keeps the size and time and the disk doesn't date it, or if it was made to keep the hash, which is a CRC-64.
-- If another file takes an input's name during a run, it counts as the input if it has the same size and modification time, or if the old one has no name left. The run then fails unless it's the same input. Otherwise the old one counts as renamed, and the run finishes with it. So `sed -i.bak` during a run gives a split of the `.bak` file, and the next run refuses the mended one.
+- A finished split doesn't look at its outputs, so it prints its summary even if they've been removed or damaged.
+- Another program's edit in the middle of an output isn't noticed, nor is another split's file that's copied into the folder. Another lane's `summary.tsv`, with the same samples, makes an unfinished split count as finished.
+- An unfinished split that's moved without its hidden `.boot-id`, as by `mv sorted/* new/`, starts from the first pair and doesn't say so.
+- An input's edit is missed if it keeps the size and time and the disk doesn't date it, as can happen through a memory map, or if it was made to keep the hash, which is a CRC-64.
+- If another file takes an input's name during a run, it counts as the input if it has the same size and modification time, or if the old one has no name left. The run then fails unless it's the same input. Otherwise the old one counts as renamed, and the run finishes with it. So `sed -i.bak` during a run gives a split of the `.bak` file, and the next run refuses the mended one. Likewise, a run finishes with the old contents after `sed -i` on an input that's a symbolic link, or after an edit of the sheet.
 - Zeros between two members of a gzip input count as damage, so lanes that were padded with zeros can't be joined by `cat`.
-- A gzip input that was cut exactly between members can't be told from a whole one.
-- Earlier versions copied each read's third line. A split that one of them left unfinished is refused, so use a new folder. One that it finished stays as it is, with those third lines, and still prints its summary and list.
-- The earliest of those versions kept no hashes. For the bytes that one of them split, a finished split misses an edit that keeps the size, the time and the first 64 KiB. `--unknown` then lists the edited input's barcodes, unless the edit changed how many pairs are unassigned.
+- A gzip input that was cut exactly between members can't be told from a whole one, and bgzip's end marker isn't looked for. So two inputs that were cut that way after the same read give a finished split of part of the lane.
+- Earlier versions copied each read's third line. A split that one of them left unfinished is refused, so use a new folder. One that it finished stays as it is, with those third lines, and still prints its summary and list. The list is counted by today's rules, so it's refused if R1 has a zero byte, or if taking marks for empty barcodes changes how many pairs are unassigned.
+- The earliest of those versions kept no hashes. A split that one of them worked on may miss an edit that keeps the size, the time and the first 64 KiB. `--unknown` then lists the edited input's barcodes, unless the edit changed how many pairs are unassigned.
 
 ## What's proved, and what's tested
 
