@@ -40,7 +40,7 @@ test "a base too many or too few in the first index doesn't shift the second" {
   expect matcher.owner_of(each("AAAAA+CCGT", "AAA+CCGT")) == 0
 }
 
-test "nor does it send a pair to a sample that's further off, or break a tie" {
+test "a base too many in the first index doesn't pick a farther sample, or break a tie" {
   var further = matcher_for(["AAAA+CCCC", "AAAAA+CCG"], 2)
   expect further.owner_of("AAAAA+CCCC") == 0
 

@@ -29,7 +29,7 @@ test "wherever a file is cut, its last whole read is found" {
   }
 }
 
-test "it's found too if line endings have been added to a torn read" {
+test "a file's last whole read is found though line endings have been added to a torn one" {
   run_as_written()  // The test above tries the same code on damaged files, in far fewer runs.
   (file, ends) = file_with_reads([3, 0, 600, 2])
   text = file.read_all().utf8_lossy()

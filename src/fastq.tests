@@ -26,7 +26,7 @@ test "blank lines, CR LF and a missing last line ending are accepted" {
 
 test "a read may have no bases" { expect parse("@a\n\n+\n\n", true) is some((_, 7)) }
 
-test "anything else is refused" {
+test "each kind of malformed read is refused" {
   expect parse(">a\nAC\n", true) fails :bad_header
   expect parse([0x1f, 0x8b, 8], true) fails :compressed
   expect parse("@a\nAC\nGT\n+\n", true) fails :bad_divider
@@ -52,7 +52,7 @@ test "a second word that's a mark gives an empty barcode, however large its numb
   expect name_and_barcode("@m split={numbers}{each("", " 1:N:0:ACGT")}") == ("@m", "")
 }
 
-test "one that's only like a mark is a barcode" {
+test "a second word that's only like a mark is a barcode" {
   numbers = each("", "1,2", "1,2,", ",1,2", "1,2,3,4", "1,2,-3", "1,2,+3", "1,2,3x", "1,2,3.0")
   word = each("split={numbers}", "SPLIT=1,2,3", "resplit=1,2,3", "1,2,3")
   expect name_and_barcode("@m {word}") == ("@m", word)

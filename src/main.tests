@@ -149,7 +149,7 @@ test "a folder that `rm *` has cleared can be used again" with scenarios {
   })
 }
 
-test "so can one whose .boot-id lost its contents in a power cut" with scenarios {
+test "a folder whose .boot-id lost its contents in a power cut can be used again" with scenarios {
   with_input(mixed, () => {
     write_file("out/.boot-id", each("", "\u{0}\u{0}"))
     expect run_command(command) == CommandResult {
@@ -214,7 +214,8 @@ test "a kill before any one file operation changes nothing in the result" with s
   expect_to_survive_each_kill(Style {})
 }
 
-test "nor does it with CR LF, blank lines, two indexes and old marks" with scenarios {
+test "no one kill changes the result with CR LF, blank lines, two indexes and old marks"
+    with scenarios {
   expect_to_survive_each_kill(awkward)
 }
 
@@ -382,7 +383,8 @@ test "a split isn't continued if any one name or barcode in the sheet differs" w
   })
 }
 
-test "nor is one that version 1 began, since it matched barcodes by another rule" with scenarios {
+test "a split that version 1 began isn't continued, since it matched barcodes by another rule"
+    with scenarios {
   with_input(mixed, () => {
     leave_unfinished("b_R1.fastq", 1)
     description = read_file("out/job.txt") else panic("the run saved it")
@@ -445,7 +447,8 @@ test "a split isn't continued if an input was changed far from its start" with s
   })
 }
 
-test "if that input's time was put back, the split starts again" with scenarios {
+test "a split starts again if an input was changed far from its start, and its time was put back"
+    with scenarios {
   with_input(original, () => {
     write_first_input(original)
     leave_unfinished("a_R1.fastq", 1)
@@ -680,7 +683,7 @@ test "no touch costs any work, whenever it comes" (runs: TouchedRuns) with scena
   expect_no_work_lost(runs)
 }
 
-test "nor does any one kind, of either input, early or late" with scenarios {
+test "no one kind of touch costs any work, of either input, early or late" with scenarios {
   during = [Touch { mate: each(1, 2), handling: each(Handling.all) }]
   expect_no_work_lost([
     TouchedRun { before: [], operation: each(70, 160, 240), during, is_killed: each(false, true) },
@@ -879,7 +882,7 @@ fn kill_midway() {
   expect long_run(long_midway, () => scenarios.kill()).exit_code == 137
 }
 
-test "a line of the record that a kill has cut short is passed over" with scenarios {
+test "a line of .boot-id that a kill has cut short is passed over" with scenarios {
   with_long_input(() => {
     kill_midway()
     record = read_file("out/.boot-id") else panic("the run has written reads")
@@ -893,7 +896,7 @@ test "a line of the record that a kill has cut short is passed over" with scenar
   })
 }
 
-test "a long split starts again after a power cut, whatever is left of the record" with scenarios {
+test "a long split starts again after a power cut, whatever is left of .boot-id" with scenarios {
   set_time_limit(120s)
   with_long_input(() => {
     _ = long_run(each(1..=45) * 10, () => scenarios.kill())
@@ -925,7 +928,8 @@ test "a split that an earlier version began isn't finished with that version's r
   })
 }
 
-test "one that it finished stays as it is, and still answers for its own job alone" with scenarios {
+test "a split that version 2 finished stays as it is, and still answers for its own job alone"
+    with scenarios {
   with_long_input(() => {
     format = each(Format.all)
     expect run_command(command_for(format)).exit_code == 0
@@ -941,7 +945,7 @@ test "one that it finished stays as it is, and still answers for its own job alo
   })
 }
 
-test "if that version kept no hashes, a touch doesn't make it another job" with scenarios {
+test "a split that a version without hashes finished still answers after a touch" with scenarios {
   with_long_input(() => {
     expect run_command(command).exit_code == 0
     make_folder_old()
@@ -951,7 +955,7 @@ test "if that version kept no hashes, a touch doesn't make it another job" with 
   })
 }
 
-test "a folder of that version's that `rm *` has cleared can be used again" with scenarios {
+test "a folder that a version without hashes began can be used again after `rm *`" with scenarios {
   with_long_input(() => {
     kill_midway()
     make_folder_old()
@@ -1033,7 +1037,8 @@ test "reads that another program puts in an output's place aren't overwritten" w
   })
 }
 
-test "nor are they after a restart of the machine" with scenarios {
+test "reads that another program put in an output's place aren't overwritten after a restart"
+    with scenarios {
   with_input(mixed, () => {
     leave_unfinished("b_R1.fastq", 1)
     write_file("out/a_R1.fastq", model.input(mixed, 1))
@@ -1077,7 +1082,7 @@ test "a summary.tsv that the user makes during a run isn't overwritten" with sce
   })
 }
 
-test "nor is a .boot-id or a job.txt" with scenarios {
+test "a .boot-id or a job.txt that the user makes during a run isn't overwritten" with scenarios {
   with_long_input(() => {
     name = each(".boot-id", "job.txt")
     result = long_run(long_midway / 2, () => write_file("out/{name}", "mine"))
@@ -1199,7 +1204,9 @@ test "after a kill or a failing disk, the next run finishes the split" with scen
   expect_to_finish_in_this_boot(:plain)
 }
 
-test "it finishes a gzip split too" with scenarios { expect_to_finish_in_this_boot(:gzip) }
+test "after a kill or a failing disk, the next run finishes a gzip split" with scenarios {
+  expect_to_finish_in_this_boot(:gzip)
+}
 
 test "a failed sync that can't be recorded is put to the user" with scenarios {
   with_input(mixed, () => {
@@ -1227,7 +1234,9 @@ test "after any failure and a new boot, the next run finishes the split" with sc
   expect_to_finish_in_new_boot(:plain)
 }
 
-test "so it does with --gzip" with scenarios { expect_to_finish_in_new_boot(:gzip) }
+test "after any failure and a new boot, the next run finishes a gzip split" with scenarios {
+  expect_to_finish_in_new_boot(:gzip)
+}
 
 test "a split is finished after one of its last files couldn't be synced or cleared away"
     with scenarios {
@@ -1294,7 +1303,7 @@ test "no touch of a gzip input costs any work" (runs: TouchedRuns) with scenario
   expect_no_work_lost(runs, :gzip)
 }
 
-test "nor does one after each of several kills" with scenarios {
+test "a touch of a gzip input after each of several kills costs no work" with scenarios {
   before = [Touch { mate: each(1, 2), handling: each(Handling.protect, :replace) }]
   runs =
     [160, 700, 700].map(operation => TouchedRun { before, operation, during: [], is_killed: true })
@@ -1345,7 +1354,8 @@ test "each run on a damaged gzip input names it, wherever an earlier one was kil
   })
 }
 
-test "so does a run that finds every pair in the outputs already" with scenarios {
+test "a run names a damaged gzip input even if it finds every pair in the outputs already"
+    with scenarios {
   with_long_input(() => {
     // With enough blank lines, the last pair is written before the damage is met.
     var file = stored.member(long_inputs[0] + "\n".repeat(300_000))
@@ -1356,7 +1366,7 @@ test "so does a run that finds every pair in the outputs already" with scenarios
   })
 }
 
-test "a bad read in a whole gzip input is reported as one" with scenarios {
+test "a bad read in a whole gzip input is reported as a bad read" with scenarios {
   with_input(mixed, () => {
     write_file("r2", stored.member(model.input(mixed[..5], 2)))
     expect_refusal(command, `"r2": read 6: the file has ended, but the other has more reads`)
@@ -1454,7 +1464,7 @@ test "a gzip output that's removed, or cut at any byte, is written again" with s
   })
 }
 
-test "so is one that's changed between its writes" with scenarios {
+test "a gzip output that's changed between its writes is written again" with scenarios {
   with_input(
     mixed,
     () => expect_to_survive_meddling("out/a_R1.fastq.gz", each(Meddling.all), :gzip),
@@ -1495,7 +1505,8 @@ test "a user's file that takes a gzip output's name is left alone" with scenario
   })
 }
 
-test "so is one that's added to an output, or takes its place during a run" with scenarios {
+test "a user's file that's added to a gzip output, or replaces it during a run, is left alone"
+    with scenarios {
   with_input(mixed, () => {
     path = "out/a_R1.fastq.gz"
     mine = users_files[each(0..users_files.size)]
@@ -1653,21 +1664,22 @@ test "two indexes are listed together, and a missing or empty barcode as none" w
   })
 }
 
-test "none is ranked as it's printed, and isn't a barcode that's spelled so" with scenarios {
+test "an empty barcode is ranked as `none`, and isn't counted with one that's spelled so"
+    with scenarios {
   with_barcodes(["~", "", "none", "é", "z"], () => {
     expect run_command("{command} --unknown 5").stdout
       .ends_with("pairs\nNONE\t1\nZ\t1\nnone\t1\n~\t1\né\t1\n")
   })
 }
 
-test "the list is just its heading if no pair is unassigned" with scenarios {
+test "--unknown adds just a heading if no pair is unassigned" with scenarios {
   with_barcodes(["AAAA", "AACG"], () => {
     expect run_command("{command} --unknown 5").stdout
       == "sample\tpairs\nliver\t1\nlung\t1\nunassigned\t0\n\nbarcode\tpairs\n"
   })
 }
 
-test "a barcode with fewer than one in a thousand of the unassigned pairs is left out"
+test "a barcode with fewer than one in a thousand of the unassigned pairs isn't listed"
     with scenarios {
   var barcodes = List<Text?>()
   for (barcode, pairs) in [("AAAA", 3), ("GGGG", 1997), ("TTTT", 2), ("CCCC", 1)] {
@@ -1681,7 +1693,7 @@ test "a barcode with fewer than one in a thousand of the unassigned pairs is lef
   })
 }
 
-test "counts are exact among more barcodes than are ever remembered" with scenarios {
+test "--unknown counts exactly among more barcodes than are ever remembered" with scenarios {
   var barcodes = List.filled_by(3000, at => "noise{at}")
   for at in [0, 1500, 2999] { barcodes[at] = "CCCC" }
   for at in [1, 2998] { barcodes[at] = "TTTT" }
@@ -1691,14 +1703,14 @@ test "counts are exact among more barcodes than are ever remembered" with scenar
   })
 }
 
-test "a run that fails prints no list" with scenarios {
+test "a run that fails lists no unknown barcodes" with scenarios {
   with_barcodes(eleven, () => {
     write_file("r2", (read_file("r2") else panic("it was written")).replace("@p9", "@q9"))
     expect_refusal("{command} --unknown 5", `"r2": read 9: its name differs from that of its mate`)
   })
 }
 
-test "the list and the files match the model's, with any gzip and after any kills" (
+test "the unknown barcodes and the files match the model's, with any gzip and after any kills" (
   kinds: Kinds,
   style: Style,
   packings: [Packing; 2],
@@ -1718,7 +1730,7 @@ test "the list and the files match the model's, with any gzip and after any kill
   })
 }
 
-test "the list is right though the outputs were moved away, cut short or edited" with scenarios {
+test "--unknown is right though the outputs were moved away, cut short or edited" with scenarios {
   with_input(mixed, () => {
     expect run_command(command).exit_code == 0
     path = "out/unassigned_R1.fastq"
@@ -1767,7 +1779,7 @@ fn rewrite_first_input(text: Str) {
   })
 }
 
-test "the list is right or refused, whenever R1 is changed, and whenever it's put back"
+test "--unknown is right or refused, whenever R1 is changed, and whenever it's put back"
     with scenarios {
   set_time_limit(120s)
   with_long_input(() => {
@@ -1812,7 +1824,7 @@ test "a split that a version without hashes finished is listed, unless its count
   })
 }
 
-test "a failing disk never gives a wrong list" with scenarios {
+test "a failing disk never gives a wrong list of unknown barcodes" with scenarios {
   with_input(mixed, () => {
     expect run_command(command).exit_code == 0
     result = simulate(() => run_command(listing))
@@ -1918,7 +1930,7 @@ test "pairs with no barcode are listed as none when their files are split again"
   })
 }
 
-test "a second word is passed over only if it's a whole mark" with scenarios {
+test "a header's second word is listed as none only if it's a whole mark" with scenarios {
   with_input([], () => {
     write_file("samples", "liver AAAA\n")
     for mate in 1..=2 {
@@ -1938,7 +1950,8 @@ test "a second word is passed over only if it's a whole mark" with scenarios {
   })
 }
 
-test "a mark is sorted as an empty barcode is" with scenarios {
+test "a pair with a mark for its second word is sorted as one with an empty barcode is"
+    with scenarios {
   with_input([], () => {
     write_file("samples", "liver AAAA\n")
     for mate in 1..=2 {

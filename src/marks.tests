@@ -21,7 +21,7 @@ test "a mark reads back, even after one from an earlier split" (mark: Mark) {
   expect parse(out.cut('\n').0) == mark
 }
 
-test "no other line has a mark" {
+test "a line that isn't a marked header has no mark" {
   expect parse(each("", "@split=1,1,1", "+a split=1,1,1", "@a split=1,1", "@a split=1,1,x")) is none
 }
 

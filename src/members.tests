@@ -51,7 +51,7 @@ test "wherever a file is cut, its last whole member is found" {
   }
 }
 
-test "it's found too if a line ending has been added" {
+test "a file's last whole member is found though a line ending has been added" {
   (bytes, found) = packed_reads([3, 0, 70])
   saved = concat([bytes[..each(0..=bytes.size)], each("\n", "\r\n")])
   expect last_whole(file_with(saved), saved.size)
@@ -79,7 +79,7 @@ test "a header among a member's own bytes isn't taken for its start" {
   expect last_whole(file_with(bytes), bytes.size) == End { size: bytes.size, mark: mark_of(1) }
 }
 
-test "an ending that no kill could leave is reported" {
+test "a gzip output's ending that no kill could leave is reported" {
   mine = "@mine\nA\n+\nI\n"
   (whole, _) = packed_reads([3, 50])
   endings: List<List<u8>> = [
@@ -96,13 +96,13 @@ test "an ending that no kill could leave is reported" {
   expect last_whole(file, file.size()) fails Damaged { file: "out" }
 }
 
-test "whatever a kill or a power cut leaves of an output is taken for one" {
+test "whatever a kill or a power cut leaves of a gzip output is taken for one" {
   output = pack(record(1, 3))
   kept = output[..each(0..=output.size)]
   expect may_begin_output(kept + List.filled(each(0, 1, 512), u8(0)))
 }
 
-test "another program's gzip file isn't, even if the rest of its header is zeros" {
+test "another program's gzip file isn't taken for an output, even if its header ends in zeros" {
   zeros = [0x1f, 0x8b, 8] + List.filled(7, u8(0))
   expect not may_begin_output(stored.member(record(1, 3), each(stored.plain_header, zeros)))
 }

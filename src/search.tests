@@ -4,7 +4,7 @@ fn last_passing(high: Size, passes: fn(Size) -> Bool) -> Size {
   search.low
 }
 
-test "it finds every answer in a small range" {
+test "a search finds every answer in a small range" {
   high = each(0..20)
   answer = each(0..=high)
   expect last_passing(high, guess => guess <= answer) == answer

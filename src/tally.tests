@@ -9,7 +9,7 @@ test "the highest count comes first, and byte order decides ties and the last pl
   expect commonest(counts, 10, limit) == ranked.first_items(limit)
 }
 
-test "one in a thousand isn't noise, and any less is" {
+test "a barcode with one pair in a thousand isn't noise, and one with any less is" {
   counts = entries([("A", 2)])
   expect commonest(counts, each(1999, 2000), 5) == counts
   expect commonest(counts, 2001, 5) == []

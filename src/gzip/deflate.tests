@@ -31,7 +31,7 @@ fn drawn(size: Size, letters: Int) -> List<u8> {
   List.filled_by(size, _ => u8(rng.below(letters)))
 }
 
-test "so is one that repeats from just inside or outside the window" {
+test "a text that repeats from just inside or outside the window is decoded as it was" {
   start = drawn(each(32767, 32768, 32769, 65535, 65536, 65537), each(4, 256))
   expect_round_trip(start + start[..1000])
 }

@@ -17,6 +17,6 @@ test "each symbol that's used gets a code that reads back" (counts: [u8; 19]) {
   expect_usable(counts.map(count => Int(count)), 7)
 }
 
-test "so it does if the counts ask for a deeper tree than is allowed" {
+test "codes read back even if the counts ask for a deeper tree than is allowed" {
   expect_usable(List.filled_by(40, n => 1 << n), each(7, 15))
 }

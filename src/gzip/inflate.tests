@@ -85,7 +85,7 @@ test "what no encoder may write is undecodable" {
   expect inflate(stream_of(fields[each(0..fields.size)] + [(0, 32)])) fails :undecodable
 }
 
-test "no damage makes it panic" (sample: u8, changes: List<(u8, u8)>) {
+test "no damage to a stream makes the inflater panic" (sample: u8, changes: List<(u8, u8)>) {
   var stream = copy samples()[sample % 4].0
   for (at, byte) in changes { stream[Int(at) % stream.size] = byte }
   _ = inflate(stream) catch _ {}
