@@ -27,6 +27,24 @@ fn with_styled_input(kinds: [Kind], style: Style, scene: fn()) {
   scenarios.run(main, autostart: false, files: files, scene)
 }
 
+// The inputs have a pair for each barcode. A header with none has only its first word.
+fn with_barcodes(sheet: Str, barcodes: [Text?], scene: fn()) {
+  with_input([], () => {
+    write_file("samples", sheet)
+    for (mate, bases) in [(1, "ACGT"), (2, "TTGA")] {
+      var reads = ""
+      for index, barcode in barcodes {
+        comment = barcode.map(letters => " {mate}:N:0:{letters}") else ""
+        reads.add("@p{index + 1}{comment}\n{bases}\n+\nIIII\n")
+      }
+
+      write_file("r{mate}", reads)
+    }
+
+    scene()
+  })
+}
+
 fn command_for(format: Format) -> Text {
   if format is :gzip { "{command} --gzip" } else { command }
 }
@@ -181,16 +199,35 @@ test "a run goes on from just before the first torn read" with scenarios {
   })
 }
 
-// Runs the command, and kills it just before this file operation. Returns false if it ended first.
-fn kill_at(operation: Int, arguments: Str) -> Bool {
-  (_, killed) =
-    sim.pause_at_file_operation(operation, 1m, () => run_command(arguments), _ => scenarios.kill())
-  killed is not none
-}
-
 const max_operations = 400
 const opening = 10  // A run has opened its inputs by this operation.
 const midway = 130  // A new run has written some of `mixed` by this operation, and not all.
+
+data Interrupted { result: CommandResult, has_acted: Bool }
+
+// Runs the command, and calls `act` just before this file operation, unless the run ends first.
+fn interrupt_at(operation: Int, arguments: Str, act: concurrent fn()) -> Interrupted {
+  (result, acted) =
+    sim.pause_at_file_operation(operation, 1m, () => run_command(arguments), _ => act())
+  Interrupted { result, has_acted: acted is not none }
+}
+
+// Returns false if the run ended before it could be killed.
+fn kill_at(operation: Int, arguments: Str) -> Bool {
+  interrupt_at(operation, arguments, () => scenarios.kill()).has_acted
+}
+
+// The test is run once for each of the command's file operations, which are fewer than `limit`.
+fn interrupt_anywhere(
+  arguments: Str,
+  act: concurrent fn(),
+  limit: Int = max_operations,
+) -> CommandResult {
+  operation = each(1..=limit)
+  run = interrupt_at(operation, arguments, act)
+  if operation == limit { expect not run.has_acted }  // So no operation was left out.
+  run.result
+}
 
 type Operation = Int where 1 <= it <= max_operations
 data KilledRun { operation: Operation, buffer: u8 }
@@ -342,24 +379,12 @@ fn expect_other_job(arguments: Str) {
   expect before.has("out/job.txt") and folder_contents() == before
 }
 
-fn four_reads(mate: Int, bases: Str) -> Text {
-  var text = ""
-  for index, barcode in ["AAAA", "CCCC", "AAAT", "GGGG"] {
-    text.add("@p{index + 1} {mate}:N:0:{barcode}\n{bases}\n+\nIIII\n")
-  }
-
-  text
-}
-
 test "a finished split answers for its own samples and inputs, and no others" with scenarios {
-  with_input([], () => {
-    write_file("samples", "liver AAAA\nlung CCCC\n")
+  with_barcodes("liver AAAA\nlung CCCC\n", ["AAAA", "CCCC", "AAAT", "GGGG"], () => {
     write_file("barcodes-exchanged", "liver CCCC\nlung AAAA\n")
     write_file("names-exchanged", "lung AAAA\nliver CCCC\n")
     write_file("respelled", "# the same samples\nliver,aaaa\nlung,cccc\n")
-    write_file("r1", four_reads(1, "ACGT"))
-    write_file("r2", four_reads(2, "TTGA"))
-    write_file("other-r2", four_reads(2, "TTGC"))
+    write_file("other-r2", (read_file("r2") else panic("it was written")).replace("TTGA", "TTGC"))
     stdout = "sample\tpairs\nliver\t2\nlung\t1\nunassigned\t1\n"
     finished = CommandResult { stdout, stderr: finished_already }
 
@@ -395,25 +420,22 @@ test "a split that version 1 began isn't continued, since it matched barcodes by
 
 test "a split isn't called finished if its inputs grew meanwhile" with scenarios {
   with_input(mixed, () => {
-    (result, _) = sim.pause_at_file_operation(
-      100,  // This is after the job is saved, and before the last pair is written.
-      1m,
-      () => run_command(command),
-      _ => {
-        for mate in 1..=2 { write_file("r{mate}", model.input(mixed + [:a], mate)) }
-      },
-    )
+    // This operation is after the job is saved, and before the last pair is written.
+    run = interrupt_at(100, command, () => {
+      for mate in 1..=2 { write_file("r{mate}", model.input(mixed + [:a], mate)) }
+    })
 
-    expect result.stderr == "pairsplit: an input changed while it was being read\n"
+    expect run.result.stderr == "pairsplit: an input changed while it was being read\n"
     expect read_file("out/summary.tsv") is none
   })
 }
 
 const fixed_time = FileTime.from_seconds(1_000_000_000)
 
-// Writes a file and gives it the same time as always, as `cp -p` or an archive might.
-fn write_with_fixed_time(path: Path, text: [u8]) {
-  scenarios.wait(1s)
+// Writes a file and gives it the same time as always, as `cp -p` or an archive might. Unless
+// that's to be done at once, a second passes first, so that the file's change time is new.
+fn write_with_fixed_time(path: Path, text: [u8], at_once: Bool = false) {
+  if not at_once { scenarios.wait(1s) }
   write_file(path.display(), text)
   main_host().edit_disk((edit disk) => with Fs, Disk, FileInfo, FileControl = edit disk {
     file_details.set_times(path, fixed_time, fixed_time)
@@ -532,12 +554,13 @@ test "nothing is kept from an input that was changed during a run, and then rest
   with_input(original, () => {
     write_first_input(original)
     operation = each(1..=max_operations)
-    result = interrupt_at(operation, () => {
+    Interrupted { result, has_acted } = interrupt_at(operation, "{command} --buffer 100", () => {
       if read_file("out/job.txt") is not none and read_file("out/a_R1.fastq") == "" {
         write_first_input(mended)
       }
     })
 
+    if operation == max_operations { expect not has_acted }  // So no operation was left out.
     if read_file("r1") != padding + model.input(original, 1) {
       if operation <= reading_barcode {
         expect result == CommandResult { stdout: model.summary(mended) }
@@ -603,7 +626,7 @@ fn touch(mate: Int, handling: Handling) {
 
 test "a run finishes though its input is linked meanwhile" with scenarios {
   with_input(mixed, () => {
-    expect interrupt_at(each(1..=max_operations), () => touch(1, :link))
+    expect interrupt_anywhere("{command} --buffer 100", () => touch(1, :link))
       == CommandResult { stdout: model.summary(mixed) }
     expect_finished(mixed)
   })
@@ -643,11 +666,9 @@ fn expected_greeting() -> Text {
 // A new run has about 400 of these, and a recovery may add a thousand.
 type LongOperation = Int where 1 <= it <= 1500
 
-// Runs with a buffer that suits the long inputs, by whatever names they have now, and calls `act`
-// at this operation.
-fn long_run(operation: Int, act: concurrent fn()) -> CommandResult {
-  arguments = "samples {input_name(1)} {input_name(2)} out --buffer 180000"
-  sim.pause_at_file_operation(operation, 1m, () => run_command(arguments), _ => act()).0
+// It has a buffer that suits the long inputs, and whatever names they have now.
+fn long_command() -> Text {
+  "samples {input_name(1)} {input_name(2)} out --buffer 180000"
 }
 
 type Touches = List<Touch> where it.size <= 3
@@ -661,7 +682,7 @@ fn expect_no_work_lost(runs: [TouchedRun], inputs: Format = :plain) {
       greeting = expected_greeting()
       reached = pairs_reached()
       for each_touch in run.before { touch(each_touch.mate, each_touch.handling) }
-      result = long_run(run.operation, () => {
+      result = interrupt_at(run.operation, long_command(), () => {
         for each_touch in run.during {
           // A run that hasn't opened an input yet can't find it by its old name.
           if each_touch.handling is :rename and run.operation <= opening { continue }
@@ -669,7 +690,7 @@ fn expect_no_work_lost(runs: [TouchedRun], inputs: Format = :plain) {
         }
 
         if run.is_killed { scenarios.kill() }
-      })
+      }).result
 
       expect pairs_reached() >= reached
       if not run.is_killed { expect result.exit_code == 0 and result.stderr == greeting }
@@ -701,12 +722,12 @@ test "a run fails if a base that it has split changes, in place or in a new file
   with_long_input(() => {
     mate = each(1, 2)
     (is_in_place, has_backup) = (each(false, true), each(false, true))
-    result = long_run(long_midway, () => {
+    result = interrupt_at(long_midway, long_command(), () => {
       expect 1000 <= pairs_reached() < long_pairs
       if has_backup { touch(mate, :link) }
       edited = with_other_base(long_inputs[mate - 1], 1000)
       if is_in_place { change_base(mate, 1000) } else { replace_input("r{mate}", edited) }
-    })
+    }).result
 
     expect result == input_changed
     expect run_command(command).stderr == starting_again
@@ -718,10 +739,10 @@ test "another file with an input's name fails the run, unless the input was just
     with scenarios {
   with_long_input(() => {
     is_renamed = each(false, true)
-    result = long_run(long_midway, () => {
+    result = interrupt_at(long_midway, long_command(), () => {
       if is_renamed { touch(1, :rename) }
       replace_input("r1", model.input(mixed, 1))
-    })
+    }).result
 
     expect if is_renamed { result.exit_code == 0 } else { result == input_changed }
   })
@@ -732,7 +753,7 @@ test "inputs that are empty while `cp -p` rewrites them cost no work" with scena
     for mate in 1..=2 { write_with_fixed_time("./r{mate}", model.input(mixed, mate)) }
     leave_unfinished("b_R1.fastq", 1)
     touch(1, :protect)
-    _ = long_run(each(1..=600), () => {
+    _ = interrupt_at(each(1..=600), long_command(), () => {
       for mate in 1..=2 { write_file("r{mate}", "") }
     })
 
@@ -785,7 +806,7 @@ type Steps = List<Step> where it.size <= 8
 // A finished split has to be refused just when a new one would differ, and any other to finish.
 fn expect_right_answer() {
   (before, was_finished) = (folder_contents(), read_file("out/summary.tsv") is not none)
-  result = long_run(1, () => {})
+  result = run_command(long_command())
   if is_same_as_new_split() {
     expect result.exit_code == 0 and result.stdout == read_file("out/summary.tsv")
   } else {
@@ -802,9 +823,9 @@ fn expect_right_answers(steps: [Step], inputs: Format = :plain) {
       match step {
         :change(change) => change.make()
         :run => expect_right_answer()
-        :kill(operation) => _ = long_run(operation, () => scenarios.kill())
+        :kill(operation) => _ = kill_at(operation, long_command())
         :edit_during_run(operation, mate, place) =>
-          _ = long_run(operation, () => change_base(mate, place.pair))
+          _ = interrupt_at(operation, long_command(), () => change_base(mate, place.pair))
       }
     }
 
@@ -835,7 +856,8 @@ test "an edit is noticed even if it comes while a touched input is being read ag
     for mate in 1..=2 { touch(mate, :protect) }
 
     // Both inputs have been read again by the last of these operations.
-    expect long_run(each(1..=48), () => change_base(1, 600)).exit_code == 1
+    run = interrupt_at(each(1..=48), long_command(), () => change_base(1, 600))
+    expect run.result.exit_code == 1
   })
 }
 
@@ -879,7 +901,7 @@ fn make_folder_old() {
 }
 
 fn kill_midway() {
-  expect long_run(long_midway, () => scenarios.kill()).exit_code == 137
+  expect interrupt_at(long_midway, long_command(), () => scenarios.kill()).result.exit_code == 137
 }
 
 test "a line of .boot-id that a kill has cut short is passed over" with scenarios {
@@ -899,7 +921,7 @@ test "a line of .boot-id that a kill has cut short is passed over" with scenario
 test "a long split starts again after a power cut, whatever is left of .boot-id" with scenarios {
   set_time_limit(120s)
   with_long_input(() => {
-    _ = long_run(each(1..=45) * 10, () => scenarios.kill())
+    _ = kill_at(each(1..=45) * 10, long_command())
     main_host().edit_disk((edit disk) => disk.restart(each(0..10)))
     write_file(boot_id, "second")
     for mate in 1..=2 { touch(mate, :rewrite) }  // This puts back times that the cut undid.
@@ -965,22 +987,6 @@ test "a folder that a version without hashes began can be used again after `rm *
   })
 }
 
-// Calls `act` just before this file operation of a run, and returns how the run ended.
-fn interrupt_at(operation: Int, act: concurrent fn()) -> CommandResult {
-  interrupt_as(:plain, operation, act)
-}
-
-fn interrupt_as(format: Format, operation: Int, act: concurrent fn()) -> CommandResult {
-  (result, acted) = sim.pause_at_file_operation(
-    operation,
-    1m,
-    () => run_command("{command_for(format)} --buffer 100"),
-    _ => act(),
-  )
-  if operation == max_operations { expect acted is none }  // So no operation was left out.
-  result
-}
-
 type Meddling = remove | empty | shorten | repeat
 
 // Changes an output's size, as another program might, unless all the writing is done.
@@ -997,7 +1003,8 @@ fn meddle(path: Str, meddling: Meddling, format: Format) {
 }
 
 fn expect_to_survive_meddling(path: Str, meddling: Meddling, format: Format = :plain) {
-  result = interrupt_as(format, each(1..=max_operations), () => meddle(path, meddling, format))
+  arguments = "{command_for(format)} --buffer 100"
+  result = interrupt_anywhere(arguments, () => meddle(path, meddling, format))
   if result.exit_code != 0 {
     expect result.exit_code == 1 and result.stderr.contains(path)
     expect read_file("out/summary.tsv") is none
@@ -1025,9 +1032,9 @@ test "an output that's cut during a recovery is written again" with scenarios {
 test "reads that another program puts in an output's place aren't overwritten" with scenarios {
   with_input(mixed, () => {
     mine = model.input(mixed, 1)
-    result = interrupt_at(midway, () => write_file("out/a_R1.fastq", mine))
+    run = interrupt_at(midway, "{command} --buffer 100", () => write_file("out/a_R1.fastq", mine))
     message = changed_message("out/a_R1.fastq")
-    expect result == CommandResult { exit_code: 1, stderr: "pairsplit: {message}\n" }
+    expect run.result == CommandResult { exit_code: 1, stderr: "pairsplit: {message}\n" }
     expect_refusal(command, message)
     expect read_file("out/a_R1.fastq") == mine
 
@@ -1076,18 +1083,19 @@ test "an input that's moved into an output's place isn't emptied" with scenarios
 
 test "a summary.tsv that the user makes during a run isn't overwritten" with scenarios {
   with_input(mixed, () => {
-    result = interrupt_at(midway, () => write_file("out/summary.tsv", "mine"))
-    expect read_file("out/summary.tsv") == "mine"
-    expect result.exit_code == 1 and result.stderr.contains("out/summary.tsv")
+    path = "out/summary.tsv"
+    run = interrupt_at(midway, "{command} --buffer 100", () => write_file(path, "mine"))
+    expect read_file(path) == "mine"
+    expect run.result.exit_code == 1 and run.result.stderr.contains(path)
   })
 }
 
 test "a .boot-id or a job.txt that the user makes during a run isn't overwritten" with scenarios {
   with_long_input(() => {
     name = each(".boot-id", "job.txt")
-    result = long_run(long_midway / 2, () => write_file("out/{name}", "mine"))
+    run = interrupt_at(long_midway / 2, long_command(), () => write_file("out/{name}", "mine"))
     expect read_file("out/{name}") == "mine"
-    expect result.exit_code == 1 and result.stderr.contains(name)
+    expect run.result.exit_code == 1 and run.result.stderr.contains(name)
   })
 }
 
@@ -1210,10 +1218,12 @@ test "after a kill or a failing disk, the next run finishes a gzip split" with s
 
 test "a failed sync that can't be recorded is put to the user" with scenarios {
   with_input(mixed, () => {
-    result = interrupt_at(midway, () => main_host().edit_disk((edit disk) => {
-      disk.failing_syncs = 1
-      disk.denied = ["out/.boot-id"]
-    }))
+    result = interrupt_at(midway, "{command} --buffer 100", () => {
+      main_host().edit_disk((edit disk) => {
+        disk.failing_syncs = 1
+        disk.denied = ["out/.boot-id"]
+      })
+    }).result
 
     expect result.exit_code == 1 and result.stderr.contains("remove them before you run this")
     main_host().edit_disk((edit disk) => disk.denied.clear())
@@ -1339,7 +1349,7 @@ fn damaged_input(mate: Int, harm: Harm) -> List<u8> {
 }
 
 fn expect_damage_reported(mate: Int) {
-  result = long_run(1, () => {})
+  result = run_command(long_command())
   expect result.exit_code == 1 and result.stdout == "" and read_file("out/summary.tsv") is none
   expect result.stderr.contains("pairsplit: \"r{mate}\": it's a damaged gzip file")
 }
@@ -1349,7 +1359,7 @@ test "each run on a damaged gzip input names it, wherever an earlier one was kil
   with_long_input_as(each(Format.all), () => {
     mate = each(1, 2)
     write_file("r{mate}", damaged_input(mate, each(Harm.all)))
-    _ = long_run(each(1, 160, 240), () => scenarios.kill())
+    _ = kill_at(each(1, 160, 240), long_command())
     for _ in 0..2 { expect_damage_reported(mate) }
   })
 }
@@ -1511,12 +1521,12 @@ test "a user's file that's added to a gzip output, or replaces it during a run, 
     path = "out/a_R1.fastq.gz"
     mine = users_files[each(0..users_files.size)]
     is_added = each(false, true)
-    result = interrupt_as(:gzip, midway, () => {
+    run = interrupt_at(midway, "{gzip_command} --buffer 100", () => {
       output = read_file_bytes(path) else panic("the run has made it")
       write_file(path, if is_added { output + mine } else { mine })
     })
 
-    expect result.exit_code == 1
+    expect run.result.exit_code == 1
     expect_refusal(gzip_command, changed_message(path))
     expect read_file_bytes(path) is some(left) and left.ends_with(mine)
   })
@@ -1543,27 +1553,13 @@ test "a plain run and a gzip one in one folder act as if one ran after the other
   })
 }
 
-fn with_three_samples(scene: fn()) {
-  with_input([], () => {
-    write_file("samples", "liver AAAA\nlung CCCC\nskin GGTT\n")
-    for mate, bases in ["ACGT", "TTGA"] {
-      var reads = ""
-      for index, barcode in ["AAAA", "CCCC", "AAAT", "TTTT", "AAAT", "AACC"] {
-        reads.add("@p{index + 1} {mate + 1}:N:0:{barcode}\n{bases}\n+\nIIII\n")
-      }
-
-      write_file("r{mate + 1}", reads)
-    }
-
-    scene()
-  })
-}
-
+const three_samples = "liver AAAA\nlung CCCC\nskin GGTT\n"
+const six_barcodes: List<Text?> = ["AAAA", "CCCC", "AAAT", "TTTT", "AAAT", "AACC"]
 const three_counts = "sample\tpairs\nliver\t3\nlung\t1\nskin\t0\nunassigned\t2\n"
 
 test "gzip outputs can be split again, and an input's name doesn't say what kind it is"
     with scenarios {
-  with_three_samples(() => {
+  with_barcodes(three_samples, six_barcodes, () => {
     expect run_command(gzip_command) == CommandResult { stdout: three_counts }
     write_file("finer", "exact AAAA\nnear AAAT\n")
     livers = [(1, "AAAA"), (3, "AAAT"), (5, "AAAT")]
@@ -1588,7 +1584,7 @@ test "gzip outputs can be split again, and an input's name doesn't say what kind
 }
 
 test "a file with a gzip output's name stops a new gzip split, and not a plain one" with scenarios {
-  with_three_samples(() => {
+  with_barcodes(three_samples, six_barcodes, () => {
     write_file("out/lung_R2.fastq.gz", "my own file\n")
     expect_refusal(gzip_command, `"out/lung_R2.fastq.gz": it already exists`)
     expect run_command(command) == CommandResult { stdout: three_counts }
@@ -1596,23 +1592,7 @@ test "a file with a gzip output's name stops a new gzip split, and not a plain o
   })
 }
 
-// The inputs have a pair for each barcode. A header with none has only its first word.
-fn with_barcodes(barcodes: [Text?], scene: fn()) {
-  with_input([], () => {
-    write_file("samples", "liver AAAA\nlung AACC\n")
-    for mate in 1..=2 {
-      var reads = ""
-      for index, barcode in barcodes {
-        comment = barcode.map(bases => " {mate}:N:0:{bases}") else ""
-        reads.add("@p{index + 1}{comment}\nGG\n+\nII\n")
-      }
-
-      write_file("r{mate}", reads)
-    }
-
-    scene()
-  })
-}
+const two_samples = "liver AAAA\nlung AACC\n"
 
 const eleven: List<Text?> = [
   "TTTT", "GGGG", "AAAA", "AAAC", "gggg", "CCCC", "TTTT", "AAAT", "AAAC", "GGGG", "AACC",
@@ -1622,7 +1602,7 @@ const eleven_counts = "sample\tpairs\nliver\t2\nlung\t1\nunassigned\t8\n"
 const eleven_listed = "{eleven_counts}\nbarcode\tpairs\nGGGG\t3\nAAAC\t2\nTTTT\t2\nCCCC\t1\n"
 
 test "the commonest unknown barcodes are listed, as many as each run asks for" with scenarios {
-  with_barcodes(eleven, () => {
+  with_barcodes(two_samples, eleven, () => {
     expect run_command("{command} --unknown 2")
       == CommandResult { stdout: "{eleven_counts}\nbarcode\tpairs\nGGGG\t3\nAAAC\t2\n" }
     before = folder_contents()
@@ -1638,7 +1618,7 @@ test "the commonest unknown barcodes are listed, as many as each run asks for" w
 }
 
 test "--unknown takes only a whole number from 0 up" with scenarios {
-  with_barcodes(eleven, () => {
+  with_barcodes(two_samples, eleven, () => {
     result = run_command("{command} --unknown{each(" many", " -1", " 1.5", " 1e3", " +", "=", "")}")
     expect result.exit_code == 2 and result.stdout == "" and folder_contents().is_empty()
   })
@@ -1656,8 +1636,7 @@ test "two indexes are listed together, and a missing or empty barcode as none" w
     "AAAA+CCGN",
     "aaaa+acgg",
   ]
-  with_barcodes(barcodes, () => {
-    write_file("samples", "liver AAAA+CCGT\nlung GGGG+TTCA\n")
+  with_barcodes("liver AAAA+CCGT\nlung GGGG+TTCA\n", barcodes, () => {
     expect run_command("{command_for(each(Format.all))} -m 0 --unknown 5").stdout
       == "sample\tpairs\nliver\t1\nlung\t0\nunassigned\t8\n"
         + "\nbarcode\tpairs\nAAAA+ACGG\t3\nGGGG+TGAA\t2\nnone\t2\nAAAA+CCGN\t1\n"
@@ -1666,14 +1645,14 @@ test "two indexes are listed together, and a missing or empty barcode as none" w
 
 test "an empty barcode is ranked as `none`, and isn't counted with one that's spelled so"
     with scenarios {
-  with_barcodes(["~", "", "none", "é", "z"], () => {
+  with_barcodes(two_samples, ["~", "", "none", "é", "z"], () => {
     expect run_command("{command} --unknown 5").stdout
       .ends_with("pairs\nNONE\t1\nZ\t1\nnone\t1\n~\t1\né\t1\n")
   })
 }
 
 test "--unknown adds just a heading if no pair is unassigned" with scenarios {
-  with_barcodes(["AAAA", "AACG"], () => {
+  with_barcodes(two_samples, ["AAAA", "AACG"], () => {
     expect run_command("{command} --unknown 5").stdout
       == "sample\tpairs\nliver\t1\nlung\t1\nunassigned\t0\n\nbarcode\tpairs\n"
   })
@@ -1686,7 +1665,7 @@ test "a barcode with fewer than one in a thousand of the unassigned pairs isn't 
     barcodes.grow_by(pairs, barcode)
   }
 
-  with_barcodes(barcodes, () => {
+  with_barcodes(two_samples, barcodes, () => {
     expect run_command("{command} --unknown 5").stdout
       == "sample\tpairs\nliver\t3\nlung\t0\nunassigned\t2000\n"
         + "\nbarcode\tpairs\nGGGG\t1997\nTTTT\t2\n"
@@ -1698,13 +1677,13 @@ test "--unknown counts exactly among more barcodes than are ever remembered" wit
   for at in [0, 1500, 2999] { barcodes[at] = "CCCC" }
   for at in [1, 2998] { barcodes[at] = "TTTT" }
   for at in 1..=20 { barcodes[at * 101] = "GGGG" }
-  with_barcodes(barcodes.map(barcode => some(barcode)), () => {
+  with_barcodes(two_samples, barcodes.map(barcode => some(barcode)), () => {
     expect run_command("{command} --unknown 5").stdout.ends_with("pairs\nGGGG\t20\nCCCC\t3\n")
   })
 }
 
 test "a run that fails lists no unknown barcodes" with scenarios {
-  with_barcodes(eleven, () => {
+  with_barcodes(two_samples, eleven, () => {
     write_file("r2", (read_file("r2") else panic("it was written")).replace("@p9", "@q9"))
     expect_refusal("{command} --unknown 5", `"r2": read 9: its name differs from that of its mate`)
   })
@@ -1752,15 +1731,9 @@ const long_report = model.report(List.filled_by(long_pairs, at => mixed[(at + 1)
 test "a touch of R1 while its barcodes are counted does no harm" with scenarios {
   with_long_input_as(each(Format.all), () => {
     expect run_command(command).exit_code == 0
-    (handling, operation) = (each(Handling.protect, :replace, :rewrite), each(1..=60))
-    (result, touched) = sim.pause_at_file_operation(
-      operation,
-      1m,
-      () => run_command(listing),
-      _ => touch(1, handling),
-    )
-    if operation == 60 { expect touched is none }  // So no operation was left out.
-    expect result == CommandResult { stdout: long_report, stderr: finished_already }
+    handling = each(Handling.protect, :replace, :rewrite)
+    expect interrupt_anywhere(listing, () => touch(1, handling), limit: 60)
+      == CommandResult { stdout: long_report, stderr: finished_already }
   })
 }
 
@@ -1771,14 +1744,6 @@ const altered_inputs: List<Text> = [
   long_inputs[0].cut_text("@p1990 ").0,
 ]
 
-// Changes R1 at once, and keeps its time.
-fn rewrite_first_input(text: Str) {
-  write_file("r1", text)
-  main_host().edit_disk((edit disk) => with Fs, Disk, FileInfo, FileControl = edit disk {
-    file_details.set_times("r1", fixed_time, fixed_time)
-  })
-}
-
 test "--unknown is right or refused, whenever R1 is changed, and whenever it's put back"
     with scenarios {
   set_time_limit(120s)
@@ -1787,21 +1752,18 @@ test "--unknown is right or refused, whenever R1 is changed, and whenever it's p
     altered = altered_inputs[each(0, 1)]
     expect altered != long_inputs[0]
     (operation, restoration) = (each(1..=60), 3ms * each(6..=18))
-    ((result, was_altered), _) = tasks.all(
-      () => sim.pause_at_file_operation(
-        operation,
-        1m,
-        () => run_command(listing),
-        _ => rewrite_first_input(altered),
-      ),
+    (Interrupted { result, has_acted }, _) = tasks.all(
+      () => interrupt_at(operation, listing, () => {
+        write_with_fixed_time("r1", altered, at_once: true)
+      }),
       () => {
         _ = tasks.sleep(restoration)
-        rewrite_first_input(long_inputs[0])
+        write_with_fixed_time("r1", long_inputs[0], at_once: true)
       },
     )
 
     // So none was left out.
-    if operation == 60 and restoration == 54ms { expect was_altered is none }
+    if operation == 60 and restoration == 54ms { expect not has_acted }
     expect if result.exit_code == 0 {
       result.stdout == long_report
     } else {
