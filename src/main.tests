@@ -1,69 +1,25 @@
 // These tests run the real main on a simulated machine.
 import file_details
 import sim
-import system { FileTime }
 import tasks
 import xxh
 import server/scenarios {
-  CommandResult, check_concurrent, main_host, power_loss, set_disk_fault, read_file,
-  read_file_bytes, remove_file, run_command, start_command, write_file,
+  CommandResult, check_concurrent, main_host, power_loss, read_file, read_file_bytes, remove_file,
+  run_command, set_disk_fault, write_file,
 }
-import ./gzip/decoder
 import ./gzip/stored
 import ./job { Format }
 import ./model { Indexes, Kind, Kinds, Style, awkward, mixed }
-
-const command = "samples r1 r2 out"
-const boot_id = "/proc/sys/kernel/random/boot_id"
-const other_job = "the folder holds a split of other inputs, samples or mismatches"
-const finished_already = "pairsplit: this split is finished already\n"
-
-fn with_input(kinds: [Kind], scene: fn()) { with_styled_input(kinds, Style {}, scene) }
-
-fn with_styled_input(kinds: [Kind], style: Style, scene: fn()) {
-  (sheet, first, second) =
-    (model.sheet(style), model.input(kinds, 1, style), model.input(kinds, 2, style))
-  files: List<(Str, [u8])> = [("samples", sheet), ("r1", first), ("r2", second), (boot_id, "first")]
-  scenarios.run(main, autostart: false, files: files, scene)
-}
-
-// The inputs have a pair for each barcode. A header with none has only its first word.
-fn with_barcodes(sheet: Str, barcodes: [Text?], scene: fn()) {
-  with_input([], () => {
-    write_file("samples", sheet)
-    for (mate, bases) in [(1, "ACGT"), (2, "TTGA")] {
-      var reads = ""
-      for index, barcode in barcodes {
-        comment = barcode.map(letters => " {mate}:N:0:{letters}") else ""
-        reads.add("@p{index + 1}{comment}\n{bases}\n+\nIIII\n")
-      }
-
-      write_file("r{mate}", reads)
-    }
-
-    scene()
-  })
-}
-
-fn command_for(format: Format) -> Text {
-  if format is :gzip { "{command} --gzip" } else { command }
-}
-
-// Returns what an output holds, given its plain name. An empty file isn't valid gzip.
-fn output_text(name: Str, format: Format) -> Text? {
-  if format is :plain { return read_file("out/{name}") }
-  file = try read_file_bytes("out/{name}.gz")
-  if file.is_empty() { return none }
-  (decoder.unpack(file) catch _ { return none }).into_text()
-}
-
-fn expect_finished(kinds: [Kind], style: Style = Style {}, format: Format = :plain) {
-  for (name, text) in model.outputs(kinds, style) { expect output_text(name, format) == text }
-  expect read_file("out/summary.tsv") == model.summary(kinds)
-}
-
-fn expect_refusal(arguments: Str, message: Str) {
-  expect run_command(arguments) == CommandResult { exit_code: 1, stderr: "pairsplit: {message}\n" }
+import ./scenes/helpers {
+  Allowance, Handling, Interrupted, LongOperation, Mate, Operation, Packing, Runs, Touch, boot_id,
+  change_base, changed_message, command, command_for, expect_finished, expect_other_job,
+  expect_refusal, expect_right_answer, expect_same_as_new_split, expected_greeting,
+  finished_already, folder_contents, gzip_command, interrupt_anywhere, interrupt_at, kill_at,
+  kill_midway, leave_unfinished, listing, long_command, long_inputs, long_midway, long_pairs,
+  long_report, max_operations, midway, other_job, output_text, pack_inputs, pairs_reached, rename,
+  replace_input, resumed_pairs, six_barcodes, stored_as, three_counts, three_samples, touch,
+  with_barcodes, with_input, with_long_input, with_long_input_as, with_other_base,
+  with_styled_input, write_with_fixed_time,
 }
 
 test "the files match the model's, whatever the buffer's size" (
@@ -93,7 +49,6 @@ test "a barcode in small letters goes to the sample that's spelled the same way"
 }
 
 type Samples = List<Indexes> where 1 <= it.size <= 5
-type Allowance = Int where 0 <= it <= 4
 
 test "each pair goes to the closest sample, whatever its indexes' lengths and letter case" (
   drawn: Samples,
@@ -177,15 +132,6 @@ test "a folder whose .boot-id lost its contents in a power cut can be used again
   })
 }
 
-// Leaves the folder as a kill might: finished, but for the summary and the end of one file.
-fn leave_unfinished(name: Str, lost_bytes: Size, format: Format = :plain) {
-  expect run_command(command_for(format)).exit_code == 0
-  remove_file("out/summary.tsv")
-  path = "out/{name}{format.extension}"
-  text = read_file_bytes(path) else panic("the run wrote every file")
-  write_file(path, text[..text.size - lost_bytes])
-}
-
 test "a run goes on from just before the first torn read" with scenarios {
   style = each(Style {}, awkward)
   with_styled_input(mixed, style, () => {
@@ -199,39 +145,7 @@ test "a run goes on from just before the first torn read" with scenarios {
   })
 }
 
-const max_operations = 400
 const opening = 10  // A run has opened its inputs by this operation.
-const midway = 130  // A new run has written some of `mixed` by this operation, and not all.
-
-data Interrupted { result: CommandResult, has_acted: Bool }
-
-// Runs the command, and calls `act` just before this file operation, unless the run ends first.
-fn interrupt_at(operation: Int, arguments: Str, act: concurrent fn()) -> Interrupted {
-  (result, acted) =
-    sim.pause_at_file_operation(operation, 1m, () => run_command(arguments), _ => act())
-  Interrupted { result, has_acted: acted is not none }
-}
-
-// Returns false if the run ended before it could be killed.
-fn kill_at(operation: Int, arguments: Str) -> Bool {
-  interrupt_at(operation, arguments, () => scenarios.kill()).has_acted
-}
-
-// The test is run once for each of the command's file operations, which are fewer than `limit`.
-fn interrupt_anywhere(
-  arguments: Str,
-  act: concurrent fn(),
-  limit: Int = max_operations,
-) -> CommandResult {
-  operation = each(1..=limit)
-  run = interrupt_at(operation, arguments, act)
-  if operation == limit { expect not run.has_acted }  // So no operation was left out.
-  run.result
-}
-
-type Operation = Int where 1 <= it <= max_operations
-data KilledRun { operation: Operation, buffer: u8 }
-type Runs = List<KilledRun> where it.size <= 5
 
 fn expect_to_survive_each_kill(style: Style) {
   with_styled_input(mixed, style, () => {
@@ -302,10 +216,6 @@ test "a finished split is left alone" with scenarios {
   })
 }
 
-fn changed_message(path: Str) -> Text {
-  "\"{path}\": something else has changed it. Remove it, and run this again"
-}
-
 test "the empty file that `> out/summary.tsv` makes doesn't finish a split" with scenarios {
   with_input(mixed, () => {
     expect kill_at(midway, "{command} --buffer 100")
@@ -367,18 +277,6 @@ test "a split isn't continued with other inputs, samples or mismatches" with sce
   })
 }
 
-fn folder_contents() -> Map<Text, List<u8>> {
-  var files = main_host().edit_disk(disk => copy disk.files)
-  files.retain((path, _) => path.starts_with("out/"))
-  files
-}
-
-fn expect_other_job(arguments: Str) {
-  before = folder_contents()
-  expect_refusal(arguments, other_job)
-  expect before.has("out/job.txt") and folder_contents() == before
-}
-
 test "a finished split answers for its own samples and inputs, and no others" with scenarios {
   with_barcodes("liver AAAA\nlung CCCC\n", ["AAAA", "CCCC", "AAAT", "GGGG"], () => {
     write_file("barcodes-exchanged", "liver CCCC\nlung AAAA\n")
@@ -430,33 +328,12 @@ test "a split isn't called finished if its inputs grew meanwhile" with scenarios
   })
 }
 
-const fixed_time = FileTime.from_seconds(1_000_000_000)
-
-// Writes a file and gives it the same time as always, as `cp -p` or an archive might. Unless
-// that's to be done at once, a second passes first, so that the file's change time is new.
-fn write_with_fixed_time(path: Path, text: [u8], at_once: Bool = false) {
-  if not at_once { scenarios.wait(1s) }
-  write_file(path.display(), text)
-  main_host().edit_disk((edit disk) => with Fs, Disk, FileInfo, FileControl = edit disk {
-    file_details.set_times(path, fixed_time, fixed_time)
-  })
-}
-
 // The inputs differ in one barcode, which comes after the part that job.txt has a hash of.
 const original: List<Kind> = [:c, :a, :b, :a]
 const mended: List<Kind> = [:c, :b, :b, :a]
 const padding = "\n".repeat(70_000)
 
 fn write_first_input(kinds: [Kind]) { write_with_fixed_time("r1", padding + model.input(kinds, 1)) }
-
-fn is_same_as_new_split() -> Bool {
-  folder = "new-{Clock.now().ms()}"
-  expect run_command("samples {input_name(1)} {input_name(2)} {folder}").exit_code == 0
-  names = model.outputs([]).map(file => file.0) + ["summary.tsv"]
-  names.all(name => read_file("out/{name}") == read_file("{folder}/{name}"))
-}
-
-fn expect_same_as_new_split() { expect is_same_as_new_split() }
 
 test "a split isn't continued if an input was changed far from its start" with scenarios {
   with_input(original, () => {
@@ -480,57 +357,6 @@ test "a split starts again if an input was changed far from its start, and its t
 
     expect_same_as_new_split()
   })
-}
-
-const long_pairs = 2000
-
-// Each of these inputs takes several reads, and most of it is beyond the part that job.txt hashes.
-fn long_input(mate: Int) -> Text {
-  var text = ""
-  for pair in 1..=long_pairs {
-    barcode = mixed[pair % mixed.size].barcode
-    text.add("@p{pair} {mate}:N:0:{barcode}\n{"A".repeat(50)}\n+\n{"I".repeat(50)}\n")
-  }
-
-  text
-}
-
-const long_inputs: List<Text> = [long_input(1), long_input(2)]
-
-fn stored_as(format: Format, text: Str) -> List<u8> {
-  if format is :gzip { stored.members(text, [100_000]) } else { copy text.bytes }
-}
-
-fn with_long_input(scene: fn()) { with_long_input_as(:plain, scene) }
-
-fn with_long_input_as(format: Format, scene: fn()) {
-  with_input([], () => {
-    for mate in 1..=2 {
-      write_with_fixed_time("./r{mate}", stored_as(format, long_inputs[mate - 1]))
-    }
-
-    scene()
-  })
-}
-
-// Returns the input with one pair's first base changed from A to C, or back again.
-fn with_other_base(input: Str, pair: Int) -> Text {
-  header = input.find_bytes("@p{pair} ") else panic("the input has that pair")
-  at = header + input[header..].find_or_end('\n') + 1
-  "{input[..at]}{if input[at] == 'A' { "C" } else { "A" }}{input[at + 1..]}"
-}
-
-// Changes a base in place, and keeps the input's size and time.
-fn change_base(mate: Int, pair: Int) {
-  name = input_name(mate)
-  file = read_file_bytes(name) else panic("the input is there")
-  (format, input) = if file[0] == '@' {
-    (Format.plain, file)
-  } else {
-    (Format.gzip, decoder.unpack(file))
-  }
-
-  write_with_fixed_time("./{name}", stored_as(format, with_other_base(input.utf8_lossy(), pair)))
 }
 
 const starting_again = "pairsplit: starting again, since an input may have changed\n"
@@ -577,53 +403,6 @@ test "nothing is kept from an input that was changed during a run, and then rest
   })
 }
 
-// The things that may happen to an input and leave it the same. The last two are `cp -p` to another
-// name and then `mv`, and `cp -p` onto the input itself.
-type Handling = link | rename | give_away | protect | replace | rewrite
-type Mate = Int where 1 <= it <= 2
-data Touch { mate: Mate, handling: Handling }
-
-fn input_name(mate: Int) -> Text {
-  if read_file_bytes("r{mate}") is none { "moved{mate}" } else { "r{mate}" }
-}
-
-fn rename(from: Path, to: Path) {
-  main_host().edit_disk((edit disk) => with Fs, Disk, FileInfo, FileControl = edit disk {
-    expect Fs.rename(:path(from), :path(to)) is :done
-  })
-}
-
-// Gives the file's name to a new one, which has the fixed time.
-fn replace_input(name: Str, text: [u8]) {
-  write_with_fixed_time("./copy", text)
-  rename("./copy", "./{name}")
-}
-
-// The input has to have the fixed time if it's to be replaced or rewritten.
-fn touch(mate: Int, handling: Handling) {
-  name = input_name(mate)
-  text = read_file_bytes(name) else panic("the input is there")
-  scenarios.wait(1s)
-  backup = "backup{mate}"
-
-  // An earlier link has to go, since the fake disk lists a file under just one of its names.
-  if handling is :link | :rename {
-    replace_input(backup, "")
-    remove_file(backup)
-  }
-
-  match handling {
-    :rename => rename("./{name}", "./moved{mate}")
-    :replace => replace_input(name, text)
-    :rewrite => write_with_fixed_time("./{name}", text)
-    else => main_host().edit_disk((edit disk) => with Fs, Disk, FileInfo, FileControl = edit disk {
-      if handling is :link { file_details.make_hard_link("./{name}", "./{backup}") }
-      if handling is :give_away { file_details.chown("./{name}", 7, 7) }
-      if handling is :protect { file_details.chmod("./{name}", 0o444) }
-    })
-  }
-}
-
 test "a run finishes though its input is linked meanwhile" with scenarios {
   with_input(mixed, () => {
     expect interrupt_anywhere("{command} --buffer 100", () => touch(1, :link))
@@ -639,36 +418,6 @@ test "a split resumes though its input was protected after the kill" with scenar
     expect run_command(command).stderr == "pairsplit: resuming after pair 7\n"
     expect_finished(mixed)
   })
-}
-
-// Returns how many of the long inputs' first pairs are whole in both of their files.
-fn pairs_reached() -> Int {
-  var copies = List.filled(long_pairs + 2, 0)
-  for (name, _) in model.outputs([]) {
-    text = read_file("out/{name}") else continue
-    for lines in text.split('\n').list().chunks(4) {
-      if lines.size == 4 and lines[3].size == 50 {
-        copies[lines[0][2..].cut(' ').0.to_int() else panic("it's a header")] += 1
-      }
-    }
-  }
-
-  copies[1..].find_where(count => count < 2) else panic("the last count is 0")
-}
-
-// What a run on the long inputs should say first, if they're the same as before.
-fn expected_greeting() -> Text {
-  if read_file("out/summary.tsv") is not none { return finished_already }
-  pairs = pairs_reached()
-  if pairs == 0 { "" } else { "pairsplit: resuming after pair {pairs}\n" }
-}
-
-// A new run has about 400 of these, and a recovery may add a thousand.
-type LongOperation = Int where 1 <= it <= 1500
-
-// It has a buffer that suits the long inputs, and whatever names they have now.
-fn long_command() -> Text {
-  "samples {input_name(1)} {input_name(2)} out --buffer 180000"
 }
 
 type Touches = List<Touch> where it.size <= 3
@@ -715,8 +464,6 @@ const input_changed = CommandResult {
   exit_code: 1,
   stderr: "pairsplit: an input changed while it was being read\n",
 }
-
-const long_midway = 240  // A new run has split pair 1000 by this operation, and not the last.
 
 test "a run fails if a base that it has split changes, in place or in a new file" with scenarios {
   with_long_input(() => {
@@ -803,20 +550,6 @@ fn Change.make(self) {
 type Step = change(Change) | run | kill(LongOperation) | edit_during_run(LongOperation, Mate, Place)
 type Steps = List<Step> where it.size <= 8
 
-// A finished split has to be refused just when a new one would differ, and any other to finish.
-fn expect_right_answer() {
-  (before, was_finished) = (folder_contents(), read_file("out/summary.tsv") is not none)
-  result = run_command(long_command())
-  if is_same_as_new_split() {
-    expect result.exit_code == 0 and result.stdout == read_file("out/summary.tsv")
-  } else {
-    expect was_finished
-      and result == CommandResult { exit_code: 1, stderr: "pairsplit: {other_job}\n" }
-  }
-
-  if was_finished { expect folder_contents() == before }
-}
-
 fn expect_right_answers(steps: [Step], inputs: Format = :plain) {
   with_long_input_as(inputs, () => {
     for step in steps {
@@ -898,10 +631,6 @@ fn make_folder_old() {
   description.add("mismatches 1\nsample a AAAA\nsample b AACC\nsample c GGGG\nsample rare TTTT\n")
   write_file("out/.boot-id", record)
   write_file("out/job.txt", description)
-}
-
-fn kill_midway() {
-  expect interrupt_at(long_midway, long_command(), () => scenarios.kill()).result.exit_code == 137
 }
 
 test "a line of .boot-id that a kill has cut short is passed over" with scenarios {
@@ -1261,20 +990,6 @@ test "a split is finished after one of its last files couldn't be synced or clea
   })
 }
 
-// How an input is stored: plain, or as gzip with members of these sizes and zeros after them.
-type Packing = plain | gzip(sizes: List<u8>, zeros: u8)
-
-fn Packing.of(self, text: Str) -> List<u8> {
-  :gzip(sizes, zeros) = self else return copy text.bytes
-  stored.members(text, sizes.map(size => Size(size))) + List.filled(zeros, u8(0))
-}
-
-fn pack_inputs(kinds: [Kind], style: Style, packings: [Packing; 2]) {
-  for index, packing in packings {
-    write_file("r{index + 1}", packing.of(model.input(kinds, index + 1, style)))
-  }
-}
-
 test "gzip inputs give the files that their texts would, however often the run is killed" (
   kinds: Kinds,
   style: Style,
@@ -1383,8 +1098,6 @@ test "a bad read in a whole gzip input is reported as a bad read" with scenarios
   })
 }
 
-const gzip_command = "{command} --gzip"
-
 test "gzip outputs unpack to the model's files, however often the run is killed" (
   kinds: Kinds,
   style: Style,
@@ -1426,12 +1139,6 @@ fn last_whole_buffer() -> Int {
       .all(((name, text)) => (output_text(name, :gzip) else "").starts_with(text))
   )
   found else panic("every file has the first 0 pairs")
-}
-
-fn resumed_pairs(result: CommandResult) -> Int {
-  if result.stderr.is_empty() { return 0 }
-  result.stderr.trim().trim_prefix("pairsplit: resuming after pair ").to_int()
-    else panic("it says: {result.stderr}")
 }
 
 test "a kill before any one file operation costs a gzip split only the buffer being written"
@@ -1552,10 +1259,6 @@ test "a plain run and a gzip one in one folder act as if one ran after the other
     check_concurrent(gzip_command, each(gzip_command, command), busy: ["another run is using"])
   })
 }
-
-const three_samples = "liver AAAA\nlung CCCC\nskin GGTT\n"
-const six_barcodes: List<Text?> = ["AAAA", "CCCC", "AAAT", "TTTT", "AAAT", "AACC"]
-const three_counts = "sample\tpairs\nliver\t3\nlung\t1\nskin\t0\nunassigned\t2\n"
 
 test "gzip outputs can be split again, and an input's name doesn't say what kind it is"
     with scenarios {
@@ -1724,9 +1427,6 @@ test "--unknown is right though the outputs were moved away, cut short or edited
     expect folder_contents() == before
   })
 }
-
-const listing = "{command} --unknown 5"
-const long_report = model.report(List.filled_by(long_pairs, at => mixed[(at + 1) % mixed.size]), 5)
 
 test "a touch of R1 while its barcodes are counted does no harm" with scenarios {
   with_long_input_as(each(Format.all), () => {
