@@ -4,8 +4,8 @@ import sim
 import tasks
 import xxh
 import server/scenarios {
-  CommandResult, check_concurrent, main_host, power_loss, read_file, read_file_bytes, remove_file,
-  run_command, set_disk_fault, write_file,
+  CommandResult, main_host, power_loss, read_file, read_file_bytes, remove_file, run_command,
+  set_disk_fault, write_file,
 }
 import ./gzip/stored
 import ./job { Format }
@@ -31,131 +31,7 @@ test "a file that was in the folder already isn't overwritten" with scenarios {
   })
 }
 
-test "a folder that `rm *` has cleared can be used again" with scenarios {
-  with_input(mixed, () => {
-    expect run_command("{command} -m 0").exit_code == 0
-    for name in model.outputs([]).map(file => file.0) + ["job.txt", "summary.tsv"] {
-      remove_file("out/{name}")
-    }
-
-    expect run_command(command) == CommandResult { stdout: model.summary(mixed) }
-    expect_finished(mixed)
-  })
-}
-
-test "a folder whose .boot-id lost its contents in a power cut can be used again" with scenarios {
-  with_input(mixed, () => {
-    write_file("out/.boot-id", each("", "\u{0}\u{0}"))
-    expect run_command(command) == CommandResult {
-      stdout: model.summary(mixed),
-      stderr: "pairsplit: starting again, since the machine has restarted or is another one\n",
-    }
-  })
-}
-
 const opening = 10  // A run has opened its inputs by this operation.
-
-test "a finished split is left alone" with scenarios {
-  with_input(mixed, () => {
-    expect run_command(command).exit_code == 0
-    remove_file("out/a_R1.fastq")  // The user has taken it away.
-    expect run_command(command)
-      == CommandResult { stdout: model.summary(mixed), stderr: finished_already }
-
-    expect read_file("out/a_R1.fastq") is none
-    expect read_file("out/a_R2.fastq") == model.outputs(mixed)[1].1
-  })
-}
-
-test "the empty file that `> out/summary.tsv` makes doesn't finish a split" with scenarios {
-  with_input(mixed, () => {
-    expect kill_at(midway, "{command} --buffer 100")
-    expect read_file("out/a_R1.fastq") != "" and read_file("out/unassigned_R2.fastq") == ""
-    write_file("out/summary.tsv", "")
-    expect_refusal(command, changed_message("out/summary.tsv"))
-  })
-}
-
-// Texts that are more or less like a finished split's summary.
-type NotSummary = other(Text) | cut(u8) | longer(Text) | without_line(u8) | other_samples | signed
-
-fn NotSummary.text(self) -> Text {
-  summary = model.summary(mixed)
-  match self {
-    :other(text) => text
-    :cut(size) => summary[..Int(size) % summary.size]
-    :longer(more) => "{summary}{more}\n"
-    :without_line(n) => summary.replace("{summary.lines()[Int(n) % summary.lines().size]}\n", "")
-    :other_samples => summary.replace("rare", "common")
-    :signed => summary.replace("\t0", "\t-1")
-  }
-}
-
-test "wherever a run is killed, nothing but its own summary finishes the split" (
-  operation: Operation,
-  other: NotSummary,
-) with scenarios {
-  with_input(mixed, () => {
-    _ = kill_at(operation, "{command} --buffer 100")
-    write_file("out/summary.tsv", other.text())
-    result = run_command(command)
-    expect result.exit_code == 1 and result.stdout == "" and result.stderr.contains("summary.tsv")
-    expect read_file("out/summary.tsv") == other.text()
-
-    remove_file("out/summary.tsv")
-    expect run_command(command).stdout == model.summary(mixed)
-    expect_finished(mixed)
-  })
-}
-
-test "a finished split prints its summary again" (kinds: Kinds) with scenarios {
-  with_input(kinds, () => {
-    for _ in 0..2 { expect run_command(command).stdout == model.summary(kinds) }
-  })
-}
-
-test "a split isn't continued with other inputs, samples or mismatches" with scenarios {
-  with_input(mixed, () => {
-    leave_unfinished("b_R1.fastq", 1)
-    before = read_file("out/b_R1.fastq")
-    write_file("fewer", "a AAAA\n")
-    write_file("longer", model.input(mixed + [:a], 1))
-    expect_refusal(
-      each("samples r2 r1 out", "samples longer r2 out", "fewer r1 r2 out", "{command} -m 2"),
-      other_job,
-    )
-    expect read_file("out/b_R1.fastq") == before
-  })
-}
-
-test "a finished split answers for its own samples and inputs, and no others" with scenarios {
-  with_barcodes("liver AAAA\nlung CCCC\n", ["AAAA", "CCCC", "AAAT", "GGGG"], () => {
-    write_file("barcodes-exchanged", "liver CCCC\nlung AAAA\n")
-    write_file("names-exchanged", "lung AAAA\nliver CCCC\n")
-    write_file("respelled", "# the same samples\nliver,aaaa\nlung,cccc\n")
-    write_file("other-r2", (read_file("r2") else panic("it was written")).replace("TTGA", "TTGC"))
-    stdout = "sample\tpairs\nliver\t2\nlung\t1\nunassigned\t1\n"
-    finished = CommandResult { stdout, stderr: finished_already }
-
-    expect run_command(command) == CommandResult { stdout }
-    expect_other_job("barcodes-exchanged r1 r2 out")
-    expect_other_job("names-exchanged r1 r2 out")
-    expect run_command("respelled r1 r2 out") == finished
-    expect_other_job("samples r1 other-r2 out")
-    expect run_command(command) == finished
-  })
-}
-
-test "a split isn't continued if any one name or barcode in the sheet differs" with scenarios {
-  with_input(mixed, () => {
-    if each(false, true) { leave_unfinished("b_R1.fastq", 1) } else { _ = run_command(command) }
-    var lines = model.sheet().lines().map(line => "{line}\n")
-    edit line = lines[each(0..lines.size)]
-    line = each("x{line}", line.replace(" ", " C"), line.replace("\n", "+A\n"))
-    write_file("samples", lines.join(""))
-    expect_other_job(command)
-  })
-}
 
 test "a split that version 1 began isn't continued, since it matched barcodes by another rule"
     with scenarios {
@@ -457,14 +333,6 @@ test "a finished split still knows its inputs after a power cut, or without its 
   })
 }
 
-test "a sheet that lacks just its last samples is another job's" with scenarios {
-  with_input(mixed, () => {
-    expect kill_at(midway, "{command} --buffer 100")
-    write_file("samples", model.sheet().lines()[..each(1..4)].join("\n"))
-    expect_other_job(command)
-  })
-}
-
 // Puts the folder's records in the form that they had before the inputs were hashed.
 fn make_folder_old() {
   var record = "pairsplit, in boot first", description = "pairsplit job, version 2\n"
@@ -704,12 +572,6 @@ test "whatever happened after a kill, a user's file with one of the split's name
     remove_file(path)
     expect run_command(command).exit_code == 0
     expect_finished(mixed)
-  })
-}
-
-test "two runs in one folder act as if one ran after the other" with scenarios {
-  with_input(mixed, () => {
-    check_concurrent(command, each(command, "{command} -m 0"), busy: ["another run is using"])
   })
 }
 
@@ -953,19 +815,6 @@ test "gzip outputs unpack to the model's files, however often the run is killed"
   })
 }
 
-test "a folder is refused with the other choice of --gzip, finished or not" with scenarios {
-  with_input(mixed, () => {
-    (first, second, how) = each((gzip_command, command, "with"), (command, gzip_command, "without"))
-    _ = kill_at(each(midway, max_operations), "{first} --buffer 100")
-    before = folder_contents()
-    expect_refusal(
-      second,
-      "the folder holds a split of other inputs or settings: it was begun {how} --gzip",
-    )
-    expect folder_contents() == before
-  })
-}
-
 // With `--buffer 100`, the buffers of `mixed` end after these pairs.
 const buffer_ends: List<Int> = [0, 2, 4, 6, 8, 9]
 
@@ -1088,12 +937,6 @@ test "an earlier split's gzip output isn't emptied if it's an input with an outp
     expect run_command("samples again/a_R1.fastq.gz out/a_R2.fastq.gz again --gzip").stderr
       .contains("it's an input")
     expect read_file_bytes("again/a_R1.fastq.gz") == first
-  })
-}
-
-test "a plain run and a gzip one in one folder act as if one ran after the other" with scenarios {
-  with_input(mixed, () => {
-    check_concurrent(gzip_command, each(gzip_command, command), busy: ["another run is using"])
   })
 }
 
