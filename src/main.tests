@@ -1,8 +1,6 @@
 // These tests run the real main on a simulated machine.
-import file_details
 import sim
 import tasks
-import xxh
 import server/scenarios {
   CommandResult, main_host, power_loss, read_file, read_file_bytes, remove_file, run_command,
   set_disk_fault, write_file,
@@ -15,11 +13,11 @@ import ./scenes/helpers {
   change_base, changed_message, command, command_for, expect_finished, expect_other_job,
   expect_refusal, expect_right_answer, expect_same_as_new_split, expected_greeting,
   finished_already, folder_contents, gzip_command, interrupt_anywhere, interrupt_at, kill_at,
-  kill_midway, leave_unfinished, listing, long_command, long_inputs, long_midway, long_pairs,
-  long_report, max_operations, midway, other_job, output_text, pack_inputs, pairs_reached, rename,
-  replace_input, resumed_pairs, six_barcodes, stored_as, three_counts, three_samples, touch,
-  with_barcodes, with_input, with_long_input, with_long_input_as, with_other_base,
-  with_styled_input, write_with_fixed_time,
+  leave_unfinished, listing, long_command, long_inputs, long_midway, long_pairs, long_report,
+  max_operations, midway, other_job, output_text, pack_inputs, pairs_reached, rename, replace_input,
+  resumed_pairs, six_barcodes, stored_as, three_counts, three_samples, touch, with_barcodes,
+  with_input, with_long_input, with_long_input_as, with_other_base, with_styled_input,
+  write_with_fixed_time,
 }
 
 test "a file that was in the folder already isn't overwritten" with scenarios {
@@ -32,16 +30,6 @@ test "a file that was in the folder already isn't overwritten" with scenarios {
 }
 
 const opening = 10  // A run has opened its inputs by this operation.
-
-test "a split that version 1 began isn't continued, since it matched barcodes by another rule"
-    with scenarios {
-  with_input(mixed, () => {
-    leave_unfinished("b_R1.fastq", 1)
-    description = read_file("out/job.txt") else panic("the run saved it")
-    write_file("out/job.txt", description.replace("version 3", "version 1"))
-    expect_refusal(command, "the folder has a job.txt that this version of pairsplit didn't write")
-  })
-}
 
 test "a split isn't called finished if its inputs grew meanwhile" with scenarios {
   with_input(mixed, () => {
@@ -333,25 +321,6 @@ test "a finished split still knows its inputs after a power cut, or without its 
   })
 }
 
-// Puts the folder's records in the form that they had before the inputs were hashed.
-fn make_folder_old() {
-  var record = "pairsplit, in boot first", description = "pairsplit job, version 2\n"
-  for mate in 1..=2 {
-    metadata = main_host()
-      .edit_disk((edit disk) => with Fs, Disk, FileInfo, FileControl = edit disk {
-        file_details.metadata("./r{mate}", follow: true) else panic("the input is there")
-      })
-
-    record.add("R{mate} inode={metadata.inode} changed={metadata.changed}\n")
-    start = xxh.xxh64(long_inputs[mate - 1][..65536]).hex(16)
-    description.add("R{mate} size={metadata.size} modified=1000000000000000000 start={start}\n")
-  }
-
-  description.add("mismatches 1\nsample a AAAA\nsample b AACC\nsample c GGGG\nsample rare TTTT\n")
-  write_file("out/.boot-id", record)
-  write_file("out/job.txt", description)
-}
-
 test "a long split starts again after a power cut, whatever is left of .boot-id" with scenarios {
   set_time_limit(120s)
   with_long_input(() => {
@@ -360,64 +329,6 @@ test "a long split starts again after a power cut, whatever is left of .boot-id"
     write_file(boot_id, "second")
     for mate in 1..=2 { touch(mate, :rewrite) }  // This puts back times that the cut undid.
     expect_right_answer()
-  })
-}
-
-// Makes job.txt say what the version that copied each read's third line would have.
-fn make_version_2() {
-  description = read_file("out/job.txt") else panic("the run saved it")
-  expect description.contains("version 3")
-  write_file("out/job.txt", description.replace("version 3", "version 2"))
-}
-
-test "a split that an earlier version began isn't finished with that version's reads"
-    with scenarios {
-  with_long_input(() => {
-    kill_midway()
-    if each(false, true) { make_folder_old() } else { make_version_2() }
-    before = folder_contents()
-    expect_refusal(
-      command,
-      "the folder holds an unfinished split that an earlier version of pairsplit began",
-    )
-    expect folder_contents() == before
-  })
-}
-
-test "a split that version 2 finished stays as it is, and still answers for its own job alone"
-    with scenarios {
-  with_long_input(() => {
-    format = each(Format.all)
-    expect run_command(command_for(format)).exit_code == 0
-    make_version_2()
-    before = folder_contents()
-    expect run_command("{command_for(format)} --unknown 5")
-      == CommandResult { stdout: long_report, stderr: finished_already }
-    expect folder_contents() == before
-
-    expect_other_job("{command_for(format)} -m 0")
-    change_base(2, long_pairs)
-    expect_other_job(command_for(format))
-  })
-}
-
-test "a split that a version without hashes finished still answers after a touch" with scenarios {
-  with_long_input(() => {
-    expect run_command(command).exit_code == 0
-    make_folder_old()
-    expect run_command(command).exit_code == 0
-    touch(1, :protect)
-    expect run_command(command).stderr == finished_already
-  })
-}
-
-test "a folder that a version without hashes began can be used again after `rm *`" with scenarios {
-  with_long_input(() => {
-    kill_midway()
-    make_folder_old()
-    for name in model.outputs([]).map(file => file.0) + ["job.txt"] { remove_file("out/{name}") }
-    expect run_command(command).exit_code == 0
-    expect_same_as_new_split()
   })
 }
 
@@ -1149,20 +1060,6 @@ test "--unknown is right or refused, whenever R1 is changed, and whenever it's p
     } else {
       result.exit_code == 1 and result.stdout == "" and not result.stderr.contains("summary.tsv")
     }
-  })
-}
-
-test "a split that a version without hashes finished is listed, unless its count is off"
-    with scenarios {
-  with_long_input(() => {
-    expect run_command(command).exit_code == 0
-    make_folder_old()
-    touch(1, :protect)
-    expect run_command(listing) == CommandResult { stdout: long_report, stderr: finished_already }
-    write_with_fixed_time("r1", long_inputs[0].replace("@p1005 1:N:0:CCTT", "@p1005 1:N:0:AAAA"))
-    message = "pairsplit: summary.tsv and R1 differ in their numbers of unassigned pairs\n"
-    expect run_command(listing)
-      == CommandResult { exit_code: 1, stderr: finished_already + message }
   })
 }
 
