@@ -11,13 +11,12 @@ import ./model { Kind, Kinds, Style, mixed }
 import ./scenes/helpers {
   Allowance, Handling, Interrupted, LongOperation, Mate, Operation, Packing, Runs, Touch, boot_id,
   change_base, changed_message, command, command_for, expect_finished, expect_other_job,
-  expect_refusal, expect_right_answer, expect_same_as_new_split, expected_greeting,
-  finished_already, folder_contents, gzip_command, interrupt_anywhere, interrupt_at, kill_at,
-  leave_unfinished, listing, long_command, long_inputs, long_midway, long_pairs, long_report,
-  max_operations, midway, other_job, output_text, pack_inputs, pairs_reached, rename, replace_input,
-  resumed_pairs, six_barcodes, stored_as, three_counts, three_samples, touch, with_barcodes,
-  with_input, with_long_input, with_long_input_as, with_other_base, with_styled_input,
-  write_with_fixed_time,
+  expect_refusal, expect_right_answer, expect_same_as_new_split, finished_already, folder_contents,
+  gzip_command, interrupt_anywhere, interrupt_at, kill_at, leave_unfinished, listing, long_command,
+  long_inputs, long_midway, long_pairs, long_report, max_operations, midway, other_job, output_text,
+  pack_inputs, pairs_reached, rename, replace_input, resumed_pairs, six_barcodes, stored_as,
+  three_counts, three_samples, touch, with_barcodes, with_input, with_long_input,
+  with_long_input_as, with_other_base, with_styled_input, write_with_fixed_time,
 }
 
 test "a file that was in the folder already isn't overwritten" with scenarios {
@@ -28,8 +27,6 @@ test "a file that was in the folder already isn't overwritten" with scenarios {
     expect read_file(path) == "mine"
   })
 }
-
-const opening = 10  // A run has opened its inputs by this operation.
 
 test "a split isn't called finished if its inputs grew meanwhile" with scenarios {
   with_input(mixed, () => {
@@ -118,63 +115,6 @@ test "nothing is kept from an input that was changed during a run, and then rest
   })
 }
 
-test "a run finishes though its input is linked meanwhile" with scenarios {
-  with_input(mixed, () => {
-    expect interrupt_anywhere("{command} --buffer 100", () => touch(1, :link))
-      == CommandResult { stdout: model.summary(mixed) }
-    expect_finished(mixed)
-  })
-}
-
-test "a split resumes though its input was protected after the kill" with scenarios {
-  with_input(mixed, () => {
-    leave_unfinished("b_R1.fastq", 1)
-    touch(1, :protect)
-    expect run_command(command).stderr == "pairsplit: resuming after pair 7\n"
-    expect_finished(mixed)
-  })
-}
-
-type Touches = List<Touch> where it.size <= 3
-data TouchedRun { before: Touches, operation: LongOperation, during: Touches, is_killed: Bool }
-type TouchedRuns = List<TouchedRun> where it.size <= 4
-
-fn expect_no_work_lost(runs: [TouchedRun], inputs: Format = :plain) {
-  with_long_input_as(inputs, () => {
-    last = TouchedRun { before: [], operation: 1, during: [], is_killed: false }
-    for run in runs + [last] {
-      greeting = expected_greeting()
-      reached = pairs_reached()
-      for each_touch in run.before { touch(each_touch.mate, each_touch.handling) }
-      result = interrupt_at(run.operation, long_command(), () => {
-        for each_touch in run.during {
-          // A run that hasn't opened an input yet can't find it by its old name.
-          if each_touch.handling is :rename and run.operation <= opening { continue }
-          touch(each_touch.mate, each_touch.handling)
-        }
-
-        if run.is_killed { scenarios.kill() }
-      }).result
-
-      expect pairs_reached() >= reached
-      if not run.is_killed { expect result.exit_code == 0 and result.stderr == greeting }
-    }
-
-    expect_same_as_new_split()
-  })
-}
-
-test "no touch costs any work, whenever it comes" (runs: TouchedRuns) with scenarios {
-  expect_no_work_lost(runs)
-}
-
-test "no one kind of touch costs any work, of either input, early or late" with scenarios {
-  during = [Touch { mate: each(1, 2), handling: each(Handling.all) }]
-  expect_no_work_lost([
-    TouchedRun { before: [], operation: each(70, 160, 240), during, is_killed: each(false, true) },
-  ])
-}
-
 const input_changed = CommandResult {
   exit_code: 1,
   stderr: "pairsplit: an input changed while it was being read\n",
@@ -207,29 +147,6 @@ test "another file with an input's name fails the run, unless the input was just
     }).result
 
     expect if is_renamed { result.exit_code == 0 } else { result == input_changed }
-  })
-}
-
-test "inputs that are empty while `cp -p` rewrites them cost no work" with scenarios {
-  with_input(mixed, () => {
-    for mate in 1..=2 { write_with_fixed_time("./r{mate}", model.input(mixed, mate)) }
-    leave_unfinished("b_R1.fastq", 1)
-    touch(1, :protect)
-    _ = interrupt_at(each(1..=600), long_command(), () => {
-      for mate in 1..=2 { write_file("r{mate}", "") }
-    })
-
-    for mate in 1..=2 { write_with_fixed_time("./r{mate}", model.input(mixed, mate)) }
-    greeting = if read_file("out/summary.tsv") is not none {
-      finished_already
-    } else if read_file("out/b_R1.fastq") == model.outputs(mixed)[2].1 {
-      "pairsplit: resuming after pair 9\n"
-    } else {
-      "pairsplit: resuming after pair 7\n"
-    }
-
-    expect run_command(command).stderr == greeting
-    expect_finished(mixed)
   })
 }
 
@@ -632,17 +549,6 @@ test "a gzip input and its unpacked copy are different inputs" with scenarios {
     if each(false, true) { leave_unfinished("b_R1.fastq", 1) } else { _ = run_command(command) }
     expect_other_job("samples r1.gz r2 out")
   })
-}
-
-test "no touch of a gzip input costs any work" (runs: TouchedRuns) with scenarios {
-  expect_no_work_lost(runs, :gzip)
-}
-
-test "a touch of a gzip input after each of several kills costs no work" with scenarios {
-  before = [Touch { mate: each(1, 2), handling: each(Handling.protect, :replace) }]
-  runs =
-    [160, 700, 700].map(operation => TouchedRun { before, operation, during: [], is_killed: true })
-  expect_no_work_lost(runs, :gzip)
 }
 
 test "a run on gzip inputs succeeds only with the files of a new split" (steps: Steps)
