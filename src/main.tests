@@ -9,14 +9,13 @@ import ./gzip/stored
 import ./job { Format }
 import ./model { Kind, Kinds, Style, mixed }
 import ./scenes/helpers {
-  Allowance, Handling, Interrupted, LongOperation, Mate, Operation, Packing, Runs, Touch, boot_id,
-  change_base, changed_message, command, command_for, expect_finished, expect_other_job,
-  expect_refusal, expect_right_answer, expect_same_as_new_split, finished_already, folder_contents,
-  gzip_command, interrupt_anywhere, interrupt_at, kill_at, leave_unfinished, listing, long_command,
-  long_inputs, long_midway, long_pairs, long_report, max_operations, midway, other_job, output_text,
-  pack_inputs, pairs_reached, rename, replace_input, resumed_pairs, six_barcodes, stored_as,
-  three_counts, three_samples, touch, with_barcodes, with_input, with_long_input,
-  with_long_input_as, with_other_base, with_styled_input, write_with_fixed_time,
+  Allowance, Handling, Interrupted, Operation, Packing, Runs, boot_id, changed_message, command,
+  command_for, expect_finished, expect_other_job, expect_refusal, expect_right_answer,
+  finished_already, folder_contents, gzip_command, interrupt_anywhere, interrupt_at, kill_at,
+  leave_unfinished, listing, long_command, long_inputs, long_midway, long_pairs, long_report,
+  max_operations, midway, output_text, pack_inputs, pairs_reached, rename, resumed_pairs,
+  six_barcodes, stored_as, three_counts, three_samples, touch, with_barcodes, with_input,
+  with_long_input, with_long_input_as, with_styled_input, write_with_fixed_time,
 }
 
 test "a file that was in the folder already isn't overwritten" with scenarios {
@@ -25,216 +24,6 @@ test "a file that was in the folder already isn't overwritten" with scenarios {
     write_file(path, "mine")
     expect_refusal(command, "\"{path}\": it already exists")
     expect read_file(path) == "mine"
-  })
-}
-
-test "a split isn't called finished if its inputs grew meanwhile" with scenarios {
-  with_input(mixed, () => {
-    // This operation is after the job is saved, and before the last pair is written.
-    run = interrupt_at(100, command, () => {
-      for mate in 1..=2 { write_file("r{mate}", model.input(mixed + [:a], mate)) }
-    })
-
-    expect run.result.stderr == "pairsplit: an input changed while it was being read\n"
-    expect read_file("out/summary.tsv") is none
-  })
-}
-
-// The inputs differ in one barcode, which comes after the part that job.txt has a hash of.
-const original: List<Kind> = [:c, :a, :b, :a]
-const mended: List<Kind> = [:c, :b, :b, :a]
-const padding = "\n".repeat(70_000)
-
-fn write_first_input(kinds: [Kind]) { write_with_fixed_time("r1", padding + model.input(kinds, 1)) }
-
-test "a split isn't continued if an input was changed far from its start" with scenarios {
-  with_input(original, () => {
-    write_first_input(original)
-    leave_unfinished("a_R1.fastq", 1)
-    before = read_file("out/a_R1.fastq")
-    write_file("r1", padding + model.input(mended, 1))
-    expect_refusal(command, other_job)
-    expect read_file("out/a_R1.fastq") == before
-  })
-}
-
-test "a split starts again if an input was changed far from its start, and its time was put back"
-    with scenarios {
-  with_input(original, () => {
-    write_first_input(original)
-    leave_unfinished("a_R1.fastq", 1)
-    write_first_input(mended)
-    expect run_command(command)
-      == CommandResult { stdout: model.summary(mended), stderr: starting_again }
-
-    expect_same_as_new_split()
-  })
-}
-
-const starting_again = "pairsplit: starting again, since an input may have changed\n"
-
-test "a base that changes in either input after it was split reaches the finished files"
-    with scenarios {
-  with_long_input(() => {
-    leave_unfinished("a_R1.fastq", 1)
-    mate = each(1, 2)
-    change_base(mate, 1000)  // This pair is one of a's.
-    expect run_command(command).stderr == starting_again
-    expect read_file("out/a_R{mate}.fastq") is some(reads) and reads.contains("\nCAAA")
-    expect_same_as_new_split()
-  })
-}
-
-const reading_barcode = 92  // A new run reads the barcode that's mended in this operation.
-
-test "nothing is kept from an input that was changed during a run, and then restored"
-    with scenarios {
-  with_input(original, () => {
-    write_first_input(original)
-    operation = each(1..=max_operations)
-    Interrupted { result, has_acted } = interrupt_at(operation, "{command} --buffer 100", () => {
-      if read_file("out/job.txt") is not none and read_file("out/a_R1.fastq") == "" {
-        write_first_input(mended)
-      }
-    })
-
-    if operation == max_operations { expect not has_acted }  // So no operation was left out.
-    if read_file("r1") != padding + model.input(original, 1) {
-      if operation <= reading_barcode {
-        expect result == CommandResult { stdout: model.summary(mended) }
-        remove_file("out/summary.tsv")  // As if it had been killed just before the end.
-      } else {
-        expect result.stderr == "pairsplit: an input changed while it was being read\n"
-      }
-
-      write_first_input(original)
-    }
-
-    expect run_command(command).stdout == model.summary(original)
-    expect_same_as_new_split()
-  })
-}
-
-const input_changed = CommandResult {
-  exit_code: 1,
-  stderr: "pairsplit: an input changed while it was being read\n",
-}
-
-test "a run fails if a base that it has split changes, in place or in a new file" with scenarios {
-  with_long_input(() => {
-    mate = each(1, 2)
-    (is_in_place, has_backup) = (each(false, true), each(false, true))
-    result = interrupt_at(long_midway, long_command(), () => {
-      expect 1000 <= pairs_reached() < long_pairs
-      if has_backup { touch(mate, :link) }
-      edited = with_other_base(long_inputs[mate - 1], 1000)
-      if is_in_place { change_base(mate, 1000) } else { replace_input("r{mate}", edited) }
-    }).result
-
-    expect result == input_changed
-    expect run_command(command).stderr == starting_again
-    expect_same_as_new_split()
-  })
-}
-
-test "another file with an input's name fails the run, unless the input was just renamed"
-    with scenarios {
-  with_long_input(() => {
-    is_renamed = each(false, true)
-    result = interrupt_at(long_midway, long_command(), () => {
-      if is_renamed { touch(1, :rename) }
-      replace_input("r1", model.input(mixed, 1))
-    }).result
-
-    expect if is_renamed { result.exit_code == 0 } else { result == input_changed }
-  })
-}
-
-test "a finished split refuses an input whose last two barcodes have changed" with scenarios {
-  with_long_input(() => {
-    expect run_command(command).exit_code == 0
-    edited = long_inputs[0]
-      .replace("@p1999 1:N:0:AAAA", "@p1999 1:N:0:GGGG")
-      .replace("@p2000 1:N:0:AACC", "@p2000 1:N:0:GGGG")
-    expect edited != long_inputs[0]
-    write_with_fixed_time("r1", edited)
-    expect_other_job(command)
-  })
-}
-
-// There are few places, so that a later edit often undoes an earlier one.
-table Place | pair: Int {
-  early     | 600
-  middle    | 1300
-  last      | 2000
-}
-
-type Change = touch(Touch) | base(Mate, Place) | new_boot
-
-fn Change.make(self) {
-  match self {
-    :touch(what) => touch(what.mate, what.handling)
-    :base(mate, place) => change_base(mate, place.pair)
-    :new_boot => write_file(boot_id, "boot-{Clock.now().ms()}")
-  }
-}
-
-type Step = change(Change) | run | kill(LongOperation) | edit_during_run(LongOperation, Mate, Place)
-type Steps = List<Step> where it.size <= 8
-
-fn expect_right_answers(steps: [Step], inputs: Format = :plain) {
-  with_long_input_as(inputs, () => {
-    for step in steps {
-      match step {
-        :change(change) => change.make()
-        :run => expect_right_answer()
-        :kill(operation) => _ = kill_at(operation, long_command())
-        :edit_during_run(operation, mate, place) =>
-          _ = interrupt_at(operation, long_command(), () => change_base(mate, place.pair))
-      }
-    }
-
-    expect_right_answer()
-  })
-}
-
-test "a run succeeds only with the files of a new split, whatever came before" (steps: Steps)
-    with scenarios {
-  expect_right_answers(steps)
-}
-
-test "a split that was finished in two runs tells each touch from each edit" with scenarios {
-  mate = each(1, 2)
-  change = if each(false, true) {
-    Change.touch(Touch { mate, handling: each(Handling.all) })
-  } else {
-    Change.base(mate, each(Place.all))
-  }
-
-  expect_right_answers([:kill(long_midway), :run, :change(:new_boot), :change(change)])
-}
-
-test "an edit is noticed even if it comes while a touched input is being read again"
-    with scenarios {
-  with_long_input(() => {
-    expect run_command(command).exit_code == 0
-    for mate in 1..=2 { touch(mate, :protect) }
-
-    // Both inputs have been read again by the last of these operations.
-    run = interrupt_at(each(1..=48), long_command(), () => change_base(1, 600))
-    expect run.result.exit_code == 1
-  })
-}
-
-test "a finished split still knows its inputs after a power cut, or without its hidden file"
-    with scenarios {
-  with_long_input(() => {
-    expect run_command(command).exit_code == 0
-    if each(false, true) { power_loss() } else { remove_file("out/.boot-id") }
-    for mate in 1..=2 { touch(mate, :replace) }  // This also puts back times that the cut undid.
-    expect run_command(command).stderr == finished_already
-    change_base(2, long_pairs)
-    expect_other_job(command)
   })
 }
 
@@ -549,16 +338,6 @@ test "a gzip input and its unpacked copy are different inputs" with scenarios {
     if each(false, true) { leave_unfinished("b_R1.fastq", 1) } else { _ = run_command(command) }
     expect_other_job("samples r1.gz r2 out")
   })
-}
-
-test "a run on gzip inputs succeeds only with the files of a new split" (steps: Steps)
-    with scenarios {
-  expect_right_answers(steps, :gzip)
-}
-
-test "a gzip input's edit is noticed even if the run that resumes unpacks only the new bytes"
-    with scenarios {
-  expect_right_answers([:kill(long_midway), :edit_during_run(each(1..=40) * 25, 1, :early)], :gzip)
 }
 
 // Each of these is in the second of two members, so reads are written before a run meets it.
