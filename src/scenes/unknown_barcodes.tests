@@ -1,9 +1,9 @@
-// These tests run the real main on a simulated machine.
+// The list that --unknown prints.
 import tasks
 import server/scenarios { CommandResult, read_file, remove_file, run_command, write_file }
-import ./job { Format }
-import ./model { Kinds, Style, mixed }
-import ./scenes/helpers {
+import ../job { Format }
+import ../model { Kinds, Style, mixed }
+import ./helpers {
   Allowance, Handling, Interrupted, Packing, Runs, command, command_for, expect_finished,
   expect_refusal, finished_already, folder_contents, interrupt_anywhere, interrupt_at, kill_at,
   listing, long_inputs, long_report, pack_inputs, touch, with_barcodes, with_input, with_long_input,
@@ -18,6 +18,13 @@ const eleven: List<Text?> = [
 
 const eleven_counts = "sample\tpairs\nliver\t2\nlung\t1\nunassigned\t8\n"
 const eleven_listed = "{eleven_counts}\nbarcode\tpairs\nGGGG\t3\nAAAC\t2\nTTTT\t2\nCCCC\t1\n"
+
+// Neither changes the first 64 KiB, and the first keeps the size and the number of unassigned
+// pairs.
+const altered_inputs: List<Text> = [
+  long_inputs[0].replace("@p1005 1:N:0:CCTT", "@p1005 1:N:0:GGTT"),
+  long_inputs[0].cut_text("@p1990 ").0,
+]
 
 test "the commonest unknown barcodes are listed, as many as each run asks for" with scenarios {
   with_barcodes(two_samples, eleven, () => {
@@ -39,6 +46,13 @@ test "--unknown takes only a whole number from 0 up" with scenarios {
   with_barcodes(two_samples, eleven, () => {
     result = run_command("{command} --unknown{each(" many", " -1", " 1.5", " 1e3", " +", "=", "")}")
     expect result.exit_code == 2 and result.stdout == "" and folder_contents().is_empty()
+  })
+}
+
+test "--unknown adds just a heading if no pair is unassigned" with scenarios {
+  with_barcodes(two_samples, ["AAAA", "AACG"], () => {
+    expect run_command("{command} --unknown 5").stdout
+      == "sample\tpairs\nliver\t1\nlung\t1\nunassigned\t0\n\nbarcode\tpairs\n"
   })
 }
 
@@ -69,10 +83,37 @@ test "an empty barcode is ranked as `none`, and isn't counted with one that's sp
   })
 }
 
-test "--unknown adds just a heading if no pair is unassigned" with scenarios {
-  with_barcodes(two_samples, ["AAAA", "AACG"], () => {
-    expect run_command("{command} --unknown 5").stdout
-      == "sample\tpairs\nliver\t1\nlung\t1\nunassigned\t0\n\nbarcode\tpairs\n"
+test "pairs with no barcode are listed as none when their files are split again" with scenarios {
+  with_input([], () => {
+    write_file("samples", "liver AAAA\n")
+    for mate in 1..=2 {
+      write_file("r{mate}", [0, 1, 2].map(n => "@r{n}/{mate}\nAC\n+\nII\n").join(""))
+    }
+
+    stdout = "sample\tpairs\nliver\t0\nunassigned\t3\n\nbarcode\tpairs\nnone\t3\n"
+    expect run_command(listing) == CommandResult { stdout }
+    expect run_command("samples out/unassigned_R1.fastq out/unassigned_R2.fastq again --unknown 5")
+      == CommandResult { stdout }
+  })
+}
+
+test "a header's second word is listed as none only if it's a whole mark" with scenarios {
+  with_input([], () => {
+    write_file("samples", "liver AAAA\n")
+    for mate in 1..=2 {
+      headers: List<Text> = [
+        "a split=1,1,14 split=1,1,27",
+        "b",
+        "c split=1,2",
+        "d {mate}:N:0:ACGTACGTAC+TTGATTGATC split=4,4,99",
+        "e {mate}:N:0:AAAA split=5,1,130",
+      ]
+      write_file("r{mate}", headers.map(header => "@{header}\nGG\n+\nII\n").join(""))
+    }
+
+    expect run_command(listing).stdout
+      == "sample\tpairs\nliver\t1\nunassigned\t4\n"
+        + "\nbarcode\tpairs\nnone\t2\nACGTACGTAC+TTGATTGATC\t1\nSPLIT=1,2\t1\n"
   })
 }
 
@@ -100,13 +141,6 @@ test "--unknown counts exactly among more barcodes than are ever remembered" wit
   })
 }
 
-test "a run that fails lists no unknown barcodes" with scenarios {
-  with_barcodes(two_samples, eleven, () => {
-    write_file("r2", (read_file("r2") else panic("it was written")).replace("@p9", "@q9"))
-    expect_refusal("{command} --unknown 5", `"r2": read 9: its name differs from that of its mate`)
-  })
-}
-
 test "the unknown barcodes and the files match the model's, with any gzip and after any kills" (
   kinds: Kinds,
   style: Style,
@@ -124,6 +158,13 @@ test "the unknown barcodes and the files match the model's, with any gzip and af
     expect run_command("{command_for(format)} --unknown {limit}").stdout
       == model.report(kinds, limit, style)
     expect_finished(kinds, style, format)
+  })
+}
+
+test "a run that fails lists no unknown barcodes" with scenarios {
+  with_barcodes(two_samples, eleven, () => {
+    write_file("r2", (read_file("r2") else panic("it was written")).replace("@p9", "@q9"))
+    expect_refusal("{command} --unknown 5", `"r2": read 9: its name differs from that of its mate`)
   })
 }
 
@@ -151,13 +192,6 @@ test "a touch of R1 while its barcodes are counted does no harm" with scenarios 
       == CommandResult { stdout: long_report, stderr: finished_already }
   })
 }
-
-// Neither changes the first 64 KiB, and the first keeps the size and the number of unassigned
-// pairs.
-const altered_inputs: List<Text> = [
-  long_inputs[0].replace("@p1005 1:N:0:CCTT", "@p1005 1:N:0:GGTT"),
-  long_inputs[0].cut_text("@p1990 ").0,
-]
 
 test "--unknown is right or refused, whenever R1 is changed, and whenever it's put back"
     with scenarios {
@@ -193,39 +227,5 @@ test "a failing disk never gives a wrong list of unknown barcodes" with scenario
     result = simulate(() => run_command(listing))
     if result.exit_code == 0 { expect result.stdout == model.report(mixed, 5) }
     expect_finished(mixed)
-  })
-}
-
-test "pairs with no barcode are listed as none when their files are split again" with scenarios {
-  with_input([], () => {
-    write_file("samples", "liver AAAA\n")
-    for mate in 1..=2 {
-      write_file("r{mate}", [0, 1, 2].map(n => "@r{n}/{mate}\nAC\n+\nII\n").join(""))
-    }
-
-    stdout = "sample\tpairs\nliver\t0\nunassigned\t3\n\nbarcode\tpairs\nnone\t3\n"
-    expect run_command(listing) == CommandResult { stdout }
-    expect run_command("samples out/unassigned_R1.fastq out/unassigned_R2.fastq again --unknown 5")
-      == CommandResult { stdout }
-  })
-}
-
-test "a header's second word is listed as none only if it's a whole mark" with scenarios {
-  with_input([], () => {
-    write_file("samples", "liver AAAA\n")
-    for mate in 1..=2 {
-      headers: List<Text> = [
-        "a split=1,1,14 split=1,1,27",
-        "b",
-        "c split=1,2",
-        "d {mate}:N:0:ACGTACGTAC+TTGATTGATC split=4,4,99",
-        "e {mate}:N:0:AAAA split=5,1,130",
-      ]
-      write_file("r{mate}", headers.map(header => "@{header}\nGG\n+\nII\n").join(""))
-    }
-
-    expect run_command(listing).stdout
-      == "sample\tpairs\nliver\t1\nunassigned\t4\n"
-        + "\nbarcode\tpairs\nnone\t2\nACGTACGTAC+TTGATTGATC\t1\nSPLIT=1,2\t1\n"
   })
 }
