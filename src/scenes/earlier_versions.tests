@@ -12,6 +12,9 @@ import ./helpers {
   long_pairs, long_report, touch, with_input, with_long_input, write_with_fixed_time,
 }
 
+const begun_earlier =
+  "the folder holds an unfinished split that an earlier version of pairsplit began"
+
 // Puts the folder's records in the form that they had before the inputs were hashed.
 fn make_folder_old() {
   var record = "pairsplit, in boot first", description = "pairsplit job, version 2\n"
@@ -54,11 +57,17 @@ test "a split that an earlier version began isn't finished with that version's r
     kill_midway()
     if each(false, true) { make_folder_old() } else { make_version_2() }
     before = folder_contents()
-    expect_refusal(
-      command,
-      "the folder holds an unfinished split that an earlier version of pairsplit began",
-    )
+    expect_refusal(command, begun_earlier)
     expect folder_contents() == before
+  })
+}
+
+test "an unfinished split of version 2 is refused as that, whatever else its job.txt says"
+    with scenarios {
+  with_input(mixed, () => {
+    leave_unfinished("b_R1.fastq", 1)
+    write_file("out/job.txt", "pairsplit job, version 2\n")
+    expect_refusal(command, begun_earlier)
   })
 }
 

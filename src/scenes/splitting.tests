@@ -3,8 +3,8 @@ import server/scenarios { CommandResult, read_file, run_command, write_file }
 import ../job { Format }
 import ../model { Indexes, Kinds, Style, mixed }
 import ./helpers {
-  Allowance, command, command_for, expect_finished, expect_refusal, output_text, with_input,
-  with_styled_input,
+  Allowance, command, command_for, expect_finished, expect_refusal, output_text, with_barcodes,
+  with_input, with_styled_input,
 }
 
 type Samples = List<Indexes> where 1 <= it.size <= 5
@@ -52,6 +52,22 @@ test "a barcode in small letters goes to the sample that's spelled the same way"
     write_file("samples", "liver acgt\n")
     for mate in 1..=2 { write_file("r{mate}", "@p {mate}:N:0:acgt\nA\n+\nI\n") }
     expect run_command(command).stdout == "sample\tpairs\nliver\t1\nunassigned\t0\n"
+  })
+}
+
+test "two indexes share their mismatches, in a spreadsheet's sheet and inputs with CR LF"
+    with scenarios {
+  sheet = "\u{feff}# plate 1\r\nliver,AAAA+CCCC\r\n\r\nlung-2\taaaa+gggg\r\nskin.b TTTT+AAAA"
+  barcodes = ["AAAA+CCCC", "AAAT+CCCG", "AAAA+CCGG", "aaaaa+cccc", "NAAA+GGGN", "TTTT+TTTT"]
+  with_input([], () => {
+    write_file("samples", sheet)
+    for mate in 1..=2 {
+      reads = List.filled_by(6, at => "@p{at}/{mate} {mate}:N:0:{barcodes[at]}\r\nGG\r\n+\r\nII")
+      write_file("r{mate}", reads.join("\r\n\r\n"))
+    }
+
+    expect run_command("{command} -m 2")
+      == CommandResult { stdout: "sample\tpairs\nliver\t3\nlung-2\t1\nskin.b\t0\nunassigned\t2\n" }
   })
 }
 
@@ -107,6 +123,12 @@ test "unusable inputs are refused" with scenarios {
       "sample sheet: line 1: a name may only have letters, digits, _, - and ., and can't begin with .",
     )
     expect run_command("samples r1 r2").exit_code == 2
+  })
+}
+
+test "a sheet's bad line is named by its number, with comments counted" with scenarios {
+  with_barcodes("liver AAAA\n# a note\nLiver CCCC\n", ["AAAA"], () => {
+    expect_refusal(command, "sample sheet: line 3: an earlier sample has that name")
   })
 }
 

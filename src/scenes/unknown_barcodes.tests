@@ -42,6 +42,20 @@ test "the commonest unknown barcodes are listed, as many as each run asks for" w
   })
 }
 
+test "--unknown lists as many as 150 barcodes, if it's asked to" with scenarios {
+  // These are the first 160 barcodes of five letters with no A, in byte order.
+  unknown = List.filled_by(160, n => {
+    [81, 27, 9, 3, 1].map(unit => ["C", "G", "T"][n / unit % 3]).join("")
+  })
+
+  barcodes = unknown.reversed() + ["GTTTC", "GTTTC", "GTTCT", "AAAAA"]
+  with_barcodes("liver AAAAA\n", barcodes.map(barcode => some(barcode)), () => {
+    stdout = "sample\tpairs\nliver\t1\nunassigned\t163\n\nbarcode\tpairs\nGTTTC\t3\nGTTCT\t2\n"
+      + unknown[..148].map(barcode => "{barcode}\t1\n").join("")
+    expect run_command("{command} --unknown 150") == CommandResult { stdout }
+  })
+}
+
 test "--unknown takes only a whole number from 0 up" with scenarios {
   with_barcodes(two_samples, eleven, () => {
     result = run_command("{command} --unknown{each(" many", " -1", " 1.5", " 1e3", " +", "=", "")}")

@@ -99,6 +99,34 @@ test "a user's file of one line isn't taken for a torn header that an editor has
   })
 }
 
+test "a split that stops at a bad read still tells a user's line from its own torn header"
+    with scenarios {
+  with_input([], () => {
+    write_file("samples", "liver AAAA\n")
+    write_file(
+      "r1",
+      "@a 1:N:0:AAAA\nGG\n+\nII\n@b 1:N:0:AAAT\nGG\n+\nII\n@c 1:N:0:GGGG\nGG\n+\nII\n",
+    )
+    write_file("r2", "@a 2:N:0:AAAA\nGG\n+\nII\n@b 2:N:0:AAAT\nGG\n+\nII\n")
+    (arguments, path) = ("{command} --buffer 1", "out/liver_R1.fastq")
+    bad_read = `"r2": read 3: the file has ended, but the other has more reads`
+    expect_refusal(arguments, bad_read)
+
+    write_file("out/.boot-id", "pairsplit, in boot another\n")
+    restarted = "starting again, since the machine has restarted or is another one"
+    expect_refusal(arguments, "{restarted}\npairsplit: {bad_read}")
+
+    write_file(path, "@lab: see my notes\n")
+    expect_refusal(arguments, changed_message(path))
+    expect read_file(path) == "@lab: see my notes\n"
+
+    write_file(path, "@a 1:N:0:AA\n")
+    expect_refusal(arguments, bad_read)
+    expect read_file(path)
+      == "@a 1:N:0:AAAA split=1,1,22\nGG\n+\nII\n@b 1:N:0:AAAT split=2,2,44\nGG\n+\nII\n"
+  })
+}
+
 test "a user's file that takes a gzip output's name is left alone" with scenarios {
   with_input(mixed, () => {
     expect kill_at(each(1, midway, 200), "{gzip_command} --buffer 100")
