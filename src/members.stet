@@ -12,7 +12,7 @@ import ./marks { Mark }
 
 // Every member begins with this. It has the flag that says "probably text", which gzip and bgzip
 // never set, so it also tells an output from a gzip file of the user's.
-const header: [u8] = [0x1f, 0x8b, 8, 1, 0, 0, 0, 0, 0, 3]
+pub const header: [u8] = [0x1f, 0x8b, 8, 1, 0, 0, 0, 0, 0, 3]
 
 // A large buffer is divided, so that all cores can work on it and a recovery needn't unpack it all.
 const member_bytes = 1 << 20
@@ -56,16 +56,6 @@ fn member(text: [u8]) -> List<u8> {
     crc.crc32(0, text).le_bytes(),
     u32.wrap(text.size).le_bytes(),
   ])
-}
-
-// A real member has more than zeros in these first bytes, wherever its header differs from ours.
-const telling_bytes = 16
-
-// Whether a file that begins so may be an output. A kill may have cut its header short, and a power
-// cut may have left zeros from any place.
-pub fn may_begin_output(bytes: [u8]) -> Bool {
-  kept = header.common_prefix(bytes).size
-  kept == header.size or bytes.first_items(telling_bytes)[kept..].all(byte => byte == 0)
 }
 
 // Returns the end of the last whole member in the file's first `limit` bytes, with the mark of its

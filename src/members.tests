@@ -95,14 +95,3 @@ test "a gzip output's ending that no kill could leave is reported" {
   file = file_with(whole + endings[each(0..endings.size)])
   expect last_whole(file, file.size()) fails Damaged { file: "out" }
 }
-
-test "whatever a kill or a power cut leaves of a gzip output is taken for one" {
-  output = pack(record(1, 3))
-  kept = output[..each(0..=output.size)]
-  expect may_begin_output(kept + List.filled(each(0, 1, 512), u8(0)))
-}
-
-test "another program's gzip file isn't taken for an output, even if its header ends in zeros" {
-  zeros = [0x1f, 0x8b, 8] + List.filled(7, u8(0))
-  expect not may_begin_output(stored.member(record(1, 3), each(stored.plain_header, zeros)))
-}

@@ -3,12 +3,10 @@
 import io
 import parallel
 import ./batch { Batch }
-import ./ends { Damaged, End }
+import ./ends { End }
 import ./gzip/decoder
-import ./job { Format, Job }
-import ./marks
+import ./job { Format }
 import ./members
-import ./sorting
 
 pub spec fn name_for(bin: [u8], mate: Int, format: Format) -> [u8] {
   plain = bin + if mate == 0 { "_R1.fastq".bytes } else { "_R2.fastq".bytes }
@@ -27,57 +25,6 @@ pub fn file_names(bins: [Text], format: Format) -> List<Text> {
   }
 
   bins.flat_map(bin => [file_name(bin, 0, format), file_name(bin, 1, format)])
-}
-
-pub data IsInput { file: Text }
-
-IsInput is Shown {
-  fn text(self) -> LogLine {
-    "{@file}: it's an input, and has an output's name. Move it out of the folder"
-  }
-}
-
-const examined_bytes = 4096
-
-// Fails if a file that has an output's name is an input, or doesn't begin as an output does.
-pub fn check_own(job: Job, folder: io.Folder) uses files.read, Stdin {
-  for bin, name in job.bins() {
-    for mate in 0..2 {
-      path = file_name(name, mate, job.output_format)
-      file = folder.open(path) catch io.Error { reason: :missing, .. } { continue }
-      stat = file.stat()
-      if job.inputs.any(input => input.stat().is_same_file(stat)) {
-        fail IsInput { file: file.name }
-      }
-
-      start = file.read_exact(0, min(stat.size, examined_bytes)) else fail file.error(:changed)
-      is_own = if job.output_format is :gzip {
-        members.may_begin_output(ends.without_line_ending(start))
-      } else {
-        may_begin_output(start)
-          or (start.size == stat.size and is_torn_header(start, job, bin, mate))
-      }
-
-      if not is_own { fail Damaged { file: file.name } }
-    }
-  }
-}
-
-// A first header that was torn, and that an editor has ended, looks like a line of the user's. Only
-// the inputs can tell them apart.
-fn is_torn_header(contents: [u8], job: Job, bin: Size, mate: Size) -> Bool {
-  line = ends.without_line_ending(contents)
-  may_begin_output(line) and sorting.first_read(job, bin, mate)?.starts_with(line) == true
-}
-
-// A kill may have cut the first header short, and a power cut may have left zeros from any place.
-fn may_begin_output(bytes: [u8]) -> Bool {
-  (line, rest) = bytes.cut(0).0.cut('\n')
-  if rest is none {
-    line.is_empty() or line.starts_with("@")
-  } else {
-    marks.parse(line) is not none
-  }
 }
 
 // Returns the last place in the file's first `limit` bytes that it could be cut back to.

@@ -129,24 +129,6 @@ pub fn finish(
   sorter.batch.bins.map(bin => bin.pairs)
 }
 
-// Returns the read that one of a bin's files begins with, or none if the bin gets no pair.
-pub fn first_read(job: Job, bin: Size, mate: Size) -> List<u8>? {
-  var matcher = Matcher(job.samples.map(sample => copy sample.barcode.bytes), job.max_mismatches)
-  var input = Pairs(job.inputs, job.input_formats(), Position {}), batch = Batch([0])
-  while input.fill() {
-    while input.peek() is some(pair) {
-      if (matcher.owner_of(pair.reads[0].barcode()) else job.samples.size) == bin {
-        batch.add(pair, 0)
-        return batch.bins[0].unwritten[mate]
-      }
-
-      input.skip(pair.end)
-    }
-  }
-
-  none
-}
-
 // Whether each buffer is its file's text from the pairs that are written up to the first `pairs`.
 // In a plain file, that's what the finished one has at the offset where it's put.
 spec fn is_next(plan: Plan, batch: Batch, files: Outputs, pairs: Int) -> Bool {

@@ -5,6 +5,7 @@ import ./ends { Damaged }
 import ./history { Histories }
 import ./job { Job, Refusal, earlier_heading }
 import ./outputs { Outputs }
+import ./ownership
 import ./pairs { BadInput }
 import ./resume { Point }
 import ./sorting
@@ -32,7 +33,7 @@ pub fn run(job: Job, folder: io.Folder, batch_bytes: Size) -> Finished {
   claim before complete_outputs(_, _, _) {
     io.Folder.lock returned _
       and reserve returned _
-      and any outputs.check_own(checked, _) returned _ {
+      and any ownership.check(checked, _) returned _ {
         checked.samples == job.samples and checked.output_format == job.output_format
       }
   }
@@ -84,7 +85,7 @@ pub fn run(job: Job, folder: io.Folder, batch_bytes: Size) -> Finished {
   }
 
   (counts, read_so_far) = {
-    outputs.check_own(job, folder)
+    ownership.check(job, folder)
     complete_outputs(job, folder, batch_bytes)
   } catch e {
     match e {
