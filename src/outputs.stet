@@ -32,6 +32,11 @@ pub fn last_whole(file: io.File, limit: Size, format: Format) -> End {
   if format is :gzip { members.last_whole(file, limit) } else { ends.last_whole(file, limit) }
 }
 
+// Returns the last such place before `end` that leaves no read of a later pair than `pair`.
+pub fn rewind(file: io.File, end: End, pair: Size, format: Format) -> End {
+  if format is :gzip { members.rewind(file, end, pair) } else { ends.rewind(file, end, pair) }
+}
+
 // The system accepted some writes, and it or another program may have undone them since.
 pub data LostWrites { cause: io.Error }
 

@@ -8,7 +8,6 @@ part proofs/resume
 import io
 import ./ends { End, Output }
 import ./job { Format }
-import ./members
 import ./outputs
 import ./pairs { Position }
 import ./plan { Plan, text_grows }
@@ -312,7 +311,7 @@ fn rewind_file(
 
   if end.mark.pair <= pairs { return end }
   file = folder.open(outputs.file_name(names[bin], mate, format))
-  if format is :gzip { members.rewind(file, end, pairs) } else { ends.rewind(file, end, pairs) }
+  outputs.rewind(file, end, pairs, format)
 }
 
 // Whether files that were rewound to the first `pairs` pairs hold both reads of each of them.

@@ -1,4 +1,5 @@
 import system { FakeDisk }
+import ./members
 import ./model { Kind, Kinds, Style }
 
 with Fs, Disk, FileInfo, FileControl = FakeDisk.new()
