@@ -4,6 +4,7 @@ import io
 import ./boot
 import ./job { Format, Job }
 import ./split
+import ./summary
 import ./unknown
 
 // Sorts paired FASTQ reads into two files for each sample. If it's stopped, run it again.
@@ -101,7 +102,7 @@ fn run(options: Options) {
   finished = split.run(job, folder, options.buffer)
   limit = options.unknown.lines
   list = if limit > 0 { unknown.list(job, finished, limit) } else { [] }
-  io.write_stdout(concat([finished.summary, list]))
+  io.write_stdout(concat([summary.format(job.bins(), finished.counts), list]))
 }
 
 fn main() -> u8 {

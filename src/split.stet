@@ -1,7 +1,6 @@
 // Runs a job in its output folder.
 import io
 import ./boot { Recorder }
-import ./ends { Damaged }
 import ./history { Histories }
 import ./job { Job, Refusal, earlier_heading }
 import ./outputs { Outputs }
@@ -9,22 +8,20 @@ import ./ownership
 import ./pairs { BadInput }
 import ./resume { Point }
 import ./sorting
+import ./summary
 import ./unpacker
 
 // This is written first, and says which job the other files belong to. It holds no progress. When
 // the split is complete, the inputs' histories are added, which have to outlast the boot's record.
 const job_name = "job.txt"
 
-// This is written last, so the split is finished if and only if it's there.
-const summary_name = "summary.tsv"
-
 // A run that has just been killed may hold its lock for a moment longer.
 const lock_wait = 2s
 
 const input_doubted: LogLine = "pairsplit: starting again, since an input may have changed"
 
-// How many pairs each bin has, as text and as numbers, and what they were read from.
-pub data Finished { summary: Text, counts: List<Size>, histories: Histories }
+// How many pairs each bin has, and what they were read from.
+pub data Finished { counts: List<Size>, histories: Histories }
 
 // Does whatever is left of the job.
 pub fn run(job: Job, folder: io.Folder, batch_bytes: Size) -> Finished {
@@ -39,18 +36,18 @@ pub fn run(job: Job, folder: io.Folder, batch_bytes: Size) -> Finished {
   }
 
   // The summary is saved only after the outputs are synced, and they aren't written after that.
-  claim before io.Folder.save_new(_, name, _) { name != summary_name or Outputs.sync returned _ }
+  claim before io.Folder.save_new(_, name, _) { name != summary.name or Outputs.sync returned _ }
   claim before io.File.write_at(_, _, _) { Outputs.sync never called }
 
   // It's saved only if the inputs were found unchanged, when all their pairs had been written.
   claim before complete_outputs(_, _, _) { history.check_whole never called }
   claim before io.Folder.save_new(_, name, _) {
-    name != summary_name or (last history.check_whole returned verdict and verdict.is_same)
+    name != summary.name or (last history.check_whole returned verdict and verdict.is_same)
   }
 
   // What they held is on the disk by then, for a later run to compare them with.
   claim before io.Folder.save_new(_, name, _) {
-    name != summary_name or io.Folder.save(_, job_name, _, _, true) returned _
+    name != summary.name or io.Folder.save(_, job_name, _, _, true) returned _
   }
 
   // Nothing is changed but the outputs, and the three files that have fixed names. Of those, only
@@ -67,7 +64,7 @@ pub fn run(job: Job, folder: io.Folder, batch_bytes: Size) -> Finished {
     Outputs.write,
     Outputs.fill_empty,
   ]
-  claim before io.Folder.save_new(_, name, _) { name == job_name or name == summary_name }
+  claim before io.Folder.save_new(_, name, _) { name == job_name or name == summary.name }
   claim before io.Folder.save(_, name, _) {
     name == boot.record_name or (name == job_name and read_job returned _)
   }
@@ -77,11 +74,11 @@ pub fn run(job: Job, folder: io.Folder, batch_bytes: Size) -> Finished {
   _lock = folder.lock(wait: lock_wait) catch io.Error { reason: :busy, .. } { fail Refusal.in_use }
   bins = job.bins()
   reserve(job, folder)
-  if folder.exists(summary_name) {
-    (summary, counts) = read_summary(folder, bins)
+  if summary.exists(folder) {
+    counts = summary.read_counts(folder, bins)
     histories = check_finished(job, folder)
     Log.line("pairsplit: this split is finished already")
-    return Finished { summary, counts, histories }
+    return Finished { counts, histories }
   }
 
   (counts, read_so_far) = {
@@ -101,9 +98,8 @@ pub fn run(job: Job, folder: io.Folder, batch_bytes: Size) -> Finished {
   if not history.check_whole(edit histories, job).is_same { fail Refusal.input_changed }
   _ = read_job(job, folder)  // Some other file may have taken its name since the start.
   folder.save(job_name, job.description() + history.encode(histories))
-  summary = summarize(bins, counts)
-  folder.save_new(summary_name, summary)
-  Finished { summary, counts, histories }
+  summary.save(folder, bins, counts)
+  Finished { counts, histories }
 }
 
 // Damage garbles the text long before a checksum shows it, and that may look like a bad read in the
@@ -187,7 +183,7 @@ fn reserve(job: Job, folder: io.Folder) {
     return
   }
 
-  for name in outputs.file_names(job.bins(), job.output_format) + [summary_name] {
+  for name in outputs.file_names(job.bins(), job.output_format) + [summary.name] {
     if folder.exists(name) { fail folder.error(name, :exists) }
   }
 
@@ -197,25 +193,11 @@ fn reserve(job: Job, folder: io.Folder) {
 // Fails if job.txt isn't this job's. Returns the inputs' histories, if it has them.
 fn read_job(job: Job, folder: io.Folder) -> Histories? {
   saved = folder.read(job_name) catch io.Error { reason: :missing, .. } { return none }
-  if saved.starts_with(earlier_heading) and not folder.exists(summary_name) {
+  if saved.starts_with(earlier_heading) and not summary.exists(folder) {
     fail Refusal.begun_earlier
   }
 
   rest = job.strip_description(saved)
   if rest.is_empty() { return none }
   history.decode(rest) else fail Refusal.other_job
-}
-
-fn summarize(bins: [Text], counts: [Size]) -> Text {
-  var summary = "sample\tpairs\n"
-  for index, count in counts { summary.add("{bins[index]}\t{count}\n") }
-  summary
-}
-
-// Fails unless the file is a summary of these bins. A shell's `>` makes an empty one, for example.
-fn read_summary(folder: io.Folder, bins: [Text]) -> (Text, List<Size>) {
-  saved = folder.read(summary_name).utf8_lossy()
-  counts = saved.lines().filter_map(line => Size.of(try line.cut('\t').1?.parse_digits(10)))
-  if counts.size == bins.size and saved == summarize(bins, counts) { return (saved, counts) }
-  fail Damaged { file: folder.name_of(summary_name) }
 }
