@@ -75,48 +75,6 @@ pub fn Job.bins(self) -> List<Text> {
 
 const hashed_bytes = 1 << 16
 
-// Change the version if the same job would come to write other files.
-const description_heading = "pairsplit job, version 3\n"
-
-// This version wrote other files, but described its jobs in the same way. A split that it finished
-// still stands, and one that it didn't can't be carried on.
-pub const earlier_heading = "pairsplit job, version 2\n"
-
-// A plain split's description has no such line, so it's the same as in earlier versions.
-const gzip_line = "outputs gzip\n"
-
-// Returns a text that tells this job from others.
-pub fn Job.description(self) -> Text { description_heading + @settings() }
-
-fn Job.settings(self) -> Text {
-  var text = ""
-  if @output_format is :gzip { text.add(gzip_line) }
-  for mate, input in @fingerprints {
-    text.add(
-      "R{mate + 1} size={input.size} modified={input.modified} start={input.start.hex(16)}\n"
-    )
-  }
-
-  text.add("mismatches {@max_mismatches}\n")
-  for sample in @samples { text.add("sample {sample.name} {sample.barcode}\n") }
-  text
-}
-
-// Returns what follows this job's description in `saved`, or fails with why it's another's.
-pub fn Job.strip_description(self, saved: [u8]) -> [u8] {
-  from saved
-
-  settings = saved.strip_prefix(description_heading)
-    else saved.strip_prefix(earlier_heading)
-    else fail Refusal.other_version
-  if settings.strip_prefix(@settings()) is some(rest) { return rest }
-  fail match (settings.starts_with(gzip_line), @output_format) {
-    (true, :plain) => Refusal.begun_with_gzip
-    (false, :gzip) => Refusal.begun_plain
-    else => Refusal.other_job
-  }
-}
-
 fn fingerprint(input: io.File) -> Fingerprint {
   stat = input.stat()
   start = input.read_exact(0, min(stat.size, hashed_bytes)) else fail input.error(:changed)

@@ -2,7 +2,8 @@
 import io
 import ./boot { Recorder }
 import ./history { Histories }
-import ./job { Job, Refusal, earlier_heading }
+import ./job { Job, Refusal }
+import ./job_file
 import ./outputs { Outputs }
 import ./ownership
 import ./pairs { BadInput }
@@ -10,10 +11,6 @@ import ./resume { Point }
 import ./sorting
 import ./summary
 import ./unpacker
-
-// This is written first, and says which job the other files belong to. It holds no progress. When
-// the split is complete, the inputs' histories are added, which have to outlast the boot's record.
-const job_name = "job.txt"
 
 // A run that has just been killed may hold its lock for a moment longer.
 const lock_wait = 2s
@@ -47,7 +44,7 @@ pub fn run(job: Job, folder: io.Folder, batch_bytes: Size) -> Finished {
 
   // What they held is on the disk by then, for a later run to compare them with.
   claim before io.Folder.save_new(_, name, _) {
-    name != summary.name or io.Folder.save(_, job_name, _, _, true) returned _
+    name != summary.name or io.Folder.save(_, job_file.name, _, _, true) returned _
   }
 
   // Nothing is changed but the outputs, and the three files that have fixed names. Of those, only
@@ -64,9 +61,9 @@ pub fn run(job: Job, folder: io.Folder, batch_bytes: Size) -> Finished {
     Outputs.write,
     Outputs.fill_empty,
   ]
-  claim before io.Folder.save_new(_, name, _) { name == job_name or name == summary.name }
+  claim before io.Folder.save_new(_, name, _) { name == job_file.name or name == summary.name }
   claim before io.Folder.save(_, name, _) {
-    name == boot.record_name or (name == job_name and read_job returned _)
+    name == boot.record_name or (name == job_file.name and job_file.read_histories returned _)
   }
 
   claim before io.Folder.remove(_, name, _) { name == boot.record_name }
@@ -96,8 +93,7 @@ pub fn run(job: Job, folder: io.Folder, batch_bytes: Size) -> Finished {
 
   var histories = read_so_far
   if not history.check_whole(edit histories, job).is_same { fail Refusal.input_changed }
-  _ = read_job(job, folder)  // Some other file may have taken its name since the start.
-  folder.save(job_name, job.description() + history.encode(histories))
+  job_file.add_histories(job, folder, histories)
   summary.save(folder, bins, counts)
   Finished { counts, histories }
 }
@@ -113,7 +109,7 @@ fn check_gzip_inputs(job: Job) {
 // Fails if the finished split was made from other bytes. Earlier versions didn't record which,
 // so their histories begin now.
 fn check_finished(job: Job, folder: io.Folder) -> Histories {
-  var histories = read_job(job, folder) else return history.begin(job)
+  var histories = job_file.read_histories(job, folder) else return history.begin(job)
   if history.check_whole(edit histories, job) is :edited { fail Refusal.other_job }
   histories
 }
@@ -177,8 +173,8 @@ fn find_resumption(job: Job, folder: io.Folder) -> (Point, Histories)? {
 // Makes sure that the folder is this job's. A new job needs all of its names to be free.
 fn reserve(job: Job, folder: io.Folder) {
   if boot.is_name_taken(folder) { fail folder.error(boot.record_name, :exists) }
-  if folder.exists(job_name) {
-    _ = read_job(job, folder)
+  if job_file.exists(folder) {
+    job_file.check(job, folder)
     folder.sync()  // The run that saved it may have been killed before its name was on the disk.
     return
   }
@@ -187,17 +183,5 @@ fn reserve(job: Job, folder: io.Folder) {
     if folder.exists(name) { fail folder.error(name, :exists) }
   }
 
-  folder.save_new(job_name, job.description())
-}
-
-// Fails if job.txt isn't this job's. Returns the inputs' histories, if it has them.
-fn read_job(job: Job, folder: io.Folder) -> Histories? {
-  saved = folder.read(job_name) catch io.Error { reason: :missing, .. } { return none }
-  if saved.starts_with(earlier_heading) and not summary.exists(folder) {
-    fail Refusal.begun_earlier
-  }
-
-  rest = job.strip_description(saved)
-  if rest.is_empty() { return none }
-  history.decode(rest) else fail Refusal.other_job
+  job_file.create(job, folder)
 }
