@@ -69,16 +69,48 @@ pub fn run(job: Job, folder: io.Folder, batch_bytes: Size) -> Finished {
   claim before io.Folder.remove(_, name, _) { name == boot.record_name }
 
   _lock = folder.lock(wait: lock_wait) catch io.Error { reason: :busy, .. } { fail Refusal.in_use }
-  bins = job.bins()
   reserve(job, folder)
-  if summary.exists(folder) {
-    counts = summary.read_counts(folder, bins)
-    histories = check_finished(job, folder)
-    Log.line("pairsplit: this split is finished already")
-    return Finished { counts, histories }
+  if summary.exists(folder) { return recall_finished(job, folder) }
+
+  (counts, histories) = check_and_complete(job, folder, batch_bytes)
+  mark_finished(job, folder, counts, histories)
+}
+
+// Makes sure that the folder is this job's. A new job needs all of its names to be free.
+fn reserve(job: Job, folder: io.Folder) {
+  if boot.is_name_taken(folder) { fail folder.error(boot.record_name, :exists) }
+  if job_file.exists(folder) {
+    job_file.check(job, folder)
+    folder.sync()  // The run that saved it may have been killed before its name was on the disk.
+    return
   }
 
-  (counts, read_so_far) = {
+  for name in outputs.file_names(job.bins(), job.output_format) + [summary.name] {
+    if folder.exists(name) { fail folder.error(name, :exists) }
+  }
+
+  job_file.create(job, folder)
+}
+
+// Answers for a split that an earlier run finished. Fails if it was made from other bytes.
+fn recall_finished(job: Job, folder: io.Folder) -> Finished {
+  counts = summary.read_counts(folder, job.bins())
+  histories = check_finished_inputs(job, folder)
+  Log.line("pairsplit: this split is finished already")
+  Finished { counts, histories }
+}
+
+// Earlier versions didn't record which bytes they had split, so their histories begin now.
+fn check_finished_inputs(job: Job, folder: io.Folder) -> Histories {
+  var histories = job_file.read_histories(job, folder) else return history.begin(job)
+  if history.check_whole(edit histories, job) is :edited { fail Refusal.other_job }
+  histories
+}
+
+// Completes the outputs, if they're the split's own. After lost writes, the next run is told not to
+// trust them. After a bad read, a gzip input's damage is reported in its place.
+fn check_and_complete(job: Job, folder: io.Folder, batch_bytes: Size) -> (List<Size>, Histories) {
+  {
     ownership.check(job, folder)
     complete_outputs(job, folder, batch_bytes)
   } catch e {
@@ -90,12 +122,6 @@ pub fn run(job: Job, folder: io.Folder, batch_bytes: Size) -> Finished {
 
     fail e
   }
-
-  var histories = read_so_far
-  if not history.check_whole(edit histories, job).is_same { fail Refusal.input_changed }
-  job_file.add_histories(job, folder, histories)
-  summary.save(folder, bins, counts)
-  Finished { counts, histories }
 }
 
 // Damage garbles the text long before a checksum shows it, and that may look like a bad read in the
@@ -104,14 +130,6 @@ fn check_gzip_inputs(job: Job) {
   for mate, format in job.input_formats() {
     if format is :gzip { unpacker.check(job.inputs[mate]) }
   }
-}
-
-// Fails if the finished split was made from other bytes. Earlier versions didn't record which,
-// so their histories begin now.
-fn check_finished(job: Job, folder: io.Folder) -> Histories {
-  var histories = job_file.read_histories(job, folder) else return history.begin(job)
-  if history.check_whole(edit histories, job) is :edited { fail Refusal.other_job }
-  histories
 }
 
 // Returns how many pairs each bin has, once they're all on the disk, and what they were read from.
@@ -170,18 +188,15 @@ fn find_resumption(job: Job, folder: io.Folder) -> (Point, Histories)? {
   none
 }
 
-// Makes sure that the folder is this job's. A new job needs all of its names to be free.
-fn reserve(job: Job, folder: io.Folder) {
-  if boot.is_name_taken(folder) { fail folder.error(boot.record_name, :exists) }
-  if job_file.exists(folder) {
-    job_file.check(job, folder)
-    folder.sync()  // The run that saved it may have been killed before its name was on the disk.
-    return
-  }
-
-  for name in outputs.file_names(job.bins(), job.output_format) + [summary.name] {
-    if folder.exists(name) { fail folder.error(name, :exists) }
-  }
-
-  job_file.create(job, folder)
+// Saves the last records, if the inputs still hold what the outputs were made from.
+fn mark_finished(
+  job: Job,
+  folder: io.Folder,
+  take counts: List<Size>,
+  take histories: Histories,
+) -> Finished {
+  if not history.check_whole(edit histories, job).is_same { fail Refusal.input_changed }
+  job_file.add_histories(job, folder, histories)
+  summary.save(folder, job.bins(), counts)
+  Finished { counts, histories }
 }
