@@ -3,6 +3,7 @@ import file_details
 import io
 import system { FileTime }
 import xxh
+import ./barcodes { Barcode, Matcher }
 import ./gzip/decoder
 import ./sheet { Sample }
 
@@ -71,6 +72,15 @@ pub fn Job.bins(self) -> List<Text> {
   claim every index, sample in @samples { result[index] == sample.name }
 
   @samples.map(sample => sample.name) + [sheet.unassigned]
+}
+
+// For claims: the samples' barcodes, in their order.
+pub spec fn Job.barcodes(self) -> [Barcode] { @samples.map(sample => sample.barcode.bytes) }
+
+pub fn Job.matcher(self) -> Matcher {
+  claim result.samples == @barcodes() and result.max_mismatches == @max_mismatches
+
+  Matcher(@samples.map(sample => copy sample.barcode.bytes), @max_mismatches)
 }
 
 const hashed_bytes = 1 << 16

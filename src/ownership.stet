@@ -1,7 +1,6 @@
 // Decides whether a file that has an output's name is the split's own, by how it begins. A run may
 // then cut it back or empty it, so a file of the user's has to be refused here.
 import io
-import ./barcodes { Matcher }
 import ./ends { Damaged }
 import ./job { Job }
 import ./marks { Mark }
@@ -72,7 +71,7 @@ fn is_torn_header(contents: [u8], job: Job, bin: Size, mate: Size) -> Bool {
 
 // Returns the read that one of a bin's files begins with, or none if the bin gets no pair.
 fn first_read(job: Job, bin: Size, mate: Size) -> List<u8>? {
-  var matcher = Matcher(job.samples.map(sample => copy sample.barcode.bytes), job.max_mismatches)
+  var matcher = job.matcher()
   var input = Pairs(job.inputs, job.input_formats(), Position {})
   while input.fill() {
     while input.peek() is some(pair) {

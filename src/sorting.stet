@@ -26,11 +26,7 @@ pub spec fn is_sorted_by(plan: Plan, samples: [Barcode], max_mismatches: Int) ->
 spec fn is_for(source: Source, job: Job, point: Point) -> Bool {
   source.formats == job.input_formats()
     and source.is_in(job.inputs[0].name, job.inputs[1].name)
-    and is_sorted_by(
-      source.plan,
-      job.samples.map(sample => sample.barcode.bytes),
-      job.max_mismatches,
-    )
+    and is_sorted_by(source.plan, job.barcodes(), job.max_mismatches)
     and point.fits(source.plan, job.output_format)
 }
 
@@ -162,17 +158,12 @@ fn Sorter.new(job: Job, point: Point, take files: Outputs) -> Sorter {
   proved require files.pairs == point.position.pairs
   claim result.files.bins == files.bins and result.files.format == files.format
   claim every plan: Plan {
-    if is_sorted_by(plan, job.samples.map(sample => sample.barcode.bytes), job.max_mismatches)
-        and point.fits(plan, files.format) {
+    if is_sorted_by(plan, job.barcodes(), job.max_mismatches) and point.fits(plan, files.format) {
       result.has_reached(plan, point.position.pairs)
     }
   }
 
-  Sorter {
-    matcher: Matcher(job.samples.map(sample => copy sample.barcode.bytes), job.max_mismatches),
-    batch: Batch(point.bins.map(bin => bin[0].mark.rank)),
-    files,
-  }
+  Sorter { matcher: job.matcher(), batch: Batch(point.bins.map(bin => bin[0].mark.rank)), files }
 }
 
 inline fn Sorter.add(edit self, pair: Pair) {

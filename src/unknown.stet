@@ -1,6 +1,6 @@
 // Lists the commonest barcodes among a finished split's unassigned pairs. They're counted in R1 and
 // not in the outputs, which may have been moved or edited since.
-import ./barcodes { Barcode, Matcher }
+import ./barcodes { Barcode }
 import ./history { History }
 import ./job { Job, Refusal }
 import ./pairs { Barcodes, Source }
@@ -14,11 +14,7 @@ import ./tally { Entry, Sieve, are_candidates_of, are_counts_of, is_list_of, pai
 spec fn is_for(source: Source, job: Job) -> Bool {
   source.formats == job.input_formats()
     and source.is_first_in(job.inputs[0].name)
-    and is_sorted_by(
-      source.plan,
-      job.samples.map(sample => sample.barcode.bytes),
-      job.max_mismatches,
-    )
+    and is_sorted_by(source.plan, job.barcodes(), job.max_mismatches)
 }
 
 spec fn printed(seen: [u8]) -> [u8] {
@@ -48,11 +44,7 @@ spec fn all_unassigned(source: Source, job: Job) -> [Barcode] {
 
 // No pair of a sample's has a barcode that's printed as an unassigned pair's is.
 proof fn is_unassigned_too(source: Source, job: Job, n: Int) {
-  require is_sorted_by(
-    source.plan,
-    job.samples.map(sample => sample.barcode.bytes),
-    job.max_mismatches,
-  )
+  require is_sorted_by(source.plan, job.barcodes(), job.max_mismatches)
   require 0 <= n < source.plan.pairs.size
 
   spec seen = source.plan.pairs[n].reads[0].barcode()
@@ -109,12 +101,11 @@ fn find_candidates(job: Job) -> (List<Barcode>, Size, Span) {
     }
   }
 
-  var matcher = Matcher(job.samples.map(sample => copy sample.barcode.bytes), job.max_mismatches)
+  var matcher = job.matcher()
   var input = Barcodes(job.inputs[0], job.input_formats()[0]), sieve = Sieve(), total: Size = 0
   while input.next() is some(seen) {
     invariant input.name() == job.inputs[0].name
-    invariant matcher.samples == job.samples.map(sample => sample.barcode.bytes)
-      and matcher.max_mismatches == job.max_mismatches
+    invariant matcher.samples == job.barcodes() and matcher.max_mismatches == job.max_mismatches
     invariant every source: Source {
       if is_for(source, job) {
         input.is_in(source)
