@@ -1,4 +1,5 @@
 // The FASTQ format, in which each read is a record of four lines.
+import ./gzip/decoder
 import ./marks
 
 // The lines of a read, without their line endings.
@@ -19,6 +20,9 @@ pub spec fn Read.is_well_formed(self) -> Bool {
     and @qualities.size == @bases.size
 }
 
+// An input that begins as gzip is unpacked before it's parsed. So `compressed` is for one that was
+// compressed twice, or that has a gzip file straight after a read, as `cat a.fastq b.fastq.gz`
+// gives.
 pub table Problem | message: LogLine {
   bad_header      | "expected a header that begins with @"
   compressed      | "the file is compressed, and has to be unpacked first"
@@ -29,7 +33,6 @@ pub table Problem | message: LogLine {
   cut_short       | "the file ends in the middle of the read"
 }
 
-const gzip_signature: [u8] = [0x1f, 0x8b]
 const line_endings = ascii_set("\r\n")
 const blanks = ascii_set(" \t")
 
@@ -93,7 +96,7 @@ pub inline fn parse(bytes: [u8], is_all: Bool) -> (Read, Size)? {
   if at == bytes.size { return none }
 
   if bytes[at] != '@' {
-    fail if bytes.starts_with(gzip_signature) { Problem.compressed } else { Problem.bad_header }
+    fail if bytes.starts_with(decoder.magic) { Problem.compressed } else { Problem.bad_header }
   }
 
   header = try next_line(bytes, edit at, is_all)

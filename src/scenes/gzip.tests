@@ -110,6 +110,20 @@ test "a bad read in a whole gzip input is reported as a bad read" with scenarios
   })
 }
 
+test "an input is called compressed if it was packed twice, or has gzip after its plain reads"
+    with scenarios {
+  with_input(mixed, () => {
+    packed = stored.member(model.input(mixed, 1))
+    (file, number) =
+      each((stored.member(packed), 1), (concat([model.input(mixed[..2], 1), packed]), 3))
+    write_file("r1", file)
+    expect_refusal(
+      command,
+      "\"r1\": read {number}: the file is compressed, and has to be unpacked first",
+    )
+  })
+}
+
 test "gzip outputs unpack to the model's files, however often the run is killed" (
   kinds: Kinds,
   style: Style,
