@@ -117,14 +117,14 @@ fn examine(file: io.File, start: Size, limit: Size) -> Member {
   fill(edit input, file, limit)
   if not header.starts_with(input.buffered().first_items(header.size)) { return :foreign }
 
-  var unpacker = Decoder(), text = List<u8>()
+  var decoder = Decoder(), text = List<u8>()
   loop {
-    used = unpacker.step(input.buffered(), edit text) catch damage {
+    used = decoder.step(input.buffered(), edit text) catch damage {
       return if damage is :cut_short and last_read(text) is not none { :torn } else { :foreign }
     }
 
     input.skip(used)
-    if unpacker.may_end() { break }
+    if decoder.may_end() { break }
     fill(edit input, file, limit)
   }
 

@@ -267,13 +267,13 @@ pub fn Pairs.skip(edit self, end: Position) {
   @position = end
 }
 
-// The pairs' barcodes from the start, which takes reading only R1.
-pub type Barcodes { input: Input, pub readonly pairs: Size = 0 }
+// Reads R1 alone, from its start, which is all that it takes to get the pairs' barcodes.
+pub type R1Reader { input: Input, pub readonly pairs: Size = 0 }
 
-pub spec fn Barcodes.name(self) -> Text { @input.reader.name }
+pub spec fn R1Reader.name(self) -> Text { @input.reader.name }
 
 // Whether what's buffered comes just after the first `pairs` of the source's pairs.
-pub spec fn Barcodes.is_in(self, source: Source) -> Bool {
+pub spec fn R1Reader.is_in(self, source: Source) -> Bool {
   @pairs <= source.plan.pairs.size
     and source.formats[0] == @input.format()
     and @input.is_at(source.texts[0], source.plan.offset(0, @pairs))
@@ -283,20 +283,20 @@ pub spec fn Source.is_first_in(self, name: Str) -> Bool {
   @is_planned() and holds(name, @formats[0], @texts[0])
 }
 
-pub fn Barcodes.new(first: io.File, format: Format) -> Barcodes {
+pub fn R1Reader.new(first: io.File, format: Format) -> R1Reader {
   claim result.pairs == 0 and result.name() == first.name
   claim every source: Source {
     if source.formats[0] == format and source.is_planned() { result.is_in(source) }
   }
 
-  Barcodes { input: Input(first, format, 0) }
+  R1Reader { input: Input(first, format, 0) }
 }
 
 // Returns what has been read of the file so far.
-pub fn Barcodes.span(self) -> Span { @input.span }
+pub fn R1Reader.span(self) -> Span { @input.span }
 
 // Returns the next pair's barcode, or none if the file has ended.
-pub fn Barcodes.next(edit self) -> List<u8>? {
+pub fn R1Reader.next_barcode(edit self) -> List<u8>? {
   claim never uses files except [files.read]
   claim @name() == (old self).name()
   claim if succeeds { @pairs == old @pairs + Int(result is not none) }

@@ -104,8 +104,8 @@ test "R1 alone gives each pair's barcode, and is hashed to its end" {
   file = if format is :gzip { stored.members(text, [5, 0, 9]) + [0, 0] } else { copy text.bytes }
   Fs.files["r1"] = file
   opened = io.open("r1")
-  var input = Barcodes(opened, format)
-  for barcode in ["ACgt", "", "T+G"] { expect input.next() == barcode.bytes }
-  expect input.next() is none
+  var input = R1Reader(opened, format)
+  for barcode in ["ACgt", "", "T+G"] { expect input.next_barcode() == barcode.bytes }
+  expect input.next_barcode() is none
   expect input.span() == Span { start: 0, end: file.size, hash: crc.crc64(0, file) }
 }

@@ -3,7 +3,7 @@
 import ./barcodes { Barcode }
 import ./history { History }
 import ./job { Job, Refusal }
-import ./pairs { Barcodes, Source }
+import ./pairs { R1Reader, Source }
 import ./plan { Plan }
 import ./sorting { is_sorted_by }
 import ./spans { Span }
@@ -70,7 +70,7 @@ pub fn list(job: Job, finished: Finished, limit: Size) -> List<u8> {
   }
 
   // R1 is checked against the split's hashes after it was last read.
-  claim before Barcodes.next(_) { History.agrees_with never called }
+  claim before R1Reader.next_barcode(_) { History.agrees_with never called }
   claim if succeeds { History.agrees_with returned true }
 
   (candidates, total, first_pass) = find_candidates(job)
@@ -102,8 +102,8 @@ fn find_candidates(job: Job) -> (List<Barcode>, Size, Span) {
   }
 
   var matcher = job.matcher()
-  var input = Barcodes(job.inputs[0], job.input_formats()[0]), sieve = Sieve(), total: Size = 0
-  while input.next() is some(seen) {
+  var input = R1Reader(job.inputs[0], job.input_formats()[0]), sieve = Sieve(), total: Size = 0
+  while input.next_barcode() is some(seen) {
     invariant input.name() == job.inputs[0].name
     invariant matcher.samples == job.barcodes() and matcher.max_mismatches == job.max_mismatches
     invariant every source: Source {
@@ -135,8 +135,8 @@ fn count_candidates(job: Job, candidates: [Barcode]) -> (List<Entry>, Span) {
   }
 
   var counts = Map.of(candidates, barcode => (copy barcode, 0))
-  var input = Barcodes(job.inputs[0], job.input_formats()[0])
-  while input.next() is some(seen) {
+  var input = R1Reader(job.inputs[0], job.input_formats()[0])
+  while input.next_barcode() is some(seen) {
     invariant input.name() == job.inputs[0].name
     invariant every barcode: Barcode { counts.has(barcode) == candidates.has(barcode) }
     invariant every source: Source {
