@@ -5,11 +5,12 @@ import gzip
 import os
 import random
 import re
-import resource
 import shutil
 import signal
 import subprocess
 import zlib
+
+from helpers import finish, kill, read, start, write, written
 
 PAIRS = 150_000
 rng = random.Random(1)
@@ -48,39 +49,6 @@ def many_members(text):
     return b"".join(members) + bytes(512)
 
 
-def write(path, contents):
-    with open(path, "wb") as file:
-        file.write(contents)
-
-
-def read(path):
-    with open(path, "rb") as file:
-        return file.read()
-
-
-def start(*arguments):
-    return subprocess.Popen(
-        [os.environ["PROGRAM"], *arguments],
-        stdout=subprocess.DEVNULL,
-        stderr=subprocess.PIPE,
-        text=True,
-        preexec_fn=lambda: resource.setrlimit(resource.RLIMIT_NOFILE, (16, 16)),
-    )
-
-
-def finish(run):
-    """Returns the run's exit code, its messages, and how many bytes it read."""
-    os.waitid(os.P_PID, run.pid, os.WEXITED | os.WNOWAIT)
-    bytes_read = int(re.search(rb"rchar: (\d+)", read(f"/proc/{run.pid}/io"))[1])
-    messages = run.communicate()[1]
-    return run.returncode, messages, bytes_read
-
-
-def written(folder):
-    entries = os.scandir(folder) if os.path.isdir(folder) else []
-    return sum(entry.stat().st_size for entry in entries if entry.name.endswith(".gz"))
-
-
 def check_against_plain(folder):
     subprocess.run(["gzip", "-t", *(f"{folder}/{name}.gz" for name in names)], check=True)
     for name in names:
@@ -103,16 +71,15 @@ names = [name for name in os.listdir("plain") if name.endswith(".fastq")]
 assert finish(start("samples", "r1.gz", "r2.gz", "whole", "--gzip"))[:2] == (0, "")
 check_against_plain("whole")
 by_gzip = subprocess.check_output(["gzip", "-1", "-n", "-c", *(f"plain/{name}" for name in names)])
-assert written("whole") <= 1.1 * len(by_gzip), (written("whole"), len(by_gzip))
+assert written("whole/*.gz") <= 1.1 * len(by_gzip), (written("whole/*.gz"), len(by_gzip))
 
 # Each run is killed once the outputs have grown, and has another buffer than the last.
 points = []
 for step in range(1, 8):
     run = start("samples", "r1.gz", "r2.gz", "out", "--gzip", "--buffer", f"{rng.randint(1, 5)}000000")
-    while run.poll() is None and written("out") < written("whole") * step // 8:
+    while run.poll() is None and written("out/*.gz") < written("whole/*.gz") * step // 8:
         pass
-    run.kill()
-    messages = run.communicate()[1]
+    messages = kill(run)
     assert run.returncode in (0, -signal.SIGKILL) and "again" not in messages, messages
     points += map(int, re.findall(r"resuming after pair (\d+)", messages))
 assert points and points == sorted(points), f"work was thrown away: {points}"
@@ -127,7 +94,7 @@ os.remove("ends/summary.tsv")
 os.truncate("ends/unassigned_R1.fastq.gz", os.path.getsize("ends/unassigned_R1.fastq.gz") - 1)
 code, messages, bytes_read = finish(start(*arguments))
 assert code == 0 and int(re.search(r"after pair (\d+)", messages)[1]) >= PAIRS - 1500, messages
-assert bytes_read < written("ends") // 5, (bytes_read, written("ends"))
+assert bytes_read < written("ends/*.gz") // 5, (bytes_read, written("ends/*.gz"))
 
 # An input with a flipped bit or a cut is refused just when zlib refuses it.
 text = first[: first.index(b"@run:1:20:")]

@@ -5,11 +5,12 @@ import functools
 import os
 import random
 import re
-import resource
 import signal
-import subprocess
 import time
 
+from helpers import finish, kill, start, written
+
+ARGUMENTS = ("samples", "r1", "r2", "out", "--buffer", "2000000")
 PAIRS = 300_000
 rng = random.Random(1)
 
@@ -54,22 +55,6 @@ def make_inputs():
     return expected
 
 
-def start():
-    return subprocess.Popen(
-        [os.environ["PROGRAM"], "samples", "r1", "r2", "out", "--buffer", "2000000"],
-        stdout=subprocess.DEVNULL,
-        stderr=subprocess.PIPE,
-        text=True,
-        preexec_fn=lambda: resource.setrlimit(resource.RLIMIT_NOFILE, (16, 16)),
-    )
-
-
-def written():
-    if not os.path.isdir("out"):
-        return 0
-    return sum(entry.stat().st_size for entry in os.scandir("out") if entry.name.endswith(".fastq"))
-
-
 def resume_point(messages):
     found = re.search(r"resuming after pair (\d+)", messages)
     return int(found[1]) if found else 0
@@ -80,22 +65,19 @@ input_bytes = os.path.getsize("r1") + os.path.getsize("r2")
 points = []
 for step in range(1, 13):
     # One kill comes when the outputs have grown, and the next at a random time in the recovery.
-    run = start()
-    while run.poll() is None and written() < input_bytes * step // 16:
+    run = start(*ARGUMENTS)
+    while run.poll() is None and written("out/*.fastq") < input_bytes * step // 16:
         pass
-    run.kill()
-    messages = run.communicate()[1]
+    messages = kill(run)
     assert run.returncode in (0, -signal.SIGKILL), messages
     points.append(resume_point(messages))
 
-    run = start()
+    run = start(*ARGUMENTS)
     time.sleep(rng.uniform(0, 0.05))
-    run.kill()
-    run.communicate()
+    kill(run)
 
-run = start()
-messages = run.communicate()[1]
-assert run.returncode == 0, messages
+code, messages, _ = finish(start(*ARGUMENTS))
+assert code == 0, messages
 
 # A run that's killed before it has found its point names none.
 points = [point for point in points + [resume_point(messages)] if point > 0]

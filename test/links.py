@@ -8,6 +8,8 @@ import pathlib
 import shutil
 import subprocess
 
+from helpers import PROGRAM
+
 NAMES = ("samples", "r1", "r2")
 PAIRS = 3000
 
@@ -29,7 +31,7 @@ def contents(folder):
 
 def run(paths, *options):
     before = contents("data")
-    arguments = [os.environ["PROGRAM"], *paths, "work", "--unknown", "5", *options]
+    arguments = [PROGRAM, *paths, "work", "--unknown", "5", *options]
     done = subprocess.run(arguments, capture_output=True, text=True)
     assert contents("data") == before, arguments
     outputs = {name: text for name, text in contents("work").items() if name.endswith((".fastq", ".tsv"))}

@@ -8,6 +8,8 @@ import shutil
 import signal
 import subprocess
 
+from helpers import finish, kill, start, written
+
 PAIRS = 200_000
 
 # Linux counts the reads of every file. Besides the inputs' first 64 KiB, a run reads up to 1.5 MB
@@ -25,18 +27,8 @@ def make_inputs():
     shell("rm -rf out r1 r2 moved backup; cp -p original1 r1; cp -p original2 r2")
 
 
-def start(folder="out"):
-    arguments = [os.environ["PROGRAM"], "samples", "r1", "r2", folder, "--buffer", "100000"]
-    return subprocess.Popen(arguments, stdout=subprocess.DEVNULL, stderr=subprocess.PIPE, text=True)
-
-
-def finish(run):
-    """Returns the run's exit code, its messages, and how many bytes it read."""
-    os.waitid(os.P_PID, run.pid, os.WEXITED | os.WNOWAIT)
-    with open(f"/proc/{run.pid}/io") as counts:
-        bytes_read = int(re.search(r"rchar: (\d+)", counts.read())[1])
-    messages = run.communicate()[1]
-    return run.returncode, messages, bytes_read
+def start_split(folder="out"):
+    return start("samples", "r1", "r2", folder, "--buffer", "100000")
 
 
 def wait_for_new_ctime():
@@ -47,29 +39,20 @@ def wait_for_new_ctime():
         os.utime("samples")
 
 
-def written():
-    return os.path.getsize("out/a_R2.fastq") if os.path.exists("out/a_R2.fastq") else 0
-
-
 def start_and_pause():
     """Returns a new run on new inputs, which has been stopped at about a third of its work."""
     make_inputs()
-    run = start()
-    while written() < SIZE // 6:
+    run = start_split()
+    while written("out/a_R2.fastq") < SIZE // 6:
         assert run.poll() in (None, 0)
     run.send_signal(signal.SIGSTOP)
     if run.returncode is None:
         os.waitid(os.P_PID, run.pid, os.WSTOPPED | os.WEXITED | os.WNOWAIT)
-    if written() > SIZE // 2:  # This script was too slow.
+    if written("out/a_R2.fastq") > SIZE // 2:  # This script was too slow.
         kill(run)
         return start_and_pause()
     wait_for_new_ctime()
     return run
-
-
-def kill(run):
-    run.kill()
-    run.communicate()
 
 
 def edit(path):
@@ -95,16 +78,16 @@ SIZE = os.path.getsize("original1")
 
 # An input that nothing has happened to is read once, and not at all when the split is finished.
 make_inputs()
-code, _, bytes_read = finish(start("fresh"))
+code, _, bytes_read = finish(start_split("fresh"))
 assert code == 0 and 2 * SIZE <= bytes_read < 2 * SIZE + SLACK, bytes_read
-code, _, bytes_read = finish(start("fresh"))
+code, _, bytes_read = finish(start_split("fresh"))
 assert code == 0 and bytes_read < FINGERPRINTS, bytes_read
 
 # A run resumes without reading it from the start. A touched one is read as far as it was split.
 for touch in ("true", "chmod 444 r1"):
     kill(start_and_pause())
     shell(touch)
-    code, messages, bytes_read = finish(start())
+    code, messages, bytes_read = finish(start_split())
     done = int(re.fullmatch(r"pairsplit: resuming after pair (\d+)\n", messages)[1]) * SIZE // PAIRS
     read_again = 0 if touch == "true" else done
     assert code == 0 and bytes_read < 2 * (SIZE - done) + read_again + SLACK, (touch, bytes_read)
@@ -118,14 +101,14 @@ for touch in ("ln r1 backup", "mv r2 moved", "cp -p r1 copy; mv copy r1", "cp -p
 
 # Touches that never stop don't keep a run from ending.
 make_inputs()
-run = start()
+run = start_split()
 while run.poll() is None:
     os.chmod("r1", 0o644)
 assert run.communicate()[1] == "" and run.returncode == 0 and is_same_as("fresh")
 
 wait_for_new_ctime()
 edit("r2")
-code, messages, _ = finish(start())
+code, messages, _ = finish(start_split())
 assert code == 1 and "other inputs" in messages and is_same_as("fresh"), messages
 
 # An edited copy takes the name of an input that the run has open.
@@ -135,5 +118,5 @@ edit("copy")
 os.replace("copy", "r2")
 run.send_signal(signal.SIGCONT)
 assert finish(run)[:2] == (1, "pairsplit: an input changed while it was being read\n")
-assert finish(start())[:2] == (0, "pairsplit: starting again, since an input may have changed\n")
-assert finish(start("edited"))[0] == 0 and is_same_as("edited") and not is_same_as("fresh")
+assert finish(start_split())[:2] == (0, "pairsplit: starting again, since an input may have changed\n")
+assert finish(start_split("edited"))[0] == 0 and is_same_as("edited") and not is_same_as("fresh")

@@ -2,13 +2,12 @@
 """Compares the unknown barcodes that the built program, $PROGRAM, lists with a plain count of them,
 and checks that its memory doesn't grow with the number of different ones."""
 import collections
-import os
 import random
 import subprocess
 
+from helpers import measure
+
 rng = random.Random(1)
-MEASURE = ["python3", "-c", "import os, sys; pid = os.spawnv(os.P_NOWAIT, sys.argv[1], sys.argv[1:]);"
-        "_, status, usage = os.wait4(pid, 0); print(status, usage.ru_maxrss, file=sys.stderr)"]
 
 
 def make_inputs(pairs):
@@ -30,12 +29,10 @@ def make_inputs(pairs):
 
 
 def run(*arguments):
-    """Returns what the program printed, and its peak memory in KiB. A small process starts it, since
-    that figure begins as the parent's."""
-    done = subprocess.run([*MEASURE, os.environ["PROGRAM"], "samples", *arguments], capture_output=True, text=True)
-    status, memory = map(int, done.stderr.splitlines()[-1].split())
-    assert status == 0, done.stderr
-    return done.stdout, memory
+    """Returns what the program printed, and its peak memory in KiB."""
+    code, printed, messages, memory = measure("samples", *arguments)
+    assert code == 0, messages
+    return printed, memory
 
 
 with open("samples", "w") as sheet:
