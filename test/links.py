@@ -29,10 +29,11 @@ def contents(folder):
     return {path.name: path.read_bytes() for path in pathlib.Path(folder).iterdir() if path.is_file()}
 
 
-def run(paths, *options):
+def run(paths, within="."):
+    """Splits into the folder `work`. The paths are relative to the folder that it's run within."""
     before = contents("data")
-    arguments = [PROGRAM, *paths, "work", "--unknown", "5", *options]
-    done = subprocess.run(arguments, capture_output=True, text=True)
+    arguments = [PROGRAM, *paths, os.path.relpath("work", within), "--unknown", "5"]
+    done = subprocess.run(arguments, cwd=within, capture_output=True, text=True)
     assert contents("data") == before, arguments
     outputs = {name: text for name, text in contents("work").items() if name.endswith((".fastq", ".tsv"))}
     return done.returncode, done.stdout, done.stderr, outputs
@@ -88,6 +89,12 @@ assert "resuming" in unlinked[2][2] and "starting again" in unlinked[5][2]
 for way, linked in itertools.product(WAYS, [NAMES, *([name] for name in NAMES)]):
     answers = story(lambda name: WAYS[way](name) if name in linked else f"data/{name}")
     assert answers == unlinked, (way, linked, [answer[:3] for answer in answers])
+
+# The inputs are linked into the working folder, and the outputs go there too.
+make_data()
+for name in ("r1", "r2"):
+    WAYS["relative"](name)
+assert run(["../data/samples", "r1", "r2"], within="work") == unlinked[0]
 
 # A link with one of the split's names is refused, in a new split or an unfinished one, whether or
 # not the command names it.

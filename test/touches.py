@@ -8,7 +8,7 @@ import shutil
 import signal
 import subprocess
 
-from helpers import finish, kill, start, written
+from helpers import finish, kill, read, start, written
 
 PAIRS = 200_000
 
@@ -55,12 +55,12 @@ def start_and_pause():
     return run
 
 
-def edit(path):
-    """Changes a base of pair 1000, and keeps the size and time."""
+def edit(path, at=50, letters=b"C"):
+    """Changes pair 1000, by default in one base, and keeps the size and time."""
     before = os.stat(path)
     with open(path, "r+b") as file:
-        file.seek(1000 * SIZE // PAIRS + 50)
-        file.write(b"C")
+        file.seek(1000 * SIZE // PAIRS + at)
+        file.write(letters)
     os.utime(path, ns=(before.st_atime_ns, before.st_mtime_ns))
 
 
@@ -110,6 +110,15 @@ wait_for_new_ctime()
 edit("r2")
 code, messages, _ = finish(start_split())
 assert code == 1 and "other inputs" in messages and is_same_as("fresh"), messages
+
+# An unfinished split starts again after an edit in place, so a pair with a new barcode changes bins.
+make_inputs()
+assert finish(start_split())[0] == 0
+os.remove("out/summary.tsv")
+wait_for_new_ctime()
+edit("r1", len("@p001000 1:N:0:"), b"CCCC")
+assert finish(start_split())[0] == 0
+assert read("out/summary.tsv") == b"sample\tpairs\na\t%d\nb\t%d\nunassigned\t0\n" % (PAIRS // 2 - 1, PAIRS // 2 + 1)
 
 # An edited copy takes the name of an input that the run has open.
 run = start_and_pause()
